@@ -1,0 +1,23 @@
+# Notes
+
+## Open questions about the spec
+- **Are folds in thirds wanted?** The spec doesn't say what a fold may be. Every fold here halves the
+  sheet, so a signature has 4, 8, 16, 32 … pages, and never 12 or 24.
+- **How much is creep?** The spec names nesting depth and thickness, but gives no formula. A leaf
+  moves by one thickness for each leaf that's wrapped around it. A shop that measures more on a
+  folded dummy can give a larger thickness.
+- **What happens to the strip of a page that creep moves across the spine?** It's clipped, since it
+  would print over the page beside it. A job is refused if that strip is wider than the page's blank
+  inner margin.
+- **Are a book's signatures stacked, or put inside each other?** The spec calls a signature "a run of
+  book pages", so they're stacked unless the user asks for nesting.
+
+## Rules that must always hold
+1. Folded as described, every signature reads in order and upright.
+2. Each page lands exactly behind its reverse, under all three methods and after creep is corrected.
+3. Every page of the book is there once, and blanks come only at the end.
+4. Work-and-turn and work-and-tumble give two whole copies from one plate.
+5. Inner leaves move toward the spine by just their creep, so all pages line up once the book is
+   trimmed, and no page prints over another.
+6. Nothing is printed off the sheet, in its margins or where the press grips it.
+7. A job is refused only if it doesn't fit, and then I'm told exactly how much is missing.
