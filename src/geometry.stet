@@ -1,0 +1,68 @@
+// Rectangles on paper. Every length is a whole number of microns, so that mirroring is exact. The
+// origin is at the bottom left, x runs to the right, and y runs up.
+
+// A kilometer. It only keeps the arithmetic far from overflow.
+pub const max_length = 1_000_000_000
+
+// A length that the user gave.
+pub type Length = Int where 0 <= it <= max_length
+
+pub data Extent { width: Int, height: Int }
+pub data Rect { x: Int, y: Int, width: Int, height: Int }
+
+// The two ways to turn paper over.
+pub type Flip = sideways | end_over_end
+
+// `degrees` is how far an upright page turns clockwise to bring its head to this edge.
+pub table Edge | degrees: Int {
+  top          | 0
+  right        | 90
+  bottom       | 180
+  left         | 270
+}
+
+pub table Edge.clockwise(self) -> Edge {
+  :top    => :right
+  :right  => :bottom
+  :bottom => :left
+  :left   => :top
+}
+
+pub fn Edge.opposite(self) -> Edge { @clockwise().clockwise() }
+
+// The flip that carries this edge to the opposite one.
+pub table Edge.flip(self) -> Flip {
+  :left or :right => :sideways
+  :top or :bottom => :end_over_end
+}
+
+pub fn Edge.flipped(self, flip: Flip) -> Edge {
+  if @flip() == flip { @opposite() } else { self }
+}
+
+// The room that this takes together with its mirror image.
+pub fn Extent.doubled(self, flip: Flip) -> Extent {
+  match flip {
+    :sideways => Extent { ..self, width: @width * 2 }
+    :end_over_end => Extent { ..self, height: @height * 2 }
+  }
+}
+
+pub fn Rect.moved(self, right: Int, up: Int) -> Rect { Rect { ..self, x: @x + right, y: @y + up } }
+
+// Where this rectangle is once the paper that it's on has been turned over.
+pub fn Rect.flipped(self, flip: Flip, paper: Extent) -> Rect {
+  match flip {
+    :sideways => Rect { ..self, x: paper.width - @x - @width }
+    :end_over_end => Rect { ..self, y: paper.height - @y - @height }
+  }
+}
+
+test "turning paper over mirrors what's on it" {
+  paper = Extent { width: 100, height: 50 }
+  box = Rect { x: 10, y: 5, width: 30, height: 20 }
+  expect box.flipped(:sideways, paper) == Rect { ..box, x: 60 }
+  expect box.flipped(:end_over_end, paper) == Rect { ..box, y: 25 }
+  expect Edge.top.flipped(:sideways) == :top
+  expect Edge.top.flipped(:end_over_end) == :bottom
+}
