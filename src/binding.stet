@@ -1,0 +1,51 @@
+// How signatures make up a book: which page is on which leaf, and how deeply that leaf is nested.
+
+// It only keeps the arithmetic far from overflow.
+pub const max_pages = 1_000_000_000
+
+pub type PageCount = Int where 1 <= it <= max_pages
+
+pub type Binding =
+  | gathered  // stacked one after another, as in a sewn book
+  | nested    // one inside another, as in a stapled booklet
+
+pub data Book { binding: Binding, signatures: Int, leaves_per_signature: Int }
+
+// The smallest book of whole signatures that holds `pages`.
+pub fn Book.new(binding: Binding, pages: PageCount, leaves_per_signature: Int) -> Book {
+  require leaves_per_signature >= 1
+  claim result.binding == binding and result.leaves_per_signature == leaves_per_signature
+
+  // There's room for every page, and no signature is wholly blank.
+  claim pages <= result.page_count() < pages + 2 * leaves_per_signature
+
+  Book { binding, signatures: pages.ceil_div(2 * leaves_per_signature), leaves_per_signature }
+}
+
+pub fn Book.leaf_count(self) -> Int { @signatures * @leaves_per_signature }
+
+// This includes the blanks.
+pub fn Book.page_count(self) -> Int { 2 * @leaf_count() }
+
+// Which leaf of the book a signature's layer becomes. All three count from 0, and signature 0 is
+// the first or the outermost.
+pub fn Book.leaf_at(self, signature: Int, layer: Int) -> Int {
+  half = @leaves_per_signature / 2
+  match @binding {
+    :gathered => signature * @leaves_per_signature + layer
+    :nested if layer < half => signature * half + layer
+    :nested => @leaf_count() - signature * half - (@leaves_per_signature - layer)
+  }
+}
+
+// How many thicknesses of paper are wrapped around this leaf at the spine.
+pub fn Book.depth_at(self, signature: Int, layer: Int) -> Int {
+  within_signature = min(layer, @leaves_per_signature - 1 - layer)
+  match @binding {
+    :gathered => within_signature
+    :nested => signature * (@leaves_per_signature / 2) + within_signature
+  }
+}
+
+// The depth of the innermost leaves.
+pub fn Book.max_depth(self) -> Int { @depth_at(@signatures - 1, @leaves_per_signature / 2) }
