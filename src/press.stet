@@ -1,0 +1,115 @@
+// Puts a form on the press sheet and on its plates. A form is the part of the sheet that's cut out
+// and folded into one signature. The press grips the bottom edge, where y is 0.
+import ./folding { Face }
+import ./geometry { Edge, Extent, Flip, Length, Rect }
+
+// `flip` is how the sheet is turned over between its two passes through the press.
+pub table Method | flip: Flip    | copies: Int {
+  sheetwise      | :sideways     | 1
+  turn           | :sideways     | 2
+  tumble         | :end_over_end | 2
+}
+
+// `common` prints both sides of the sheet.
+pub type Plate = front | back | common
+
+// `margin` is kept clear along every edge, and `gripper` along an edge that's gripped.
+pub data Press { method: Method, sheet: Extent, gripper: Length, margin: Length }
+
+// How much larger the sheet would have to be. `is_gripper_only` means that the height would do, if
+// the layout could run into the gripped margin.
+pub data Shortfall { width: Int, height: Int, is_gripper_only: Bool }
+
+// A page on a plate, as it's seen on the printed side with the gripped edge at the bottom.
+pub data Impression { plate: Plate, box: Rect, head: Edge }
+
+// Whether a pass can print this rectangle of its plate.
+pub spec fn is_printable(press: Press, area: Rect) -> Bool {
+  press.margin <= area.x
+    and area.x + area.width <= press.sheet.width - press.margin
+    and press.margin <= area.y
+    and area.y + area.height <= press.sheet.height - press.margin
+    and press.gripper <= area.y
+}
+
+// Whether a form can lie here: both its sides can be printed, and on a common plate they're apart.
+pub spec fn is_workable(press: Press, form: Rect) -> Bool {
+  behind = form.flipped(press.method.flip, press.sheet)
+  is_printable(press, form)
+    and is_printable(press, behind)
+    and (press.method == :sheetwise or geometry.are_apart(form, behind))
+}
+
+fn Press.gripped_margin(self) -> Int { max(@gripper, @margin) }
+
+// What's printed on each side of the sheet, which is two forms if there's a common plate.
+fn Press.layout(self, form: Extent) -> Extent {
+  if @method == :sheetwise { form } else { form.doubled(@method.flip) }
+}
+
+// The smallest sheet that can carry this form.
+pub fn Press.needed_sheet(self, form: Extent) -> Extent {
+  layout = @layout(form)
+
+  // A tumbled sheet is gripped by its top edge on the second pass.
+  top_margin = if @method == :tumble { @gripped_margin() } else { @margin }
+  Extent {
+    width: layout.width + 2 * @margin,
+    height: layout.height + @gripped_margin() + top_margin,
+  }
+}
+
+// Chooses where the form lies, as seen from its front. The layout is centered from side to side,
+// and starts at the gripped margin, except that tumbled forms have to meet in the middle.
+pub fn Press.lay(self, form: Extent) -> Rect {
+  require form.width > 0, form.height > 0
+
+  spec needs = @needed_sheet(form)
+  claim fails == (@sheet.width < needs.width or @sheet.height < needs.height)
+  claim if fails Shortfall(short) {
+    short.width == max(needs.width - @sheet.width, 0)
+      and short.height == max(needs.height - @sheet.height, 0)
+  }
+
+  claim if succeeds {
+    result.width == form.width and result.height == form.height and is_workable(self, result)
+  }
+
+  layout = @layout(form)
+  needed = @needed_sheet(form)
+  width = max(needed.width - @sheet.width, 0)
+  height = max(needed.height - @sheet.height, 0)
+  if width > 0 or height > 0 {
+    is_gripper_only = height > 0 and layout.height + 2 * @margin <= @sheet.height
+    fail Shortfall { width, height, is_gripper_only }
+  }
+
+  Rect {
+    x: (@sheet.width - layout.width) / 2,
+    y: if @method == :tumble { (@sheet.height - layout.height) / 2 } else { @gripped_margin() },
+    width: form.width,
+    height: form.height,
+  }
+}
+
+// A refusal is never needless: on a sheet below the needed size, the form can't lie anywhere.
+pub proof fn no_smaller_sheet_will_do(press: Press, form: Rect) {
+  require form.width > 0, form.height > 0, is_workable(press, form)
+
+  spec needs = press.needed_sheet(Extent { width: form.width, height: form.height })
+  claim press.sheet.width >= needs.width and press.sheet.height >= needs.height
+}
+
+// Where a page goes on its plate, given where it is on the flat form. A page on the back is printed
+// after the sheet has been turned over, so it's mirrored across the whole sheet.
+pub fn Press.impression(self, form: Rect, face: Face) -> Impression {
+  on_sheet = Face { ..face, box: face.box.moved(form.x, form.y) }
+  seen = if face.side == :front { on_sheet } else { on_sheet.flipped(@method.flip, @sheet) }
+  plate: Plate = match face.side {
+    _ if @method != :sheetwise => :common
+    :front => :front
+    :back => :back
+  }
+
+  Impression { plate, box: seen.box, head: seen.head }
+}
