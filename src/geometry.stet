@@ -58,6 +58,36 @@ pub fn Rect.flipped(self, flip: Flip, paper: Extent) -> Rect {
   }
 }
 
+// The size of upright paper once it's been rotated to bring its top to `head`.
+pub fn Extent.rotated(self, head: Edge) -> Extent {
+  match head {
+    :top | :bottom => self
+    :right | :left => Extent { width: @height, height: @width }
+  }
+}
+
+// Where this rectangle is once the upright paper that it's on has been rotated in the same way.
+pub fn Rect.rotated(self, head: Edge, paper: Extent) -> Rect {
+  from_right = paper.width - @x - @width
+  from_top = paper.height - @y - @height
+  match head {
+    :top => self
+    :right => Rect { x: @y, y: from_right, width: @height, height: @width }
+    :bottom => Rect { ..self, x: from_right, y: from_top }
+    :left => Rect { x: from_top, y: @x, width: @height, height: @width }
+  }
+}
+
+// This rectangle without a strip along one edge.
+pub fn Rect.without_strip(self, edge: Edge, size: Int) -> Rect {
+  match edge {
+    :top => Rect { ..self, height: @height - size }
+    :right => Rect { ..self, width: @width - size }
+    :bottom => Rect { ..self, y: @y + size, height: @height - size }
+    :left => Rect { ..self, x: @x + size, width: @width - size }
+  }
+}
+
 pub spec fn are_apart(a: Rect, b: Rect) -> Bool {
   a.x + a.width <= b.x or b.x + b.width <= a.x or a.y + a.height <= b.y or b.y + b.height <= a.y
 }

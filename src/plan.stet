@@ -1,0 +1,92 @@
+// Plans a job: checks that it fits, and places each page on a plate.
+import ./binding { Binding, Book, PageCount }
+import ./folding { Face, Folds, Packet, Side }
+import ./geometry { Edge, Extent, Length, Rect }
+import ./press { Plate, Press }
+
+// The paper that's cut off each edge of a leaf after binding. The face is opposite the spine.
+pub data Trims { head: Length, foot: Length, face: Length }
+
+// `page` is the trimmed size, and `inner_margin` is the blank part of it beside the spine.
+pub data Job {
+  pages: PageCount,
+  page: Extent,
+  inner_margin: Length,
+  trims: Trims,
+  thickness: Length,
+  folds: Folds,
+  binding: Binding,
+  press: Press,
+} where inner_margin < page.width, page.height > 0
+
+// Creep would move the innermost pages by more than their inner margin.
+pub data TooMuchCreep { creep: Int, shortfall: Int }
+
+// `form` is where each signature lies on its sheet, as seen from its front.
+pub type Plan { pub readonly job: Job, pub readonly book: Book, pub readonly form: Rect }
+
+// `box` is the whole page, which has been moved toward the spine by `creep`.
+pub data Placement { page: Int, plate: Plate, box: Rect, head: Edge, depth: Int, creep: Int }
+
+// The size of a leaf before it's trimmed, held upright.
+fn Job.leaf(self) -> Extent {
+  Extent { width: @page.width + @trims.face, height: @trims.foot + @page.height + @trims.head }
+}
+
+// Where the heads of the pages are when the last fold has been made, given that it's the spine, and
+// that the spine is to the left of the first page.
+fn Job.folded_head(self) -> Edge { @folds[@folds.size - 1].clockwise() }
+
+fn Job.folded_extent(self) -> Extent { @leaf().rotated(@folded_head()) }
+
+pub fn Job.form_extent(self) -> Extent { folding.flat_extent(@folded_extent(), @folds) }
+
+pub fn Plan.new(take job: Job) -> Plan {
+  form = job.press.lay(job.form_extent())
+  book = Book(job.binding, job.pages, folding.leaf_count(job.folds))
+  creep = book.max_depth() * job.thickness
+  if creep > job.inner_margin {
+    fail TooMuchCreep { creep, shortfall: creep - job.inner_margin }
+  }
+
+  Plan { job, book, form }
+}
+
+// Places the page that's on one side of a layer of a folded signature. Both sides start from the
+// same box, so they stay behind each other whatever creep does to it.
+pub fn Plan.place(self, signature: Int, layer: Int, side: Side) -> Placement {
+  require 0 <= signature < @book.signatures, 0 <= layer < @book.leaves_per_signature
+
+  depth = @book.depth_at(signature, layer)
+  creep = depth * @job.thickness
+  upright = Rect { x: -creep, y: @job.trims.foot, width: @job.page.width, height: @job.page.height }
+  head = @job.folded_head()
+  folded = Packet {
+    extent: @job.folded_extent(),
+    layers: @book.leaves_per_signature,
+    layer,
+    face: Face { box: upright.rotated(head, @job.leaf()), head, side },
+  }
+
+  printed = @job.press.impression(@form, folding.unfold(folded, @job.folds))
+  page = 2 * @book.leaf_at(signature, layer) + if side == :front { 1 } else { 2 }
+  Placement { page, plate: printed.plate, box: printed.box, head: printed.head, depth, creep }
+}
+
+// All of one signature's pages, in reading order.
+pub fn Plan.placements(self, signature: Int) -> List<Placement> {
+  List.filled_by(
+    2 * @book.leaves_per_signature,
+    index => @place(signature, index / 2, if index % 2 == 0 { :front } else { :back }),
+  )
+}
+
+pub fn Plan.is_blank(self, page: Int) -> Bool { page > @job.pages }
+
+// The part of the page that's printed. The rest has crossed the spine, where it would print over
+// the page beside it.
+pub fn Placement.clip(self) -> Rect {
+  right = @head.clockwise()
+  spine = if @page % 2 == 0 { right } else { right.opposite() }
+  @box.without_strip(spine, @creep)
+}

@@ -1,0 +1,63 @@
+import ./press { Shortfall }
+
+// An 8-page signature, with a different size for everything. Its form is 2,060 x 3,060.
+fn quarto() -> Job {
+  Job {
+    pages: 8,
+    page: Extent { width: 1000, height: 1500 },
+    inner_margin: 21,
+    trims: Trims { head: 10, foot: 20, face: 30 },
+    thickness: 7,
+    folds: [:top, :left],
+    binding: :gathered,
+    press: Press {
+      method: :sheetwise,
+      sheet: Extent { width: 2260, height: 3300 },
+      gripper: 120,
+      margin: 50,
+    },
+  }
+}
+
+test "a quarto's pages are where they were worked out by hand" {
+  placements = Plan(quarto()).placements(0)
+  expect placements.map(each => (each.page, each.plate, each.box.x, each.box.y, each.head)) == [
+    (1, :front, 1130, 140, :top),
+    (2, :back, 130, 140, :top),
+    (3, :back, 137, 1660, :bottom),
+    (4, :front, 1123, 1660, :bottom),
+    (5, :front, 137, 1660, :bottom),
+    (6, :back, 1123, 1660, :bottom),
+    (7, :back, 1130, 140, :top),
+    (8, :front, 130, 140, :top),
+  ]
+}
+
+test "pages that have crept are clipped at the spine" {
+  placements = Plan(quarto()).placements(0)
+  expect placements[0].clip() == placements[0].box
+  expect placements[3].clip() == Rect { x: 1130, y: 1660, width: 993, height: 1500 }
+  expect placements[4].clip() == Rect { x: 137, y: 1660, width: 993, height: 1500 }
+}
+
+test "a spine along the gripped edge puts the pages on their sides" {
+  placements = Plan(Job { ..quarto(), folds: [:top] }).placements(0)
+  expect placements.map(each => each.head) == [:right, :left, :left, :right]
+  expect placements[0].box == Rect { x: 385, y: 150, width: 1500, height: 1000 }
+}
+
+test "creep may use up the inner margin, but no more" {
+  expect Plan(Job { ..quarto(), binding: :nested, pages: 16 }).place(1, 1, :front).creep == 21
+  expect Plan(Job { ..quarto(), binding: :nested, pages: 17 }) fails TooMuchCreep {
+    creep: 35,
+    shortfall: 14,
+  }
+}
+
+test "trims count toward the size that has to fit" {
+  expect Plan(Job { ..quarto(), trims: Trims { head: 10, foot: 20, face: 81 } }) fails Shortfall {
+    width: 2,
+    height: 0,
+    ..,
+  }
+}
