@@ -31,7 +31,7 @@ fn tumbled(paper: Paper) -> Paper {
 }
 
 fn turned_for(method: Method, paper: Paper) -> Paper {
-  if method == :tumble { tumbled(paper) } else { turned(paper) }
+  if method == :work_and_tumble { tumbled(paper) } else { turned(paper) }
 }
 
 fn rotated_clockwise(take paper: Paper, degrees: Int) -> Paper {

@@ -7,6 +7,9 @@ pub const max_length = 1_000_000_000
 // A length that the user gave.
 pub type Length = Int where 0 <= it <= max_length
 
+// How lengths are read and written. Its `units` are microns.
+pub type Millimeters = Decimal(3)
+
 pub data Extent { width: Int, height: Int }
 pub data Rect { x: Int, y: Int, width: Int, height: Int }
 

@@ -4,10 +4,10 @@ import ./folding { Face }
 import ./geometry { Edge, Extent, Flip, Length, Rect }
 
 // `flip` is how the sheet is turned over between its two passes through the press.
-pub table Method | flip: Flip    | copies: Int {
-  sheetwise      | :sideways     | 1
-  turn           | :sideways     | 2
-  tumble         | :end_over_end | 2
+pub table Method  | flip: Flip    | copies: Int {
+  sheetwise       | :sideways     | 1
+  work_and_turn   | :sideways     | 2
+  work_and_tumble | :end_over_end | 2
 }
 
 // `common` prints both sides of the sheet.
@@ -52,7 +52,7 @@ pub fn Press.needed_sheet(self, form: Extent) -> Extent {
   layout = @layout(form)
 
   // A tumbled sheet is gripped by its top edge on the second pass.
-  top_margin = if @method == :tumble { @gripped_margin() } else { @margin }
+  top_margin = if @method == :work_and_tumble { @gripped_margin() } else { @margin }
   Extent {
     width: layout.width + 2 * @margin,
     height: layout.height + @gripped_margin() + top_margin,
@@ -86,7 +86,11 @@ pub fn Press.lay(self, form: Extent) -> Rect {
 
   Rect {
     x: (@sheet.width - layout.width) / 2,
-    y: if @method == :tumble { (@sheet.height - layout.height) / 2 } else { @gripped_margin() },
+    y: if @method == :work_and_tumble {
+      (@sheet.height - layout.height) / 2
+    } else {
+      @gripped_margin()
+    },
     width: form.width,
     height: form.height,
   }

@@ -1,0 +1,97 @@
+// The command line, and the job that it describes.
+import cli
+import ./binding { Binding, PageCount }
+import ./folding { Folds }
+import ./geometry { Edge, Extent, Length, Millimeters }
+import ./plan { Job, Trims }
+import ./press { Method, Press }
+
+type Distance = Millimeters
+  where 0 <= it.units <= geometry.max_length, "has to be from 0 to 1000000 mm"
+
+type Dimensions { width: Distance, height: Distance } where width > 0, height > 0
+
+pub Dimensions is Shown {
+  fn text(self) -> Text { "{@width}x{@height}" }
+}
+
+pub Dimensions is FromText {
+  misfit = "has to be WIDTHxHEIGHT, each from 0.001 to 1000000 mm, such as 148x210"
+
+  fn read(text: Str) -> Dimensions? {
+    (first, second) = text.cut('x')
+    width = try Distance.of(try Millimeters.read(first))
+    height = try Distance.of(try Millimeters.read(try second))
+    if width > 0 and height > 0 { Dimensions { width, height } } else { none }
+  }
+}
+
+fn Dimensions.extent(self) -> Extent { Extent { width: @width.units, height: @height.units } }
+
+type FoldList { folds: Folds }
+
+pub FoldList is Shown {
+  fn text(self) -> Text { @folds.map(fold => fold.name).join(",") }
+}
+
+pub FoldList is FromText {
+  misfit = "has to be 1 to 16 of left, right, top and bottom, such as left,top,left"
+
+  fn read(text: Str) -> FoldList? {
+    var folds = List<Edge>()
+    for name in text.split(',') { folds.push(try Edge.from_name(name.trim())) }
+    FoldList { folds: try Folds.of(folds) }
+  }
+}
+
+// Plans where a book's pages go on the press sheet, and which way up. Lengths are in millimeters,
+// to at most three places. Hold the paper with its front toward you and the gripped edge down: each
+// fold takes the half that it names behind the other half, and the last fold is the spine.
+pub data Options {
+  sheet: Dimensions,  // the press sheet, whose width runs along the gripped edge
+  page: Dimensions,  // a trimmed page
+  pages: PageCount,  // how many pages the book has. Blanks at its end fill the last signature
+  folds: FoldList,  // left, right, top or bottom for each fold, as in left,top,left
+  thickness: Distance,  // of one leaf of the paper
+  method: Method = :sheetwise,  // how the second side is printed
+  binding: Binding = :gathered,  // whether signatures are stacked, or go inside each other
+  gripper: Distance = 10,  // kept clear along a gripped edge of the sheet
+  margin: Distance = 5,  // kept clear along every edge of the sheet
+  head_trim: Distance = 3,  // cut off the top of each leaf
+  foot_trim: Distance = 3,  // cut off the bottom of each leaf
+  face_trim: Distance = 3,  // cut off the edge that's opposite the spine
+  inner_margin: Distance = 10,  // the blank part of a page beside the spine, which creep may use up
+} where inner_margin < page.width, "--inner-margin has to be less than the page's width"
+
+pub Options is cli.Cli {
+  sheet as "--sheet WxH",
+  page as "--page WxH",
+  folds as "--folds LIST",
+  thickness as "--thickness MM",
+  method as "--method",
+  binding as "--binding",
+  gripper as "--gripper MM",
+  margin as "--margin MM",
+  head_trim as "--head-trim MM",
+  foot_trim as "--foot-trim MM",
+  face_trim as "--face-trim MM",
+  inner_margin as "--inner-margin MM"
+}
+
+pub fn Options.job(self) -> Job {
+  Job {
+    pages: @pages,
+    page: @page.extent(),
+    inner_margin: @inner_margin.units,
+    trims: Trims { head: @head_trim.units, foot: @foot_trim.units, face: @face_trim.units },
+    thickness: @thickness.units,
+    folds: @folds.folds,
+    binding: @binding,
+    press: Press {
+      method: @method,
+      sheet: @sheet.extent(),
+      gripper: @gripper.units,
+      margin: @margin.units,
+    },
+  }
+}
