@@ -1,0 +1,132 @@
+// The plan and the refusals, in words for the people in the shop.
+import unicode
+import ./geometry { Flip, Millimeters, Rect }
+import ./plan { Placement, Plan, TooMuchCreep }
+import ./press { Plate, Press, Shortfall }
+
+fn mm(microns: Int) -> Text { Millimeters.units(microns).text().without_trailing_zeros() }
+
+fn size(width: Int, height: Int) -> Text { "{mm(width)} x {mm(height)} mm" }
+
+table in_words(flip: Flip) -> Str {
+  :sideways     => "sideways"
+  :end_over_end => "end over end"
+}
+
+fn book_line(plan: Plan) -> Text {
+  blanks = plan.book.page_count() - plan.job.pages
+  padding = if blanks == 0 { "" } else { " and {blanks.with_noun("blank", "blanks")}" }
+  pages = plan.job.pages.with_noun("page", "pages")
+  signatures = plan.book.signatures.with_noun("signature", "signatures")
+  "{pages}{padding}, in {signatures} of {2 * plan.book.leaves_per_signature} pages"
+}
+
+fn printing(press: Press) -> Str {
+  match press.method {
+    :sheetwise => "Print the front plate. Turn the sheet sideways, grip the same edge, and print the back plate."
+    :work_and_turn =>
+      "Print the plate. Turn the sheet sideways, grip the same edge, and print it again."
+    :work_and_tumble =>
+      "Print the plate. Turn the sheet end over end, grip the opposite edge, and print it again."
+  }
+}
+
+fn steps(plan: Plan) -> List<Text> {
+  job = plan.job
+  form = plan.form
+  var steps: List<Text> = [
+    printing(job.press),
+    "With the first side up and its gripped edge at the bottom, cut out {size(form.width, form.height)} at x {mm(form.x)}, y {mm(form.y)}.",
+  ]
+  if job.press.method.copies == 2 {
+    steps.push(
+      "Turn the rest {in_words(job.press.method.flip)}, and cut the second copy from the same place."
+    )
+  }
+
+  for fold in job.folds {
+    steps.push("Without turning the paper, fold its {fold.name} half behind.")
+  }
+
+  steps.push(match job.binding {
+    :gathered => "With each last fold on the left, put each signature behind the one before."
+    :nested => "With each last fold on the left, put each signature inside the one before."
+  })
+
+  steps.push(
+    "Trim {mm(job.trims.head)} mm off the head and {mm(job.trims.foot)} off the foot, and cut the face {mm(job.page.width)} from the spine."
+  )
+  steps
+}
+
+// What comes before the signatures: the job, how to make it, and how to read the tables.
+pub fn introduction(plan: Plan) -> Text {
+  job = plan.job
+  copies = job.press.method.copies.with_noun("copy", "copies")
+  var text = """
+    Book    {book_line(plan)}
+    Page    {size(job.page.width, job.page.height)}
+    Sheet   {size(job.press.sheet.width, job.press.sheet.height)}
+    Method  {job.press.method.name.replace("_", "-")}, {copies} per sheet
+    Creep   up to {mm(plan.book.max_depth() * job.thickness)} mm
+
+
+    """
+  for index, step in steps(plan) { text.add("{index + 1}. {step}\n") }
+  text + """
+
+    Each plate is shown as it prints, with the gripped edge at the bottom. x and y are in mm, from the
+    bottom left of the sheet to the bottom left of the rotated page. Rotation is in degrees clockwise.
+    Creep is already included in x and y. Clip that much off the page's spine side.
+
+    """
+}
+
+// Each plate of one signature, with a line for each page.
+pub fn signature(plan: Plan, index: Int) -> Text {
+  placements = plan.placements(index)
+  var text = ""
+  for plate in Plate.all {
+    on_plate = placements.filter(each => each.plate == plate)
+    if on_plate.is_empty() { continue }
+    text.add("\nSignature {index + 1}, {plate.name} plate\n\n{positions(plan, on_plate)}")
+  }
+
+  text
+}
+
+fn positions(plan: Plan, placements: [Placement]) -> Text {
+  var rows: List<List<Text>> = [["page", "x", "y", "rotation", "depth", "creep"]]
+  for each in placements {
+    var row: List<Text> = [
+      "{each.page}",
+      Millimeters.units(each.box.x).text(),
+      Millimeters.units(each.box.y).text(),
+      "{each.head.degrees}",
+      "{each.depth}",
+      Millimeters.units(each.creep).text(),
+    ]
+    if plan.is_blank(each.page) { row.push("blank") }
+    rows.push(row)
+  }
+
+  unicode.format_table(rows, List.filled(6, unicode.Align.right))
+}
+
+pub fn sheet_refusal(press: Press, short: Shortfall) -> Text {
+  var problems = List<Text>()
+  if short.width > 0 { problems.push("is {mm(short.width)} mm too wide") }
+  if short.is_gripper_only {
+    margins = if press.method == :work_and_tumble { "margins" } else { "margin" }
+    problems.push("intrudes on the gripped {margins} by {mm(short.height)} mm")
+  } else if short.height > 0 {
+    problems.push("is {mm(short.height)} mm too tall")
+  }
+
+  enough = size(press.sheet.width + short.width, press.sheet.height + short.height)
+  "the layout {problems.join(" and ")}. It would fit a sheet of {enough}"
+}
+
+pub fn creep_refusal(refusal: TooMuchCreep) -> Text {
+  "the innermost pages creep by {mm(refusal.creep)} mm, so the inner margin is {mm(refusal.shortfall)} mm too narrow"
+}

@@ -1,0 +1,32 @@
+Book    7 pages and 1 blank, in 1 signature of 8 pages
+Page    148 x 210 mm
+Sheet   320 x 450 mm
+Method  sheetwise, 1 copy per sheet
+Creep   up to 0.1 mm
+
+1. Print the front plate. Turn the sheet sideways, grip the same edge, and print the back plate.
+2. With the first side up and its gripped edge at the bottom, cut out 302 x 432 mm at x 9, y 10.
+3. Without turning the paper, fold its top half behind.
+4. Without turning the paper, fold its left half behind.
+5. With each last fold on the left, put each signature behind the one before.
+6. Trim 3 mm off the head and 3 off the foot, and cut the face 148 from the spine.
+
+Each plate is shown as it prints, with the gripped edge at the bottom. x and y are in mm, from the
+bottom left of the sheet to the bottom left of the rotated page. Rotation is in degrees clockwise.
+Creep is already included in x and y. Clip that much off the page's spine side.
+
+Signature 1, front plate
+
+page        x        y  rotation  depth  creep
+   1  160.000   13.000         0      0  0.000
+   4  159.900  229.000       180      1  0.100
+   5   12.100  229.000       180      1  0.100
+   8   12.000   13.000         0      0  0.000  blank
+
+Signature 1, back plate
+
+page        x        y  rotation  depth  creep
+   2   12.000   13.000         0      0  0.000
+   3   12.100  229.000       180      1  0.100
+   6  159.900  229.000       180      1  0.100
+   7  160.000   13.000         0      0  0.000
