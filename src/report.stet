@@ -1,6 +1,6 @@
 // The plan and the refusals, in words for the people in the shop.
 import unicode
-import ./geometry { Flip, Millimeters, Rect }
+import ./geometry { Edge, Flip, Millimeters, Rect }
 import ./plan { Placement, Plan, TooMuchCreep }
 import ./press { Plate, Press, Shortfall }
 
@@ -75,24 +75,51 @@ pub fn introduction(plan: Plan) -> Text {
   for index, step in steps(plan) { text.add("{index + 1}. {step}\n") }
   text + """
 
-    Each plate is shown as it prints, with the gripped edge at the bottom. x and y are in mm, from the
-    bottom left of the sheet to the bottom left of the rotated page. Rotation is in degrees clockwise.
-    Creep is already included in x and y. Clip that much off the page's spine side.
+    Each plate is shown as it prints, with the gripped edge at the bottom. An arrow points to a
+    page's head, and rotation is in degrees clockwise. x and y are in mm, from the bottom left of
+    the sheet to the bottom left of the rotated page. They include the page's creep: clip that
+    much off its spine side.
 
     """
 }
 
-// Each plate of one signature, with a line for each page.
+// Each plate of one signature, as a diagram and with a line for each page.
 pub fn signature(plan: Plan, index: Int) -> Text {
   placements = plan.placements(index)
   var text = ""
   for plate in Plate.all {
     on_plate = placements.filter(each => each.plate == plate)
     if on_plate.is_empty() { continue }
-    text.add("\nSignature {index + 1}, {plate.name} plate\n\n{positions(plan, on_plate)}")
+    text.add("\nSignature {index + 1}, {plate.name} plate\n\n")
+    text.add("{diagram(on_plate)}\n{positions(plan, on_plate)}")
   }
 
   text
+}
+
+table arrow(head: Edge) -> Str {
+  :top    => "↑"
+  :right  => "→"
+  :bottom => "↓"
+  :left   => "←"
+}
+
+// The pages as they lie on the plate, from the top down. Creep can stagger the pages of a row, but
+// never moves one's printed part level with another row's.
+fn rows_of(placements: [Placement]) -> List<List<Placement>> {
+  var rows = List<List<Placement>>()
+  for each in placements.sorted_by(each => -each.clip().y) {
+    top = each.clip().y + each.clip().height
+    is_level = rows.last() is some(row) and top > row[0].clip().y
+    if is_level { rows[rows.size - 1].push(each) } else { rows.push([each]) }
+  }
+
+  rows.map(row => row.sorted_by(each => each.clip().x))
+}
+
+fn diagram(placements: [Placement]) -> Text {
+  rows = rows_of(placements).map(row => row.map(each => "  {each.page} {arrow(each.head)}"))
+  unicode.format_table(rows, List.filled(rows[0].size, unicode.Align.right))
 }
 
 fn positions(plan: Plan, placements: [Placement]) -> Text {

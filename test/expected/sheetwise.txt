@@ -11,11 +11,15 @@ Creep   up to 0.1 mm
 5. With each last fold on the left, put each signature behind the one before.
 6. Trim 3 mm off the head and 3 off the foot, and cut the face 148 from the spine.
 
-Each plate is shown as it prints, with the gripped edge at the bottom. x and y are in mm, from the
-bottom left of the sheet to the bottom left of the rotated page. Rotation is in degrees clockwise.
-Creep is already included in x and y. Clip that much off the page's spine side.
+Each plate is shown as it prints, with the gripped edge at the bottom. An arrow points to a
+page's head, and rotation is in degrees clockwise. x and y are in mm, from the bottom left of
+the sheet to the bottom left of the rotated page. They include the page's creep: clip that
+much off its spine side.
 
 Signature 1, front plate
+
+  5 ↓    4 ↓
+  8 ↑    1 ↑
 
 page        x        y  rotation  depth  creep
    1  160.000   13.000         0      0  0.000
@@ -24,6 +28,9 @@ page        x        y  rotation  depth  creep
    8   12.000   13.000         0      0  0.000  blank
 
 Signature 1, back plate
+
+  3 ↓    6 ↓
+  2 ↑    7 ↑
 
 page        x        y  rotation  depth  creep
    2   12.000   13.000         0      0  0.000

@@ -12,11 +12,15 @@ Creep   up to 0.3 mm
 6. With each last fold on the left, put each signature inside the one before.
 7. Trim 3 mm off the head and 3 off the foot, and cut the face 148 from the spine.
 
-Each plate is shown as it prints, with the gripped edge at the bottom. x and y are in mm, from the
-bottom left of the sheet to the bottom left of the rotated page. Rotation is in degrees clockwise.
-Creep is already included in x and y. Clip that much off the page's spine side.
+Each plate is shown as it prints, with the gripped edge at the bottom. An arrow points to a
+page's head, and rotation is in degrees clockwise. x and y are in mm, from the bottom left of
+the sheet to the bottom left of the rotated page. They include the page's creep: clip that
+much off its spine side.
 
 Signature 1, common plate
+
+  13 ↓    4 ↓    3 ↓    14 ↓
+  16 ↑    1 ↑    2 ↑    15 ↑
 
 page        x        y  rotation  depth  creep
    1  169.000   13.000         0      0  0.000
@@ -29,6 +33,9 @@ page        x        y  rotation  depth  creep
   16   21.000   13.000         0      0  0.000  blank
 
 Signature 2, common plate
+
+   9 ↓    8 ↓    7 ↓    10 ↓
+  12 ↑    5 ↑    6 ↑    11 ↑
 
 page        x        y  rotation  depth  creep
    5  168.800   13.000         0      2  0.200

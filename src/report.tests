@@ -1,0 +1,17 @@
+import cli
+import ./options { Options }
+
+fn front_diagram(folds: Str, thickness: Str) -> List<Text> {
+  line = "--sheet 2000x2000 --page 148x210 --pages 16 --folds {folds} --thickness {thickness}"
+  plan = Plan(cli.parse<Options>("impose", line.words().list()).job())
+  front = plan.placements(0).filter(each => each.plate == :front)
+  diagram(front).lines().map(row => row.words().list().join(" "))
+}
+
+test "the diagram shows the pages as they lie on the plate" {
+  expect front_diagram("left,top,left", "0.1") == ["5 ↓ 12 ↓ 9 ↓ 8 ↓", "4 ↑ 13 ↑ 16 ↑ 1 ↑"]
+}
+
+test "pages on their sides stay in their rows, however far they creep" {
+  expect front_diagram("left,top", each("0", "0.1", "10")) == ["5 ← 8 →", "4 ← 1 →"]
+}
