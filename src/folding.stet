@@ -3,6 +3,7 @@
 // A fold is named by an edge: the half at that edge goes behind the other half, which leaves the
 // crease at that edge. Everything is seen from the front, looking through the paper where needed.
 import ./geometry { Edge, Extent, Flip, Rect }
+import ./paper { Paper }
 
 // More than any paper can take. It keeps a signature small enough to hold in memory.
 pub const max_folds = 16
@@ -15,9 +16,9 @@ pub type Side = front | back
 // A page on one side of some paper.
 pub data Face { box: Rect, head: Edge, side: Side }
 
-pub fn Face.flipped(self, flip: Flip, paper: Extent) -> Face {
+pub fn Face.flipped(self, flip: Flip, extent: Extent) -> Face {
   Face {
-    box: @box.flipped(flip, paper),
+    box: @box.flipped(flip, extent),
     head: @head.flipped(flip),
     side: if @side == :front { :back } else { :front },
   }
@@ -26,17 +27,62 @@ pub fn Face.flipped(self, flip: Flip, paper: Extent) -> Face {
 // Folded paper, with the one page that's being followed. Layer 0 is in front.
 pub data Packet { extent: Extent, layers: Int, layer: Int, face: Face }
 
+// Where one dot of the page's artwork is. From the front, a page on the back is seen mirrored.
+pub spec fn Packet.dot(self, across: Int, up: Int) -> Paper {
+  page_width = if @face.head is :top | :bottom { @face.box.width } else { @face.box.height }
+  is_on_front = @face.side == :front
+  seen_across = if is_on_front { across } else { page_width - 1 - across }
+  (x, y) = paper.artwork_dot(@face.box, @face.head, seen_across, up)
+  Paper {
+    width: @extent.width,
+    height: @extent.height,
+    layers: @layers,
+    x,
+    y,
+    layer: @layer,
+    is_on_front,
+  }
+}
+
 pub fn leaf_count(folds: Folds) -> Int { 1 << folds.size }
+
+// How many panels lie side by side when folds of this kind have been undone.
+pub spec fn panels(folds: [Edge], flip: Flip) -> Int {
+  claim result >= 1
+
+  if folds.size == 0 { return 1 }
+  if folds[0].flip() == flip { 2 * panels(folds[1..], flip) } else { panels(folds[1..], flip) }
+}
+
+pub spec fn folds_down_to(flat: Extent, folds: [Edge], closed: Extent) -> Bool {
+  flat.width == closed.width * panels(folds, :sideways)
+    and flat.height == closed.height * panels(folds, :end_over_end)
+}
 
 // The size of the paper that folds down to `closed`.
 pub fn flat_extent(closed: Extent, folds: [Edge]) -> Extent {
+  claim folds_down_to(result, folds, closed)
+
   var extent = closed
-  for fold in reverse folds { extent = extent.doubled(fold.flip()) }
+  for at, fold in reverse folds {
+    invariant folds_down_to(extent, folds[at..], closed)
+
+    extent = extent.doubled(fold.flip())
+  }
+
   extent
 }
 
 // Undoes the latest fold. The front layers stay, and the back ones swing out past the crease.
 fn Packet.opened(self, fold: Edge) -> Packet {
+  proved require @layers % 2 == 0
+  claim result.layers * 2 == @layers
+  claim every across: Int, up: Int {
+    if @dot(across, up).has_dot() {
+      result.dot(across, up).has_dot() and result.dot(across, up).folded(fold) == @dot(across, up)
+    }
+  }
+
   extent = @extent.doubled(fold.flip())
   layers = @layers / 2
   box = match fold {
@@ -50,9 +96,31 @@ fn Packet.opened(self, fold: Edge) -> Packet {
   Packet { extent, layers, layer: @layers - 1 - @layer, face: face.flipped(fold.flip(), extent) }
 }
 
-// Where the page is once every fold has been undone.
-pub fn unfold(closed: Packet, folds: Folds) -> Face {
+// Folding `flat` puts each dot of its page where it is in `closed`. That leaves out only the dots
+// that hang over the edge of `closed`.
+pub spec fn folds_into(flat: Packet, folds: [Edge], closed: Packet) -> Bool {
+  every across: Int, up: Int {
+    if closed.dot(across, up).has_dot() {
+      flat.dot(across, up).has_dot()
+        and paper.after_folds(flat.dot(across, up), folds) == closed.dot(across, up)
+    }
+  }
+}
+
+// The flat paper, once every fold has been undone.
+pub fn unfold(closed: Packet, folds: Folds) -> Packet {
+  proved require closed.layers == 1 << folds.size
+  claim result.layers == 1 and folds_down_to(result.extent, folds, closed.extent)
+  claim folds_into(result, folds, closed)
+
   var packet = closed
-  for fold in reverse folds { packet = packet.opened(fold) }
-  packet.face
+  for at, fold in reverse folds {
+    invariant packet.layers == 1 << at
+    invariant folds_down_to(packet.extent, folds[at..], closed.extent)
+    invariant folds_into(packet, folds[at..], closed)
+
+    packet = packet.opened(fold)
+  }
+
+  packet
 }

@@ -13,7 +13,7 @@ fn drawing(folds: Folds, side: Side) -> List<Text> {
       side: if index % 2 == 0 { :front } else { :back },
     }
 
-    face = unfold(Packet { extent: closed, layers, layer: index / 2, face: upright }, folds)
+    face = unfold(Packet { extent: closed, layers, layer: index / 2, face: upright }, folds).face
     if face.side != side { continue }
     seen = if side == :front { face } else { face.flipped(:sideways, flat) }
     mark = if seen.head == :bottom { "v" } else { "" }

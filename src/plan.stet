@@ -24,6 +24,7 @@ pub data TooMuchCreep { creep: Int, shortfall: Int }
 
 // `form` is where each signature lies on its sheet, as seen from its front.
 pub type Plan { pub readonly job: Job, pub readonly book: Book, pub readonly form: Rect }
+  claim @book.leaves_per_signature == 1 << @job.folds.size
 
 // `box` is the whole page, which has been moved toward the spine by `creep`.
 pub data Placement { page: Int, plate: Plate, box: Rect, head: Edge, depth: Int, creep: Int }
@@ -68,7 +69,7 @@ pub fn Plan.place(self, signature: Int, layer: Int, side: Side) -> Placement {
     face: Face { box: upright.rotated(head, @job.leaf()), head, side },
   }
 
-  printed = @job.press.impression(@form, folding.unfold(folded, @job.folds))
+  printed = @job.press.impression(@form, folding.unfold(folded, @job.folds).face)
   page = 2 * @book.leaf_at(signature, layer) + if side == :front { 1 } else { 2 }
   Placement { page, plate: printed.plate, box: printed.box, head: printed.head, depth, creep }
 }
