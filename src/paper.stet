@@ -1,6 +1,6 @@
 // For proofs only: what happens to one dot of ink as its paper is turned, cut and folded. It works
 // forward, as the shop does, and calls nothing of the planner's, which works backward.
-import ./geometry { Edge, Flip, Rect }
+import ./geometry { Edge, Extent, Flip, Rect }
 
 // A stack of paper as it's held, with a dot on one square micron of it. Layer 0 is in front.
 pub spec data Paper {
@@ -50,4 +50,47 @@ pub spec fn Paper.folded(self, edge: Edge) -> Paper {
 
 pub spec fn after_folds(paper: Paper, folds: [Edge]) -> Paper {
   if folds.size == 0 { paper } else { after_folds(paper.folded(folds[0]), folds[1..]) }
+}
+
+// A sheet as it comes off the press, with the dot that's just been printed at x and y.
+pub spec fn printed(sheet: Extent, x: Int, y: Int) -> Paper {
+  Paper { width: sheet.width, height: sheet.height, layers: 1, x, y, layer: 0, is_on_front: true }
+}
+
+// Turns a flat sheet over.
+pub spec fn Paper.turned(self, flip: Flip) -> Paper {
+  match flip {
+    :sideways => Paper { ..self, x: @width - 1 - @x, is_on_front: not @is_on_front }
+    :end_over_end => Paper { ..self, y: @height - 1 - @y, is_on_front: not @is_on_front }
+  }
+}
+
+pub spec fn Paper.cut_to(self, area: Rect) -> Paper {
+  Paper { ..self, width: area.width, height: area.height, x: @x - area.x, y: @y - area.y }
+}
+
+// Rotates the paper to bring `edge` to the left.
+pub spec fn Paper.with_on_left(self, edge: Edge) -> Paper {
+  match edge {
+    :left => self
+    :top => Paper { ..self, width: @height, height: @width, x: @height - 1 - @y, y: @x }
+    :right => Paper { ..self, x: @width - 1 - @x, y: @height - 1 - @y }
+    :bottom => Paper { ..self, width: @height, height: @width, x: @y, y: @width - 1 - @x }
+  }
+}
+
+// The dots are at the same point of the same layer, on opposite sides.
+pub spec fn Paper.is_behind(self, other: Paper) -> Bool {
+  self == Paper { ..other, is_on_front: not other.is_on_front }
+}
+
+// Only dots that began behind each other end up so.
+pub proof fn folds_keep_dots_apart(a: Paper, b: Paper, folds: [Edge]) {
+  require a.width == b.width, a.height == b.height, a.layers == b.layers
+  require 0 <= a.layer < a.layers, 0 <= b.layer < b.layers
+  claim if after_folds(a, folds).is_behind(after_folds(b, folds)) { a.is_behind(b) }
+
+  if folds.size > 0 {
+    folds_keep_dots_apart(a.folded(folds[0]), b.folded(folds[0]), folds[1..])
+  }
 }

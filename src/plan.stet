@@ -1,7 +1,10 @@
 // Plans a job: checks that it fits, and places each page on a plate.
+part promises
+
 import ./binding { Binding, Book, PageCount }
 import ./folding { Face, Folds, Packet, Side }
 import ./geometry { Edge, Extent, Length, Rect }
+import ./paper { Paper }
 import ./press { Plate, Press }
 
 // The paper that's cut off each edge of a leaf after binding. The face is opposite the spine.
@@ -24,7 +27,13 @@ pub data TooMuchCreep { creep: Int, shortfall: Int }
 
 // `form` is where each signature lies on its sheet, as seen from its front.
 pub type Plan { pub readonly job: Job, pub readonly book: Book, pub readonly form: Rect }
-  claim @book.leaves_per_signature == 1 << @job.folds.size
+  claim @book.binding == @job.binding and @book.leaves_per_signature == 1 << @job.folds.size
+  claim folding.folds_down_to(
+    Extent { width: @form.width, height: @form.height },
+    @job.folds,
+    @job.folded_extent(),
+  )
+  claim press.is_workable(@job.press, @form)
 
 // `box` is the whole page, which has been moved toward the spine by `creep`.
 pub data Placement { page: Int, plate: Plate, box: Rect, head: Edge, depth: Int, creep: Int }
@@ -53,25 +62,43 @@ pub fn Plan.new(take job: Job) -> Plan {
   Plan { job, book, form }
 }
 
-// Places the page that's on one side of a layer of a folded signature. Both sides start from the
-// same box, so they stay behind each other whatever creep does to it.
-pub fn Plan.place(self, signature: Int, layer: Int, side: Side) -> Placement {
-  require 0 <= signature < @book.signatures, 0 <= layer < @book.leaves_per_signature
+fn Plan.creep_at(self, signature: Int, layer: Int) -> Int {
+  @book.depth_at(signature, layer) * @job.thickness
+}
 
-  depth = @book.depth_at(signature, layer)
-  creep = depth * @job.thickness
-  upright = Rect { x: -creep, y: @job.trims.foot, width: @job.page.width, height: @job.page.height }
+// Where a page has to be in its folded signature. Both sides of a leaf have the same box, so they
+// stay behind each other whatever creep does to it.
+fn Plan.folded(self, signature: Int, layer: Int, side: Side) -> Packet {
+  upright = Rect {
+    x: -@creep_at(signature, layer),
+    y: @job.trims.foot,
+    width: @job.page.width,
+    height: @job.page.height,
+  }
+
   head = @job.folded_head()
-  folded = Packet {
+  Packet {
     extent: @job.folded_extent(),
     layers: @book.leaves_per_signature,
     layer,
     face: Face { box: upright.rotated(head, @job.leaf()), head, side },
   }
+}
 
-  printed = @job.press.impression(@form, folding.unfold(folded, @job.folds).face)
-  page = 2 * @book.leaf_at(signature, layer) + if side == :front { 1 } else { 2 }
-  Placement { page, plate: printed.plate, box: printed.box, head: printed.head, depth, creep }
+// Places the page that's on one side of a layer of a folded signature.
+pub fn Plan.place(self, signature: Int, layer: Int, side: Side) -> Placement {
+  require 0 <= signature < @book.signatures, 0 <= layer < @book.leaves_per_signature
+
+  flat = folding.unfold(@folded(signature, layer, side), @job.folds)
+  printed = @job.press.impression(@form, flat.face)
+  Placement {
+    page: 2 * @book.leaf_at(signature, layer) + if side == :front { 1 } else { 2 },
+    plate: printed.plate,
+    box: printed.box,
+    head: printed.head,
+    depth: @book.depth_at(signature, layer),
+    creep: @creep_at(signature, layer),
+  }
 }
 
 // All of one signature's pages, in reading order.
