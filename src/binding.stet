@@ -9,11 +9,14 @@ pub type Binding =
   | gathered  // stacked one after another, as in a sewn book
   | nested    // one inside another, as in a stapled booklet
 
-pub data Book { binding: Binding, signatures: Int, leaves_per_signature: Int }
+// The fold at the spine joins a signature's leaves in pairs.
+type LeafCount = Int where 2 <= it <= max_pages and it % 2 == 0
+type SignatureCount = Int where 1 <= it <= max_pages
+
+pub data Book { binding: Binding, signatures: SignatureCount, leaves_per_signature: LeafCount }
 
 // The smallest book of whole signatures that holds `pages`.
-pub fn Book.new(binding: Binding, pages: PageCount, leaves_per_signature: Int) -> Book {
-  require leaves_per_signature >= 1
+pub fn Book.new(binding: Binding, pages: PageCount, leaves_per_signature: LeafCount) -> Book {
   claim result.binding == binding and result.leaves_per_signature == leaves_per_signature
 
   // There's room for every page, and no signature is wholly blank.
@@ -49,3 +52,12 @@ pub fn Book.depth_at(self, signature: Int, layer: Int) -> Int {
 
 // The depth of the innermost leaves.
 pub fn Book.max_depth(self) -> Int { @depth_at(@signatures - 1, @leaves_per_signature / 2) }
+
+pub spec fn Book.has_layer(self, signature: Int, layer: Int) -> Bool {
+  0 <= signature < @signatures and 0 <= layer < @leaves_per_signature
+}
+
+pub proof fn no_leaf_is_deeper(book: Book, signature: Int, layer: Int) {
+  require book.has_layer(signature, layer)
+  claim 0 <= book.depth_at(signature, layer) <= book.max_depth()
+}

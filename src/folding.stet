@@ -24,12 +24,17 @@ pub fn Face.flipped(self, flip: Flip, extent: Extent) -> Face {
   }
 }
 
+// The page's size, whichever way up it is.
+pub spec fn Face.page_size(self) -> (Int, Int) {
+  if @head is :top | :bottom { (@box.width, @box.height) } else { (@box.height, @box.width) }
+}
+
 // Folded paper, with the one page that's being followed. Layer 0 is in front.
 pub data Packet { extent: Extent, layers: Int, layer: Int, face: Face }
 
 // Where one dot of the page's artwork is. From the front, a page on the back is seen mirrored.
 pub spec fn Packet.dot(self, across: Int, up: Int) -> Paper {
-  page_width = if @face.head is :top | :bottom { @face.box.width } else { @face.box.height }
+  (page_width, _) = @face.page_size()
   is_on_front = @face.side == :front
   seen_across = if is_on_front { across } else { page_width - 1 - across }
   (x, y) = paper.artwork_dot(@face.box, @face.head, seen_across, up)
@@ -76,7 +81,7 @@ pub fn flat_extent(closed: Extent, folds: [Edge]) -> Extent {
 // Undoes the latest fold. The front layers stay, and the back ones swing out past the crease.
 fn Packet.opened(self, fold: Edge) -> Packet {
   proved require @layers % 2 == 0
-  claim result.layers * 2 == @layers
+  claim result.layers * 2 == @layers and result.face.page_size() == @face.page_size()
   claim every across: Int, up: Int {
     if @dot(across, up).has_dot() {
       result.dot(across, up).has_dot() and result.dot(across, up).folded(fold) == @dot(across, up)
@@ -111,11 +116,11 @@ pub spec fn folds_into(flat: Packet, folds: [Edge], closed: Packet) -> Bool {
 pub fn unfold(closed: Packet, folds: Folds) -> Packet {
   proved require closed.layers == 1 << folds.size
   claim result.layers == 1 and folds_down_to(result.extent, folds, closed.extent)
-  claim folds_into(result, folds, closed)
+  claim folds_into(result, folds, closed) and result.face.page_size() == closed.face.page_size()
 
   var packet = closed
   for at, fold in reverse folds {
-    invariant packet.layers == 1 << at
+    invariant packet.layers == 1 << at and packet.face.page_size() == closed.face.page_size()
     invariant folds_down_to(packet.extent, folds[at..], closed.extent)
     invariant folds_into(packet, folds[at..], closed)
 

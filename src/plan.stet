@@ -34,6 +34,7 @@ pub type Plan { pub readonly job: Job, pub readonly book: Book, pub readonly for
     @job.folded_extent(),
   )
   claim press.is_workable(@job.press, @form)
+  claim @book.max_depth() * @job.thickness <= @job.inner_margin
 
 // `box` is the whole page, which has been moved toward the spine by `creep`.
 pub data Placement { page: Int, plate: Plate, box: Rect, head: Edge, depth: Int, creep: Int }
@@ -89,6 +90,10 @@ fn Plan.folded(self, signature: Int, layer: Int, side: Side) -> Packet {
 pub fn Plan.place(self, signature: Int, layer: Int, side: Side) -> Placement {
   require 0 <= signature < @book.signatures, 0 <= layer < @book.leaves_per_signature
 
+  // Creep never costs a page more than its inner margin.
+  claim 0 <= result.creep <= @job.inner_margin
+
+  proof binding.no_leaf_is_deeper(@book, signature, layer)
   flat = folding.unfold(@folded(signature, layer, side), @job.folds)
   printed = @job.press.impression(@form, flat.face)
   Placement {

@@ -4,12 +4,11 @@ part of plan
 // What the reader of the finished book sees: a dot, counted from the bottom left of its page.
 spec data Sight { page: Int, across: Int, up: Int }
 
+// A dot on one of a signature's pages.
+pub data PageDot { layer: Int, side: Side, across: Int, up: Int }
+
 // The two passes through the press, or the two copies on a sheet.
 type Turn = first | second
-
-spec fn Plan.has_layer(self, signature: Int, layer: Int) -> Bool {
-  0 <= signature < @book.signatures and 0 <= layer < @book.leaves_per_signature
-}
 
 // Whether this dot of the artwork is on the page, and clear of the strip that creep hides.
 spec fn Plan.shows(self, placed: Placement, across: Int, up: Int) -> Bool {
@@ -83,7 +82,7 @@ pub proof fn reads_in_order_and_upright(
   across: Int,
   up: Int,
 ) {
-  require plan.has_layer(signature, layer)
+  require plan.book.has_layer(signature, layer)
 
   spec placed = plan.place(signature, layer, side)
 
@@ -105,9 +104,102 @@ pub proof fn reads_in_order_and_upright(
   prove plan.turned_over(plan.turned_over(inked)) == inked
 }
 
+// Rule 2: once the sheet has been turned over, each dot of a leaf's back page is behind the dot at
+// the same distance from the spine on its front page.
+pub proof fn backs_its_reverse(
+  plan: Plan,
+  signature: Int,
+  layer: Int,
+  recto: Placement,
+  verso: Placement,
+  across: Int,
+  up: Int,
+) {
+  require plan.book.has_layer(signature, layer)
+
+  require recto == plan.place(signature, layer, :front),
+    verso == plan.place(signature, layer, :back)
+
+  require plan.shows(recto, across, up)
+
+  spec mirrored = plan.job.page.width - 1 - across
+  claim recto.page % 2 == 1 and verso.page == recto.page + 1
+  claim plan.job.press.method != :sheetwise or recto.plate != verso.plate
+  claim plan.turned_over(plan.inked(verso, mirrored, up)).is_behind(plan.inked(recto, across, up))
+
+  prove recto.page % 2 == 1 and verso.page == recto.page + 1 and verso.creep == recto.creep
+  prove plan.shows(verso, mirrored, up)
+  dot_is_followed(plan, signature, layer, :front, across, up)
+  dot_is_followed(plan, signature, layer, :back, mirrored, up)
+  paper.folds_keep_dots_apart(
+    folding.unfold(plan.folded(signature, layer, :back), plan.job.folds).dot(mirrored, up),
+    folding.unfold(plan.folded(signature, layer, :front), plan.job.folds).dot(across, up),
+    plan.job.folds,
+  )
+}
+
+// Rule 5: a page keeps its size, and clipping takes only the strip that creep hides.
+pub proof fn is_clipped_only_by_creep(
+  plan: Plan,
+  signature: Int,
+  layer: Int,
+  side: Side,
+  across: Int,
+  up: Int,
+) {
+  require plan.book.has_layer(signature, layer)
+
+  spec placed = plan.place(signature, layer, side)
+  spec dot = plan.inked(placed, across, up)
+  claim Extent { width: placed.box.width, height: placed.box.height }
+    == plan.job.page.rotated(placed.head)
+  claim dot.cut_to(placed.clip()).has_dot() == plan.shows(placed, across, up)
+}
+
+// Rule 5: two pages never print on the same spot of a plate.
+pub proof fn never_prints_over_another(plan: Plan, signature: Int, a: PageDot, b: PageDot) {
+  require plan.book.has_layer(signature, a.layer), plan.book.has_layer(signature, b.layer)
+
+  spec first = plan.place(signature, a.layer, a.side)
+  spec second = plan.place(signature, b.layer, b.side)
+
+  require plan.shows(first, a.across, a.up), plan.shows(second, b.across, b.up)
+
+  claim if first.plate == second.plate and first.page != second.page {
+    plan.inked(first, a.across, a.up) != plan.inked(second, b.across, b.up)
+  }
+
+  reads_in_order_and_upright(plan, signature, a.layer, a.side, a.across, a.up)
+  reads_in_order_and_upright(plan, signature, b.layer, b.side, b.across, b.up)
+}
+
+// Rule 6: every dot that's printed is on the sheet, and clear of its margins and the gripper. A
+// plate's bottom edge is the gripped one on either pass.
+pub proof fn stays_out_of_margins(
+  plan: Plan,
+  signature: Int,
+  layer: Int,
+  side: Side,
+  across: Int,
+  up: Int,
+) {
+  require plan.book.has_layer(signature, layer)
+
+  spec placed = plan.place(signature, layer, side)
+
+  require plan.shows(placed, across, up)
+
+  spec dot = plan.inked(placed, across, up)
+  spec margin = plan.job.press.margin
+  claim margin <= dot.x < dot.width - margin and margin <= dot.y < dot.height - margin
+  claim dot.y >= plan.job.press.gripper
+
+  dot_is_followed(plan, signature, layer, side, across, up)
+}
+
 // The stages between a dot on the plate and the reader.
 proof fn dot_is_followed(plan: Plan, signature: Int, layer: Int, side: Side, across: Int, up: Int) {
-  require plan.has_layer(signature, layer)
+  require plan.book.has_layer(signature, layer)
 
   spec placed = plan.place(signature, layer, side)
 
