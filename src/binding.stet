@@ -61,3 +61,19 @@ pub proof fn no_leaf_is_deeper(book: Book, signature: Int, layer: Int) {
   require book.has_layer(signature, layer)
   claim 0 <= book.depth_at(signature, layer) <= book.max_depth()
 }
+
+// Each layer is a leaf of the book, and no two are the same leaf. There are as many layers as
+// leaves, so none is missing.
+pub proof fn each_leaf_is_there_once(
+  book: Book,
+  signature: Int,
+  layer: Int,
+  other_signature: Int,
+  other_layer: Int,
+) {
+  require book.has_layer(signature, layer), book.has_layer(other_signature, other_layer)
+  claim 0 <= book.leaf_at(signature, layer) < book.signatures * book.leaves_per_signature
+  claim if book.leaf_at(signature, layer) == book.leaf_at(other_signature, other_layer) {
+    signature == other_signature and layer == other_layer
+  }
+}

@@ -5,7 +5,7 @@ import ./binding { Binding, Book, PageCount }
 import ./folding { Face, Folds, Packet, Side }
 import ./geometry { Edge, Extent, Length, Rect }
 import ./paper { Paper }
-import ./press { Plate, Press }
+import ./press { Plate, Press, Shortfall }
 
 // The paper that's cut off each edge of a leaf after binding. The face is opposite the spine.
 pub data Trims { head: Length, foot: Length, face: Length }
@@ -34,6 +34,7 @@ pub type Plan { pub readonly job: Job, pub readonly book: Book, pub readonly for
     @job.folded_extent(),
   )
   claim press.is_workable(@job.press, @form)
+  claim @job.pages <= @book.page_count() < @job.pages + 2 * @book.leaves_per_signature
   claim @book.max_depth() * @job.thickness <= @job.inner_margin
 
 // `box` is the whole page, which has been moved toward the spine by `creep`.
@@ -53,6 +54,22 @@ fn Job.folded_extent(self) -> Extent { @leaf().rotated(@folded_head()) }
 pub fn Job.form_extent(self) -> Extent { folding.flat_extent(@folded_extent(), @folds) }
 
 pub fn Plan.new(take job: Job) -> Plan {
+  spec given = old job
+  spec needs = given.press.needed_sheet(given.form_extent())
+  spec sheet = given.press.sheet
+  spec deepest = Book(given.binding, given.pages, folding.leaf_count(given.folds)).max_depth()
+  spec excess_creep = deepest * given.thickness - given.inner_margin
+  claim if succeeds { result.job == given }
+
+  // Rule 7: these are the only reasons to refuse a job, and each comes with its exact shortfall.
+  claim fails == (sheet.width < needs.width or sheet.height < needs.height or excess_creep > 0)
+  claim if fails Shortfall(short) {
+    short.width == max(needs.width - sheet.width, 0)
+      and short.height == max(needs.height - sheet.height, 0)
+  }
+
+  claim if fails TooMuchCreep(refusal) { refusal.shortfall == excess_creep }
+
   form = job.press.lay(job.form_extent())
   book = Book(job.binding, job.pages, folding.leaf_count(job.folds))
   creep = book.max_depth() * job.thickness
@@ -108,6 +125,11 @@ pub fn Plan.place(self, signature: Int, layer: Int, side: Side) -> Placement {
 
 // All of one signature's pages, in reading order.
 pub fn Plan.placements(self, signature: Int) -> List<Placement> {
+  claim result.size == 2 * @book.leaves_per_signature
+  claim every index, placed in result {
+    placed == @place(signature, index / 2, if index % 2 == 0 { :front } else { :back })
+  }
+
   List.filled_by(
     2 * @book.leaves_per_signature,
     index => @place(signature, index / 2, if index % 2 == 0 { :front } else { :back }),

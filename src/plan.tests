@@ -1,5 +1,5 @@
 import ./dummy { Printed }
-import ./press { Method, Shortfall }
+import ./press { Method }
 
 // An 8-page signature, with a different size for everything. Its form is 2,060 x 3,060.
 fn quarto() -> Job {
