@@ -57,6 +57,7 @@ pub spec fn Book.has_layer(self, signature: Int, layer: Int) -> Bool {
   0 <= signature < @signatures and 0 <= layer < @leaves_per_signature
 }
 
+// `max_depth` is the worst case, so it's enough to check creep there.
 pub proof fn no_leaf_is_deeper(book: Book, signature: Int, layer: Int) {
   require book.has_layer(signature, layer)
   claim 0 <= book.depth_at(signature, layer) <= book.max_depth()

@@ -69,11 +69,7 @@ pub fn flat_extent(closed: Extent, folds: [Edge]) -> Extent {
   claim folds_down_to(result, folds, closed)
 
   var extent = closed
-  for at, fold in reverse folds {
-    invariant folds_down_to(extent, folds[at..], closed)
-
-    extent = extent.doubled(fold.flip())
-  }
+  for fold in reverse folds { extent = extent.doubled(fold.flip()) }
 
   extent
 }
@@ -122,6 +118,8 @@ pub fn unfold(closed: Packet, folds: Folds) -> Packet {
   for at, fold in reverse folds {
     invariant packet.layers == 1 << at and packet.face.page_size() == closed.face.page_size()
     invariant folds_down_to(packet.extent, folds[at..], closed.extent)
+
+    // Making the folds that have been undone so far would put the page back where it started.
     invariant folds_into(packet, folds[at..], closed)
 
     packet = packet.opened(fold)

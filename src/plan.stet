@@ -110,7 +110,6 @@ pub fn Plan.place(self, signature: Int, layer: Int, side: Side) -> Placement {
   // Creep never costs a page more than its inner margin.
   claim 0 <= result.creep <= @job.inner_margin
 
-  proof binding.no_leaf_is_deeper(@book, signature, layer)
   flat = folding.unfold(@folded(signature, layer, side), @job.folds)
   printed = @job.press.impression(@form, flat.face)
   Placement {

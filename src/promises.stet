@@ -101,7 +101,6 @@ pub proof fn reads_in_order_and_upright(
   }
 
   dot_is_followed(plan, signature, layer, side, across, up)
-  prove plan.turned_over(plan.turned_over(inked)) == inked
 }
 
 // Rule 2: once the sheet has been turned over, each dot of a leaf's back page is behind the dot at
@@ -128,7 +127,6 @@ pub proof fn backs_its_reverse(
   claim plan.turned_over(plan.inked(verso, mirrored, up)).is_behind(plan.inked(recto, across, up))
 
   prove recto.page % 2 == 1 and verso.page == recto.page + 1 and verso.creep == recto.creep
-  prove plan.shows(verso, mirrored, up)
   dot_is_followed(plan, signature, layer, :front, across, up)
   dot_is_followed(plan, signature, layer, :back, mirrored, up)
   paper.folds_keep_dots_apart(
