@@ -21,3 +21,17 @@
    trimmed, and no page prints over another.
 6. Nothing is printed off the sheet, in its margins or where the press grips it.
 7. A job is refused only if it doesn't fit, and then I'm told exactly how much is missing.
+
+## Other rules
+- Books read from left to right, with the spine to the left of page 1.
+- The layout is centered from side to side, and starts at the gripped margin. For work-and-tumble
+  it's centered both ways, so that the two copies meet.
+- A gripped edge keeps the larger of `--gripper` and `--margin` clear, and not their sum.
+- Sheetwise work is turned sideways between its plates, and keeps its gripped edge.
+- Trims have to fit inside the margins too, and so do blank pages.
+- A sheet carries one signature, even if more would fit, and the layout is never rotated to fit.
+- Every signature of a job has the same folds.
+- Creep starts again in each gathered signature, and runs through the whole of a nested book.
+- If a job both doesn't fit and creeps too far, the refusal is about the fit.
+- `--inner-margin` has to be less than the page's width, so a page of 10 mm or less needs it set.
+- A length may be up to 1,000,000 mm, a book up to 1,000,000,000 pages, and a signature up to 16 folds.
