@@ -1,11 +1,62 @@
 // A folding dummy: paper as a grid of square microns, which is printed, turned, cut, folded, bound
-// and trimmed as it would be in the shop. It calls nothing of the planner's.
-import ./geometry { Edge, Rect }
+// and trimmed as it would be in the shop. It calls nothing of the planner's. It does only what the
+// steps say, and looks at the job just for its materials and to judge the result.
+import ./binding { Binding }
+import ./geometry { Edge, Flip, Rect }
 import ./plan { Job }
-import ./press { Method, Plate }
+import ./press { Plate }
 
 // What a plan says of one page.
-pub data Printed { page: Int, plate: Plate, box: Rect, clip: Rect, degrees: Int }
+pub data Printed { page: Int, plate: Plate, box: Rect, clip: Rect, degrees: Int, is_blank: Bool }
+
+// The two passes through the press, and how the sheet is turned over between them.
+pub data Printing { first: Plate, turn: Flip, keeps_gripped_edge: Bool, second: Plate }
+
+// `face` is measured from the spine.
+pub data Trimming { head: Int, foot: Int, face: Int }
+
+// What a plan tells the shop to do. `second_copy` is how to turn the sheet to cut another form.
+pub data Steps {
+  printing: Printing,
+  form: Rect,
+  second_copy: Flip?,
+  folds: List<Edge>,
+  binding: Binding,
+  trimming: Trimming,
+}
+
+// The steps that a job calls for, going by SPEC.md.
+pub fn steps_for(job: Job, form: Rect) -> Steps {
+  printing = match job.press.method {
+    :sheetwise => Printing {
+      first: :front,
+      turn: :sideways,
+      keeps_gripped_edge: true,
+      second: :back,
+    }
+    :work_and_turn => Printing {
+      first: :common,
+      turn: :sideways,
+      keeps_gripped_edge: true,
+      second: :common,
+    }
+    :work_and_tumble => Printing {
+      first: :common,
+      turn: :end_over_end,
+      keeps_gripped_edge: false,
+      second: :common,
+    }
+  }
+
+  Steps {
+    printing,
+    form,
+    second_copy: if job.press.method == :sheetwise { none } else { printing.turn },
+    folds: job.folds,
+    binding: job.binding,
+    trimming: Trimming { head: job.trims.head, foot: job.trims.foot, face: job.page.width },
+  }
+}
 
 // One dot of a page's artwork, counted from its bottom left.
 data Ink { page: Int, across: Int, up: Int }
@@ -30,8 +81,8 @@ fn tumbled(paper: Paper) -> Paper {
   paper.reversed().map(row => row.map(spot => Spot { front: spot.back, back: spot.front }))
 }
 
-fn turned_for(method: Method, paper: Paper) -> Paper {
-  if method == :work_and_tumble { tumbled(paper) } else { turned(paper) }
+fn turned_over(paper: Paper, flip: Flip) -> Paper {
+  if flip == :end_over_end { tumbled(paper) } else { turned(paper) }
 }
 
 fn rotated_clockwise(take paper: Paper, degrees: Int) -> Paper {
@@ -40,10 +91,12 @@ fn rotated_clockwise(take paper: Paper, degrees: Int) -> Paper {
   rotated_clockwise(paper_of(paper.size, width, (x, y) => paper[x][width - 1 - y]), degrees - 90)
 }
 
-// One pass through the press, which prints on the front and grips the bottom.
+// One pass through the press, which prints on the front and grips the bottom. A blank page is inked
+// too, to show where it ends up.
 fn print_pass(edit sheet: Paper, job: Job, plate: Plate, pages: [Printed]) {
   margin = job.press.margin
   for printed in pages.filter(each => each.plate == plate) {
+    expect printed.is_blank == (printed.page > job.pages)
     upright = paper_of(job.page.width, job.page.height, (across, up) => Spot {
       front: Ink { page: printed.page, across, up },
     })
@@ -62,13 +115,16 @@ fn print_pass(edit sheet: Paper, job: Job, plate: Plate, pages: [Printed]) {
   }
 }
 
-fn printed_sheet(job: Job, pages: [Printed]) -> Paper {
-  is_sheetwise = job.press.method == :sheetwise
+// The sheet after both passes, with its first side up again.
+fn printed_sheet(job: Job, printing: Printing, pages: [Printed]) -> Paper {
   var sheet = paper_of(job.press.sheet.width, job.press.sheet.height, (_, _) => Spot {})
-  print_pass(edit sheet, job, if is_sheetwise { :front } else { :common }, pages)
-  sheet = turned_for(job.press.method, sheet)
-  print_pass(edit sheet, job, if is_sheetwise { :back } else { :common }, pages)
-  turned_for(job.press.method, sheet)
+  print_pass(edit sheet, job, printing.first, pages)
+  sheet = turned_over(sheet, printing.turn)
+
+  // Only a sideways turn leaves the same edge at the bottom.
+  expect printing.keeps_gripped_edge == (printing.turn == :sideways)
+  print_pass(edit sheet, job, printing.second, pages)
+  turned_over(sheet, printing.turn)
 }
 
 // Folds the half at `edge` behind the other half. The layers run from front to back.
@@ -99,16 +155,16 @@ table degrees_to_bring_left(edge: Edge) -> Int {
 }
 
 // A signature's leaves, with the spine on the left.
-fn signature_from(job: Job, take form: Paper) -> List<Paper> {
+fn signature_from(folds: [Edge], take form: Paper) -> List<Paper> {
   var layers: List<Paper> = [form]
-  for edge in job.folds { layers = folded(layers, edge) }
-  degrees = degrees_to_bring_left(job.folds[job.folds.size - 1])
+  for edge in folds { layers = folded(layers, edge) }
+  degrees = degrees_to_bring_left(folds[folds.size - 1])
   layers.map(layer => rotated_clockwise(layer, degrees))
 }
 
 // The leaves that share each spine fold.
-fn sections_of(job: Job, signatures: [List<Paper>]) -> List<List<Paper>> {
-  if job.binding == :gathered { return signatures }
+fn sections_of(bound: Binding, signatures: [List<Paper>]) -> List<List<Paper>> {
+  if bound == :gathered { return signatures }
   var leaves = List<Paper>()
   for signature in signatures {
     middle = leaves.size / 2
@@ -119,45 +175,58 @@ fn sections_of(job: Job, signatures: [List<Paper>]) -> List<List<Paper>> {
 }
 
 // What the knife leaves of a leaf that sits `pushed_out` from the back of the book.
-fn trimmed(job: Job, leaf: Paper, pushed_out: Int) -> Paper {
-  paper_of(job.page.width, job.page.height, (x, y) => {
-    if x < pushed_out { Spot {} } else { leaf[job.trims.foot + y][x - pushed_out] }
+fn trimmed(trimming: Trimming, leaf: Paper, pushed_out: Int) -> Paper {
+  paper_of(trimming.face, leaf.size - trimming.head - trimming.foot, (x, y) => {
+    if x < pushed_out { Spot {} } else { leaf[trimming.foot + y][x - pushed_out] }
   })
 }
 
-// Makes each copy of the book from the plan for its signatures, and reads every dot of it.
-pub fn expect_good_books(job: Job, form: Rect, signatures: [List<Printed>]) {
-  var sheets = signatures.map(pages => printed_sheet(job, pages))
-  for _ in 0..if job.press.method == :sheetwise { 1 } else { 2 } {
-    sections = sections_of(job, sheets.map(sheet => signature_from(job, cut(sheet, form))))
-    var page = 1
-    for section in sections {
-      for at, leaf in section {
-        pushed_out = min(at, section.size - 1 - at) * job.thickness
-        expect pushed_out <= job.inner_margin
-        expect trimmed(job, leaf, pushed_out)
-          == paper_of(job.page.width, job.page.height, (x, up) => {
-            if x < pushed_out { return Spot {} }
-            Spot {
-              front: Ink { page, across: x, up },
-              back: Ink { page: page + 1, across: job.page.width - 1 - x, up },
-            }
-          })
+// Makes one copy of the book from its forms, and reads every dot of it.
+fn expect_good_book(job: Job, steps: Steps, forms: [Paper]) {
+  signatures = forms.map(form => signature_from(steps.folds, form))
+  var page = 1
+  for section in sections_of(steps.binding, signatures) {
+    for at, leaf in section {
+      pushed_out = min(at, section.size - 1 - at) * job.thickness
+      expect pushed_out <= job.inner_margin
+      expect leaf[0].size == job.page.width + job.trims.face
+      expect trimmed(steps.trimming, leaf, pushed_out)
+        == paper_of(job.page.width, job.page.height, (x, up) => {
+          if x < pushed_out { return Spot {} }
+          Spot {
+            front: Ink { page, across: x, up },
+            back: Ink { page: page + 1, across: job.page.width - 1 - x, up },
+          }
+        })
 
-        page += 2
-      }
+      page += 2
     }
+  }
 
-    expect job.pages < page
+  // No page is missing, and no signature is wholly blank.
+  expect job.pages < page <= job.pages + 2 * signatures[0].size
+}
 
-    // The first copy has been taken away, and the second is found by turning what's left over.
-    for edit sheet in sheets {
-      for y in form.y..form.y + form.height {
-        for x in form.x..form.x + form.width { sheet[y][x] = Spot {} }
-      }
-
-      sheet = turned_for(job.press.method, sheet)
+// Cuts the form out of each sheet, which leaves no ink in its place.
+fn cut_out(edit sheets: List<Paper>, form: Rect) -> List<Paper> {
+  forms = sheets.map(sheet => cut(sheet, form))
+  for edit sheet in sheets {
+    for y in form.y..form.y + form.height {
+      for x in form.x..form.x + form.width { sheet[y][x] = Spot {} }
     }
+  }
+
+  forms
+}
+
+// Follows the steps, with the plan for each signature, to make each copy of the book.
+pub fn expect_good_books(job: Job, steps: Steps, signatures: [List<Printed>]) {
+  var sheets = signatures.map(pages => printed_sheet(job, steps.printing, pages))
+  expect_good_book(job, steps, cut_out(edit sheets, steps.form))
+  expect (steps.second_copy is none) == (job.press.method == :sheetwise)
+  if steps.second_copy is some(flip) {
+    sheets = sheets.map(sheet => turned_over(sheet, flip))
+    expect_good_book(job, steps, cut_out(edit sheets, steps.form))
   }
 
   expect sheets.all(sheet => sheet.all(row => row.all(spot => spot == Spot {})))

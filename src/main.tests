@@ -50,7 +50,7 @@ fn printed_from(plate: Plate, cells: [Str]) -> Printed {
     height: height - if spine % 180 == 0 { creep } else { 0 },
   }
 
-  Printed { page, plate, box, clip, degrees }
+  Printed { page, plate, box, clip, degrees, is_blank: cells[6..] == ["blank"] }
 }
 
 // The form and the signatures that a printed plan describes.
@@ -90,7 +90,7 @@ test "following the printed plan makes a good book" (
   job = cli.parse<Options>("impose", line.words().list()).job()
   with_tool(() => {
     (form, signatures) = read_plan(run_command(line).stdout)
-    dummy.expect_good_books(job, form, signatures)
+    dummy.expect_good_books(job, dummy.steps_for(job, form), signatures)
   })
 }
 

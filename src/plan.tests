@@ -79,10 +79,11 @@ fn try_on_a_dummy(take job: Job, spare: Extent) {
       box: each.box,
       clip: each.clip(),
       degrees: each.head.degrees,
+      is_blank: plan.is_blank(each.page),
     })
   })
 
-  dummy.expect_good_books(plan.job, plan.form, signatures)
+  dummy.expect_good_books(plan.job, dummy.steps_for(plan.job, plan.form), signatures)
 }
 
 test "every sequence of up to four folds makes a good book, by every method" {
