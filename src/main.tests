@@ -1,9 +1,10 @@
 // These tests run the real main on a simulated machine.
 import server/scenarios { CommandResult, run_command, start_command }
 import ./binding { Binding }
-import ./dummy { Printed }
-import ./geometry { Edge, Millimeters, Rect }
-import ./press { Method, Plate }
+import ./dummy
+import ./geometry { Edge }
+import ./press { Method }
+import ./reader
 
 fn with_tool(scene: fn()) { scenarios.run(main, autostart: false, scene) }
 
@@ -29,53 +30,6 @@ test "each method's plan is printed in full" with scenarios {
   })
 }
 
-fn microns(word: Str) -> Int {
-  (Millimeters.read(word.trim_chars(ascii_set(",."))) else panic("not a length: {word}")).units
-}
-
-fn whole(word: Str) -> Int { word.to_int() else panic("not a number: {word}") }
-
-// Reads a line of a table, for a page of 0.02 x 0.003 mm, and clips the page as the plan says to.
-fn printed_from(plate: Plate, cells: [Str]) -> Printed {
-  page = whole(cells[0])
-  degrees = whole(cells[3])
-  (width, height) = if degrees % 180 == 0 { (20, 3) } else { (3, 20) }
-  box = Rect { x: microns(cells[1]), y: microns(cells[2]), width, height }
-  creep = microns(cells[5])
-  spine = (degrees + if page % 2 == 1 { 270 } else { 90 }) % 360
-  clip = Rect {
-    x: box.x + if spine == 270 { creep } else { 0 },
-    y: box.y + if spine == 180 { creep } else { 0 },
-    width: width - if spine % 180 == 90 { creep } else { 0 },
-    height: height - if spine % 180 == 0 { creep } else { 0 },
-  }
-
-  Printed { page, plate, box, clip, degrees, is_blank: cells[6..] == ["blank"] }
-}
-
-// The form and the signatures that a printed plan describes.
-fn read_plan(output: Str) -> (Rect, List<List<Printed>>) {
-  var form: Rect? = none, plate = Plate.front, signatures = List<List<Printed>>()
-  for line in output.lines() {
-    words = line.words().list()
-    match words {
-      [.., "out", width, "x", height, "mm", "at", "x", x, "y", y] => {
-        form = Rect { x: microns(x), y: microns(y), width: microns(width), height: microns(height) }
-      }
-      ["Signature", number, name, "plate"] => {
-        signatures.grow_to(whole(number.trim_suffix(",")), [])
-        plate = Plate.from_name(name) else panic("not a plate: {name}")
-      }
-      [page, x, ..] if page.to_int() is not none and x.contains(".") => {
-        signatures[signatures.size - 1].push(printed_from(plate, words))
-      }
-      else => {}
-    }
-  }
-
-  (form else panic("the plan doesn't say where to cut"), signatures)
-}
-
 test "following the printed plan makes a good book" (
   method: Method,
   bound: Binding,
@@ -89,8 +43,8 @@ test "following the printed plan makes a good book" (
     + "--method {method.name.replace("_", "-")}"
   job = cli.parse<Options>("impose", line.words().list()).job()
   with_tool(() => {
-    (form, signatures) = read_plan(run_command(line).stdout)
-    dummy.expect_good_books(job, dummy.steps_for(job, form), signatures)
+    printed = reader.read_plan(run_command(line).stdout)
+    dummy.expect_good_books(job, printed.steps, printed.signatures)
   })
 }
 

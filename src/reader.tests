@@ -1,0 +1,136 @@
+// Reads a printed plan as the shop would, knowing nothing of the job. A line that it doesn't
+// understand, or that's out of place, fails the test.
+import ./dummy { Printed, Printing, Steps, Trimming }
+import ./geometry { Edge, Extent, Flip, Millimeters, Rect }
+import ./press { Plate }
+
+pub data PrintedPlan { steps: Steps, signatures: List<List<Printed>> }
+
+// What stands in `line` for each _ of `form`, or none if the rest of it differs.
+fn fields(line: Str, form: Str) -> List<Text>? {
+  parts = form.split('_').list()
+  var rest = try (try line.strip_prefix(parts[0])).strip_suffix(parts[parts.size - 1])
+  var found = List<Text>()
+  for separator in parts[1..parts.size - 1] {
+    (field, after) = rest.cut_text(separator)
+    found.push(field)
+    rest = try after
+  }
+
+  found + [rest]
+}
+
+fn required_fields(line: Str, form: Str) -> List<Text> {
+  fields(line, form) else panic("expected '{form}', but got '{line}'")
+}
+
+fn microns(word: Str) -> Int {
+  (Millimeters.read(word) else panic("not a length: {word}")).units
+}
+
+fn whole(word: Str) -> Int { word.to_int() else panic("not a number: {word}") }
+
+fn one_of(word: Str, choices: [Str]) -> Int { choices.find(word) else panic("unexpected: {word}") }
+
+fn flip_from(words: Str) -> Flip {
+  if one_of(words, ["sideways", "end over end"]) == 0 { :sideways } else { :end_over_end }
+}
+
+fn plate_from(words: Str) -> Plate {
+  match words {
+    "the front plate" => :front
+    "the back plate" => :back
+    "the plate" => :common
+    else => panic("not a plate: {words}")
+  }
+}
+
+fn read_printing(line: Str) -> Printing {
+  said = required_fields(line, "Print _. Turn the sheet _, grip the _ edge, and print _.")
+  first = plate_from(said[0])
+  Printing {
+    first,
+    turn: flip_from(said[1]),
+    keeps_gripped_edge: one_of(said[2], ["same", "opposite"]) == 0,
+    second: if said[3] == "it again" { first } else { plate_from(said[3]) },
+  }
+}
+
+const cut_step =
+  "With the first side up and its gripped edge at the bottom, cut out _ x _ mm at x _, y _."
+
+const second_cut_step = "Turn the rest _, and cut the second copy from the same place."
+const fold_step = "Without turning the paper, fold its _ half behind."
+const bind_step = "With each last fold on the left, put each signature _ the one before."
+const trim_step = "Trim _ mm off the head and _ off the foot, and cut the face _ from the spine."
+
+fn read_steps(paragraph: Str) -> Steps {
+  var lines = List<Text>()
+  for index, line in paragraph.lines() { lines.push(required_fields(line, "{index + 1}. _")[0]) }
+
+  cut = required_fields(lines[1], cut_step).map(word => microns(word))
+  second_copy = fields(lines[2], second_cut_step).map(said => flip_from(said[0]))
+  fold_lines = lines[(if second_copy is none { 2 } else { 3 })..lines.size - 2]
+  place = required_fields(lines[lines.size - 2], bind_step)[0]
+  trims = required_fields(lines[lines.size - 1], trim_step).map(word => microns(word))
+  Steps {
+    printing: read_printing(lines[0]),
+    form: Rect { x: cut[2], y: cut[3], width: cut[0], height: cut[1] },
+    second_copy,
+    folds: fold_lines.map(line => {
+      Edge.from_name(required_fields(line, fold_step)[0]) else panic("not a fold: {line}")
+    }),
+    binding: if one_of(place, ["behind", "inside"]) == 0 { :gathered } else { :nested },
+    trimming: Trimming { head: trims[0], foot: trims[1], face: trims[2] },
+  }
+}
+
+// Reads a line of a table, and clips the page as the plan says to.
+fn read_row(line: Str, plate: Plate, size: Extent) -> Printed {
+  cells = line.words().list()
+  is_blank = cells[6..] == ["blank"]
+  expect is_blank or cells.size == 6
+  page = whole(cells[0])
+  degrees = 90 * one_of(cells[3], ["0", "90", "180", "270"])
+  (width, height) = if degrees % 180 == 0 {
+    (size.width, size.height)
+  } else {
+    (size.height, size.width)
+  }
+
+  box = Rect { x: microns(cells[1]), y: microns(cells[2]), width, height }
+  creep = microns(cells[5])
+  spine = (degrees + if page % 2 == 1 { 270 } else { 90 }) % 360
+  clip = Rect {
+    x: box.x + if spine == 270 { creep } else { 0 },
+    y: box.y + if spine == 180 { creep } else { 0 },
+    width: width - if spine % 180 == 90 { creep } else { 0 },
+    height: height - if spine % 180 == 0 { creep } else { 0 },
+  }
+
+  Printed { page, plate, box, clip, degrees, is_blank }
+}
+
+fn read_table(paragraph: Str, plate: Plate, size: Extent) -> List<Printed> {
+  lines = paragraph.lines()
+  expect lines[0].words().list() == ["page", "x", "y", "rotation", "depth", "creep"]
+  lines[1..].map(line => read_row(line, plate, size))
+}
+
+// A plan's paragraphs are a summary, the steps and a legend, and then a title, a diagram and a
+// table for each plate.
+pub fn read_plan(output: Str) -> PrintedPlan {
+  paragraphs = output.split_text("\n\n").list()
+  size = required_fields(paragraphs[0].lines()[1], "Page    _ x _ mm").map(word => microns(word))
+  var signatures = List<List<Printed>>()
+  for section in paragraphs[3..].chunks(3) {
+    title = required_fields(section[0], "Signature _, _ plate")
+    plate = Plate.from_name(title[1]) else panic("not a plate: {title[1]}")
+    if plate != :back { signatures.push([]) }
+    expect whole(title[0]) == signatures.size
+    pages = read_table(section[2], plate, Extent { width: size[0], height: size[1] })
+    signatures[signatures.size - 1].extend(pages)
+  }
+
+  PrintedPlan { steps: read_steps(paragraphs[1]), signatures }
+}
