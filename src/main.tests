@@ -3,6 +3,8 @@ import server/scenarios { CommandResult, run_command, start_command }
 import ./binding { Binding }
 import ./dummy
 import ./geometry { Edge }
+import ./jobs { SmallJob }
+import ./plan { Job }
 import ./press { Method }
 import ./reader
 
@@ -30,6 +32,13 @@ test "each method's plan is printed in full" with scenarios {
   })
 }
 
+fn follow_printed_plan(line: Str, job: Job) {
+  with_tool(() => {
+    printed = reader.read_plan(run_command(line).stdout)
+    dummy.expect_good_books(job, printed.steps, printed.signatures)
+  })
+}
+
 test "following the printed plan makes a good book" (
   method: Method,
   bound: Binding,
@@ -41,11 +50,14 @@ test "following the printed plan makes a good book" (
     + "--margin 0.001 --head-trim 0.001 --foot-trim 0.002 --face-trim 0.001 --inner-margin 0.006 "
     + "--folds {first_fold.name},{last_fold.name} --binding {bound.name} "
     + "--method {method.name.replace("_", "-")}"
-  job = cli.parse<Options>("impose", line.words().list()).job()
-  with_tool(() => {
-    printed = reader.read_plan(run_command(line).stdout)
-    dummy.expect_good_books(job, printed.steps, printed.signatures)
-  })
+  follow_printed_plan(line, cli.parse<Options>("impose", line.words().list()).job())
+}
+
+test "following the printed plan for any small job makes a good book" (small: SmallJob)
+    with scenarios {
+  set_time_limit(120s)
+  job = small.job()
+  follow_printed_plan(jobs.command_line(job), job)
 }
 
 test "a layout that doesn't fit is refused with the shortfall" with scenarios {

@@ -1,4 +1,5 @@
 import ./dummy { Printed }
+import ./jobs { SmallJob }
 import ./press { Method }
 
 // An 8-page signature, with a different size for everything. Its form is 2,060 x 3,060.
@@ -63,14 +64,7 @@ test "trims count toward the size that has to fit" {
   }
 }
 
-// Tries the job on the smallest sheet that the planner takes, plus `spare`.
-fn try_on_a_dummy(take job: Job, spare: Extent) {
-  needed = job.press.needed_sheet(job.form_extent())
-  job.press.sheet = Extent {
-    width: needed.width + spare.width,
-    height: needed.height + spare.height,
-  }
-
+fn try_on_a_dummy(take job: Job) {
   plan = Plan(job)
   signatures = List.filled_by(plan.book.signatures, signature => {
     plan.placements(signature).map(each => Printed {
@@ -100,48 +94,10 @@ test "every sequence of up to four folds makes a good book, by every method" {
     press: Press { ..quarto().press, method: each(Method.all), gripper: 3, margin: 1 },
   }
 
-  try_on_a_dummy(job, Extent { width: 3, height: 1 })
-}
-
-// The dummy holds every micron, so the sizes are small.
-type Small = Int where 0 <= it <= 3
-type FewFolds = List<Edge> where 1 <= it.size <= 3
-type FewPages = Int where 1 <= it <= 33
-
-data SmallJob {
-  pages: FewPages,
-  text_area: (Small, Small),
-  trims: (Small, Small, Small),
-  thickness: Small,
-  folds: FewFolds,
-  binding: Binding,
-  method: Method,
-  gripper: Small,
-  margin: Small,
-  spare: (Small, Small),
+  try_on_a_dummy(jobs.with_spare(job, 3, 1))
 }
 
 test "any small job makes a good book" (small: SmallJob) {
   set_time_limit(120s)
-
-  // The inner margin is just what creep needs.
-  depth = Book(small.binding, small.pages, folding.leaf_count(small.folds)).max_depth()
-  inner_margin = depth * small.thickness
-  job = Job {
-    pages: small.pages,
-    page: Extent { width: inner_margin + 1 + small.text_area.0, height: 1 + small.text_area.1 },
-    inner_margin,
-    trims: Trims { head: small.trims.0, foot: small.trims.1, face: small.trims.2 },
-    thickness: small.thickness,
-    folds: small.folds,
-    binding: small.binding,
-    press: Press {
-      ..quarto().press,
-      method: small.method,
-      gripper: small.gripper,
-      margin: small.margin,
-    },
-  }
-
-  try_on_a_dummy(job, Extent { width: small.spare.0, height: small.spare.1 })
+  try_on_a_dummy(small.job())
 }

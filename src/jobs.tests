@@ -1,0 +1,89 @@
+// Generated jobs for tests. What a job needs is worked out here, and not by the planner.
+import ./binding { Binding }
+import ./geometry { Edge, Extent, Millimeters }
+import ./plan { Job, Trims }
+import ./press { Method, Press }
+
+// How many leaves are wrapped around the innermost ones.
+pub fn greatest_depth(bound: Binding, pages: Int, folds: [Edge]) -> Int {
+  pages_per_signature = 2 << folds.size
+  signatures = if bound == :nested { pages.ceil_div(pages_per_signature) } else { 1 }
+  signatures * pages_per_signature / 4 - 1
+}
+
+// The smallest sheet that carries the job.
+pub fn smallest_sheet(job: Job) -> Extent {
+  var width = job.page.width + job.trims.face
+  var height = job.page.height + job.trims.head + job.trims.foot
+  if job.folds[job.folds.size - 1] is :top | :bottom { swap(edit width, edit height) }
+  for fold in job.folds {
+    if fold is :left | :right { width *= 2 } else { height *= 2 }
+  }
+
+  margin = job.press.margin
+  gripped = max(job.press.gripper, margin)
+  match job.press.method {
+    :sheetwise => Extent { width: width + 2 * margin, height: height + gripped + margin }
+    :work_and_turn => Extent { width: 2 * width + 2 * margin, height: height + gripped + margin }
+    :work_and_tumble => Extent { width: width + 2 * margin, height: 2 * height + 2 * gripped }
+  }
+}
+
+// The job on a sheet that's this much wider and taller than it needs.
+pub fn with_spare(take job: Job, width: Int, height: Int) -> Job {
+  smallest = smallest_sheet(job)
+  job.press.sheet = Extent { width: smallest.width + width, height: smallest.height + height }
+  job
+}
+
+fn mm(microns: Int) -> Text { Millimeters.units(microns).text() }
+
+pub fn command_line(job: Job) -> Text {
+  "--sheet {mm(job.press.sheet.width)}x{mm(job.press.sheet.height)} "
+    + "--page {mm(job.page.width)}x{mm(job.page.height)} --pages {job.pages} "
+    + "--folds {job.folds.map(fold => fold.name).join(",")} --thickness {mm(job.thickness)} "
+    + "--method {job.press.method.name.replace("_", "-")} --binding {job.binding.name} "
+    + "--gripper {mm(job.press.gripper)} --margin {mm(job.press.margin)} "
+    + "--head-trim {mm(job.trims.head)} --foot-trim {mm(job.trims.foot)} "
+    + "--face-trim {mm(job.trims.face)} --inner-margin {mm(job.inner_margin)}"
+}
+
+// The dummy holds every micron, so the sizes are small.
+type Small = Int where 0 <= it <= 3
+type FewFolds = List<Edge> where 1 <= it.size <= 3
+type FewPages = Int where 1 <= it <= 33
+
+pub data SmallJob {
+  pages: FewPages,
+  text_area: (Small, Small),
+  trims: (Small, Small, Small),
+  thickness: Small,
+  folds: FewFolds,
+  binding: Binding,
+  method: Method,
+  gripper: Small,
+  margin: Small,
+  spare: (Small, Small),
+}
+
+// The inner margin is just what creep needs.
+pub fn SmallJob.job(self) -> Job {
+  inner_margin = greatest_depth(@binding, @pages, @folds) * @thickness
+  job = Job {
+    pages: @pages,
+    page: Extent { width: inner_margin + 1 + @text_area.0, height: 1 + @text_area.1 },
+    inner_margin,
+    trims: Trims { head: @trims.0, foot: @trims.1, face: @trims.2 },
+    thickness: @thickness,
+    folds: @folds,
+    binding: @binding,
+    press: Press {
+      method: @method,
+      sheet: Extent { width: 1, height: 1 },
+      gripper: @gripper,
+      margin: @margin,
+    },
+  }
+
+  with_spare(job, @spare.0, @spare.1)
+}
