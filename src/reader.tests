@@ -1,5 +1,6 @@
 // Reads a printed plan as the shop would, knowing nothing of the job. A line that it doesn't
-// understand, or that's out of place, fails the test.
+// understand, or that's out of place, fails the test, and so does a diagram that disagrees with
+// its table.
 import ./dummy { Printed, Printing, Steps, Trimming }
 import ./geometry { Edge, Extent, Flip, Millimeters, Rect }
 import ./press { Plate }
@@ -117,6 +118,53 @@ fn read_table(paragraph: Str, plate: Plate, size: Extent) -> List<Printed> {
   lines[1..].map(line => read_row(line, plate, size))
 }
 
+// The table's line for each page of a diagram, from the top row down.
+fn read_diagram(paragraph: Str, pages: [Printed]) -> List<List<Printed>> {
+  var undrawn = Map.of(pages, each => (each.page, each))
+  expect undrawn.size == pages.size
+  rows = paragraph.lines().map(line => {
+    line.words().list().chunks(2).map(cell => {
+      drawn = undrawn.swap_remove(whole(cell[0])) else panic("page {cell[0]} shouldn't be there")
+      expect drawn.degrees == 90 * one_of(cell[1], ["↑", "→", "↓", "←"])
+      drawn
+    })
+  })
+
+  expect undrawn.is_empty()
+  rows
+}
+
+fn arrow_columns(line: Str) -> List<Int> {
+  var columns = List<Int>()
+  for column, char in line.char_list() {
+    if char != ' ' and not char.is_digit() { columns.push(column) }
+  }
+
+  columns
+}
+
+fn is_left_of(a: Rect, b: Rect) -> Bool {
+  a.x + a.width <= b.x and a.y < b.y + b.height and b.y < a.y + a.height
+}
+
+fn is_above(a: Rect, b: Rect) -> Bool {
+  b.y + b.height <= a.y and a.x < b.x + b.width and b.x < a.x + a.width
+}
+
+// A diagram has each of its table's pages once and the same way up, in straight columns. Pages that
+// it shows beside or above each other are so on the plate.
+fn expect_diagram_of(paragraph: Str, pages: [Printed]) {
+  lines = paragraph.lines()
+  for line in lines { expect arrow_columns(line) == arrow_columns(lines[0]) }
+  rows = read_diagram(paragraph, pages)
+  for down, row in rows {
+    for across, each in row {
+      if across > 0 { expect is_left_of(row[across - 1].clip, each.clip) }
+      if down > 0 { expect is_above(rows[down - 1][across].clip, each.clip) }
+    }
+  }
+}
+
 // A plan's paragraphs are a summary, the steps and a legend, and then a title, a diagram and a
 // table for each plate.
 pub fn read_plan(output: Str) -> PrintedPlan {
@@ -129,6 +177,7 @@ pub fn read_plan(output: Str) -> PrintedPlan {
     if plate != :back { signatures.push([]) }
     expect whole(title[0]) == signatures.size
     pages = read_table(section[2], plate, Extent { width: size[0], height: size[1] })
+    expect_diagram_of(section[1], pages)
     signatures[signatures.size - 1].extend(pages)
   }
 
