@@ -7,7 +7,15 @@ import ./plan { Job }
 import ./press { Plate }
 
 // What a plan says of one page.
-pub data Printed { page: Int, plate: Plate, box: Rect, clip: Rect, degrees: Int, is_blank: Bool }
+pub data Printed {
+  page: Int,
+  plate: Plate,
+  box: Rect,
+  clip: Rect,
+  degrees: Int,
+  depth: Int,
+  is_blank: Bool,
+}
 
 // The two passes through the press, and how the sheet is turned over between them.
 pub data Printing { first: Plate, turn: Flip, keeps_gripped_edge: Bool, second: Plate }

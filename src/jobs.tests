@@ -1,7 +1,8 @@
 // Generated jobs for tests. What a job needs is worked out here, and not by the planner.
 import ./binding { Binding }
+import ./dummy { Printed }
 import ./geometry { Edge, Extent, Millimeters }
-import ./plan { Job, Trims }
+import ./plan { Job, Plan, Trims }
 import ./press { Method, Press }
 
 // How many leaves are wrapped around the innermost ones.
@@ -48,6 +49,21 @@ pub fn command_line(job: Job) -> Text {
     + "--face-trim {mm(job.trims.face)} --inner-margin {mm(job.inner_margin)}"
 }
 
+// Each signature's pages as the planner places them, which is what the proofs are about.
+pub fn planned_pages(plan: Plan) -> List<List<Printed>> {
+  List.filled_by(plan.book.signatures, signature => {
+    plan.placements(signature).map(each => Printed {
+      page: each.page,
+      plate: each.plate,
+      box: each.box,
+      clip: each.clip(),
+      degrees: each.head.degrees,
+      depth: each.depth,
+      is_blank: each.page > plan.job.pages,
+    })
+  })
+}
+
 // The dummy holds every micron, so the sizes are small.
 type Small = Int where 0 <= it <= 3
 type FewFolds = List<Edge> where 1 <= it.size <= 3
@@ -69,6 +85,48 @@ pub data SmallJob {
 // The inner margin is just what creep needs.
 pub fn SmallJob.job(self) -> Job {
   inner_margin = greatest_depth(@binding, @pages, @folds) * @thickness
+  job = Job {
+    pages: @pages,
+    page: Extent { width: inner_margin + 1 + @text_area.0, height: 1 + @text_area.1 },
+    inner_margin,
+    trims: Trims { head: @trims.0, foot: @trims.1, face: @trims.2 },
+    thickness: @thickness,
+    folds: @folds,
+    binding: @binding,
+    press: Press {
+      method: @method,
+      sheet: Extent { width: 1, height: 1 },
+      gripper: @gripper,
+      margin: @margin,
+    },
+  }
+
+  with_spare(job, @spare.0, @spare.1)
+}
+
+// Up to two meters, which keeps every sheet within what the options allow.
+type Large = Int where 0 <= it <= 2_000_000
+type Thickness = Int where 0 <= it <= 5000
+type ManyFolds = List<Edge> where 1 <= it.size <= 6
+type ManyPages = Int where 1 <= it <= 300
+
+// A job of any size that a shop could meet, which is too large for the dummy.
+pub data LargeJob {
+  pages: ManyPages,
+  text_area: (Large, Large),
+  spare_inner_margin: Thickness,
+  trims: (Large, Large, Large),
+  thickness: Thickness,
+  folds: ManyFolds,
+  binding: Binding,
+  method: Method,
+  gripper: Large,
+  margin: Large,
+  spare: (Large, Large),
+}
+
+pub fn LargeJob.job(self) -> Job {
+  inner_margin = greatest_depth(@binding, @pages, @folds) * @thickness + @spare_inner_margin
   job = Job {
     pages: @pages,
     page: Extent { width: inner_margin + 1 + @text_area.0, height: 1 + @text_area.1 },

@@ -2,8 +2,8 @@
 import server/scenarios { CommandResult, run_command, start_command }
 import ./binding { Binding }
 import ./dummy
-import ./geometry { Edge }
-import ./jobs { SmallJob }
+import ./geometry { Edge, Extent }
+import ./jobs { LargeJob, SmallJob }
 import ./plan { Job }
 import ./press { Method }
 import ./reader
@@ -58,6 +58,74 @@ test "following the printed plan for any small job makes a good book" (small: Sm
   set_time_limit(120s)
   job = small.job()
   follow_printed_plan(jobs.command_line(job), job)
+}
+
+// A length as the plan's sentences give it.
+fn mm(microns: Int) -> Text {
+  fraction = "{(microns % 1000).zero_pad(3)}"
+  places = if microns % 10 != 0 { 3 } else if microns % 100 != 0 { 2 } else { 1 }
+  if microns % 1000 == 0 { "{microns / 1000}" } else { "{microns / 1000}.{fraction[..places]}" }
+}
+
+fn size(extent: Extent) -> Text { "{mm(extent.width)} x {mm(extent.height)} mm" }
+
+fn summary_for(job: Job) -> List<Text> {
+  per_signature = 2 << job.folds.size
+  signatures = job.pages.ceil_div(per_signature)
+  blanks = signatures * per_signature - job.pages
+  padding = if blanks > 0 { " and {blanks.with_noun("blank", "blanks")}" } else { "" }
+  method = match job.press.method {
+    :sheetwise => "sheetwise, 1 copy"
+    :work_and_turn => "work-and-turn, 2 copies"
+    :work_and_tumble => "work-and-tumble, 2 copies"
+  }
+
+  [
+    "Book    {job.pages.with_noun("page", "pages")}{padding}, "
+      + "in {signatures.with_noun("signature", "signatures")} of {per_signature} pages",
+    "Page    {size(job.page)}",
+    "Sheet   {size(job.press.sheet)}",
+    "Method  {method} per sheet",
+    "Creep   up to {mm(jobs.greatest_depth(job.binding, job.pages, job.folds) * job.thickness)} mm",
+  ]
+}
+
+// The proofs stop at the Plan, so this checks that the command prints just that.
+fn expect_plan_is_printed(job: Job) {
+  planned = Plan(job)
+  with_tool(() => {
+    result = run_command(jobs.command_line(job))
+    expect result.exit_code == 0 and result.stderr == ""
+    printed = reader.read_plan(result.stdout)
+    expect printed.summary == summary_for(job)
+    expect printed.steps == dummy.steps_for(job, planned.form)
+    expect printed.signatures.map(pages => pages.sorted_by(each => each.page))
+      == jobs.planned_pages(planned)
+  })
+}
+
+test "any large job's plan is printed just as it was worked out" (large: LargeJob) with scenarios {
+  set_time_limit(120s)
+  expect_plan_is_printed(large.job())
+}
+
+test "a thick book's plan is printed just as it was worked out" with scenarios {
+  set_time_limit(120s)
+  book = LargeJob {
+    pages: 300,
+    text_area: (148_499, 209_999),
+    spare_inner_margin: 0,
+    trims: (3175, 12_700, 6350),
+    thickness: 105,
+    folds: [:right, :top, :left, :bottom, each(Edge.all)],
+    binding: each(Binding.all),
+    method: each(Method.all),
+    gripper: 9525,
+    margin: 5000,
+    spare: (100_001, 20_003),
+  }
+
+  expect_plan_is_printed(book.job())
 }
 
 test "a layout that doesn't fit is refused with the shortfall" with scenarios {

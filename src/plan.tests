@@ -1,4 +1,4 @@
-import ./dummy { Printed }
+import ./dummy
 import ./jobs { SmallJob }
 import ./press { Method }
 
@@ -66,18 +66,7 @@ test "trims count toward the size that has to fit" {
 
 fn try_on_a_dummy(take job: Job) {
   plan = Plan(job)
-  signatures = List.filled_by(plan.book.signatures, signature => {
-    plan.placements(signature).map(each => Printed {
-      page: each.page,
-      plate: each.plate,
-      box: each.box,
-      clip: each.clip(),
-      degrees: each.head.degrees,
-      is_blank: plan.is_blank(each.page),
-    })
-  })
-
-  dummy.expect_good_books(plan.job, dummy.steps_for(plan.job, plan.form), signatures)
+  dummy.expect_good_books(plan.job, dummy.steps_for(plan.job, plan.form), jobs.planned_pages(plan))
 }
 
 test "every sequence of up to four folds makes a good book, by every method" {

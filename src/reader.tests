@@ -5,7 +5,7 @@ import ./dummy { Printed, Printing, Steps, Trimming }
 import ./geometry { Edge, Extent, Flip, Millimeters, Rect }
 import ./press { Plate }
 
-pub data PrintedPlan { steps: Steps, signatures: List<List<Printed>> }
+pub data PrintedPlan { summary: List<Text>, steps: Steps, signatures: List<List<Printed>> }
 
 // What stands in `line` for each _ of `form`, or none if the rest of it differs.
 fn fields(line: Str, form: Str) -> List<Text>? {
@@ -109,7 +109,7 @@ fn read_row(line: Str, plate: Plate, size: Extent) -> Printed {
     height: height - if spine % 180 == 0 { creep } else { 0 },
   }
 
-  Printed { page, plate, box, clip, degrees, is_blank }
+  Printed { page, plate, box, clip, degrees, depth: whole(cells[4]), is_blank }
 }
 
 fn read_table(paragraph: Str, plate: Plate, size: Extent) -> List<Printed> {
@@ -169,7 +169,8 @@ fn expect_diagram_of(paragraph: Str, pages: [Printed]) {
 // table for each plate.
 pub fn read_plan(output: Str) -> PrintedPlan {
   paragraphs = output.split_text("\n\n").list()
-  size = required_fields(paragraphs[0].lines()[1], "Page    _ x _ mm").map(word => microns(word))
+  summary = paragraphs[0].lines().map(line => copy line)
+  size = required_fields(summary[1], "Page    _ x _ mm").map(word => microns(word))
   var signatures = List<List<Printed>>()
   for section in paragraphs[3..].chunks(3) {
     title = required_fields(section[0], "Signature _, _ plate")
@@ -181,5 +182,5 @@ pub fn read_plan(output: Str) -> PrintedPlan {
     signatures[signatures.size - 1].extend(pages)
   }
 
-  PrintedPlan { steps: read_steps(paragraphs[1]), signatures }
+  PrintedPlan { summary, steps: read_steps(paragraphs[1]), signatures }
 }

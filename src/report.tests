@@ -1,5 +1,10 @@
 import cli
+import ./dummy
+import ./folding { Folds }
+import ./jobs { SmallJob }
 import ./options { Options }
+import ./plan { Job }
+import ./reader
 
 fn front_diagram(folds: Str, thickness: Str) -> List<Text> {
   line = "--sheet 2000x2000 --page 148x210 --pages 16 --folds {folds} --thickness {thickness}"
@@ -14,4 +19,11 @@ test "the diagram shows the pages as they lie on the plate" {
 
 test "pages on their sides stay in their rows, however far they creep" {
   expect front_diagram("left,top", each("0", "0.1", "10")) == ["5 ← 8 →", "4 ← 1 →"]
+}
+
+// The steps are printed without the signatures, which would be too large to try many of.
+test "any list of folds is printed in full and in order" (small: SmallJob, folds: Folds) {
+  job = jobs.with_spare(Job { ..small.job(), folds, thickness: 0 }, 0, 0)
+  plan = Plan(job)
+  expect reader.read_plan(introduction(plan)).steps == dummy.steps_for(job, plan.form)
 }
