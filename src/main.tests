@@ -5,7 +5,7 @@ import ./dummy
 import ./geometry { Edge, Extent }
 import ./jobs { LargeJob, SmallJob }
 import ./plan { Job }
-import ./press { Method }
+import ./press { Method, Press }
 import ./reader
 
 fn with_tool(scene: fn()) { scenarios.run(main, autostart: false, scene) }
@@ -154,6 +154,65 @@ test "creep that would hide some of the text is refused with the shortfall" with
   with_tool(() => {
     expect run_command("{quarto} --sheet 320x450 --binding nested --pages 480")
       == refusal("the innermost pages creep by 11.9 mm, so the inner margin is 1.9 mm too narrow")
+  })
+}
+
+// How much of the sheet's height the job needs only because of the gripper.
+fn height_for_gripper(job: Job) -> Int {
+  ungripped = Job { ..job, press: Press { ..job.press, gripper: 0 } }
+  jobs.smallest_sheet(job).height - jobs.smallest_sheet(ungripped).height
+}
+
+// Runs the job on a sheet that's this much too narrow and too short.
+fn expect_misfit(job: Job, width: Int, height: Int) {
+  misfit = jobs.with_spare(job, -width, -height)
+
+  // There's no such sheet, so the options would be refused.
+  if misfit.press.sheet.width <= 0 or misfit.press.sheet.height <= 0 { return }
+
+  var problems = List<Text>()
+  if width > 0 { problems.push("is {mm(width)} mm too wide") }
+  if height > height_for_gripper(job) {
+    problems.push("is {mm(height)} mm too tall")
+  } else if height > 0 {
+    plural = if job.press.method == :work_and_tumble { "s" } else { "" }
+    problems.push("intrudes on the gripped margin{plural} by {mm(height)} mm")
+  }
+
+  enough = jobs.with_spare(job, max(-width, 0), max(-height, 0)).press.sheet
+  expect run_command(jobs.command_line(misfit))
+    == refusal("the layout {problems.join(" and ")}. It would fit a sheet of {size(enough)}")
+}
+
+test "any job fits its smallest sheet, and is told what a smaller one lacks" (large: LargeJob)
+    with scenarios {
+  set_time_limit(120s)
+  job = jobs.with_spare(large.job(), 0, 0)
+  for_gripper = height_for_gripper(job)
+  with_tool(() => {
+    expect run_command(jobs.command_line(job)).exit_code == 0
+    for width in [-7, 0, 1, Int(large.spare.0)] {
+      for height in [-7, 0, 1, for_gripper, for_gripper + 1, Int(large.spare.1)] {
+        if width > 0 or height > 0 { expect_misfit(job, width, height) }
+      }
+    }
+  })
+}
+
+test "any job is told what its inner margin lacks, unless it doesn't fit" (large: LargeJob)
+    with scenarios {
+  set_time_limit(120s)
+  job = large.job()
+  creep = jobs.greatest_depth(job.binding, job.pages, job.folds) * job.thickness
+  if creep == 0 { return }
+  with_tool(() => {
+    for lack in [1, creep] {
+      narrow = Job { ..job, inner_margin: creep - lack }
+      expect run_command(jobs.command_line(narrow)) == refusal(
+        "the innermost pages creep by {mm(creep)} mm, so the inner margin is {mm(lack)} mm too narrow"
+      )
+      expect_misfit(narrow, 1, 0)
+    }
   })
 }
 
