@@ -62,7 +62,7 @@ const cut_step =
 
 const second_cut_step = "Turn the rest _, and cut the second copy from the same place."
 const fold_step = "Without turning the paper, fold its _ half behind."
-const bind_step = "With each last fold on the left, put each signature _ the one before."
+const bind_step = "Rotate each signature, same side up, until its last fold is on the left, and put it _ the one before."
 const trim_step = "Trim _ mm off the head and _ off the foot, and cut the face _ from the spine."
 
 fn read_steps(paragraph: Str) -> Steps {

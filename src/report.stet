@@ -49,8 +49,8 @@ fn steps(plan: Plan) -> List<Text> {
   }
 
   steps.push(match job.binding {
-    :gathered => "With each last fold on the left, put each signature behind the one before."
-    :nested => "With each last fold on the left, put each signature inside the one before."
+    :gathered => "Rotate each signature, same side up, until its last fold is on the left, and put it behind the one before."
+    :nested => "Rotate each signature, same side up, until its last fold is on the left, and put it inside the one before."
   })
 
   steps.push(

@@ -8,7 +8,7 @@ Creep   up to 0.1 mm
 2. With the first side up and its gripped edge at the bottom, cut out 302 x 432 mm at x 9, y 10.
 3. Without turning the paper, fold its top half behind.
 4. Without turning the paper, fold its left half behind.
-5. With each last fold on the left, put each signature behind the one before.
+5. Rotate each signature, same side up, until its last fold is on the left, and put it behind the one before.
 6. Trim 3 mm off the head and 3 off the foot, and cut the face 148 from the spine.
 
 Each plate is shown as it prints, with the gripped edge at the bottom. An arrow points to a

@@ -9,7 +9,7 @@ Creep   up to 0.3 mm
 3. Turn the rest sideways, and cut the second copy from the same place.
 4. Without turning the paper, fold its top half behind.
 5. Without turning the paper, fold its left half behind.
-6. With each last fold on the left, put each signature inside the one before.
+6. Rotate each signature, same side up, until its last fold is on the left, and put it inside the one before.
 7. Trim 3 mm off the head and 3 off the foot, and cut the face 148 from the spine.
 
 Each plate is shown as it prints, with the gripped edge at the bottom. An arrow points to a
