@@ -35,6 +35,7 @@ pub type Plan { pub readonly job: Job, pub readonly book: Book, pub readonly for
   )
   claim press.is_workable(@job.press, @form)
   claim @job.pages <= @book.page_count() < @job.pages + 2 * @book.leaves_per_signature
+  claim @book.max_depth() == @job.greatest_depth()
   claim @book.max_depth() * @job.thickness <= @job.inner_margin
 
 // `box` is the whole page, which has been moved toward the spine by `creep`.
@@ -57,8 +58,8 @@ pub fn Plan.new(take job: Job) -> Plan {
   spec given = old job
   spec needs = given.press.needed_sheet(given.form_extent())
   spec sheet = given.press.sheet
-  spec deepest = Book(given.binding, given.pages, folding.leaf_count(given.folds)).max_depth()
-  spec excess_creep = deepest * given.thickness - given.inner_margin
+  spec greatest_creep = given.greatest_depth() * given.thickness
+  spec excess_creep = greatest_creep - given.inner_margin
   claim if succeeds { result.job == given }
 
   // Rule 7: these are the only reasons to refuse a job, and each comes with its exact shortfall.
@@ -68,7 +69,9 @@ pub fn Plan.new(take job: Job) -> Plan {
       and short.height == max(needs.height - sheet.height, 0)
   }
 
-  claim if fails TooMuchCreep(refusal) { refusal.shortfall == excess_creep }
+  claim if fails TooMuchCreep(refusal) {
+    refusal.creep == greatest_creep and refusal.shortfall == excess_creep and excess_creep > 0
+  }
 
   form = job.press.lay(job.form_extent())
   book = Book(job.binding, job.pages, folding.leaf_count(job.folds))
@@ -106,6 +109,10 @@ fn Plan.folded(self, signature: Int, layer: Int, side: Side) -> Packet {
 // Places the page that's on one side of a layer of a folded signature.
 pub fn Plan.place(self, signature: Int, layer: Int, side: Side) -> Placement {
   require 0 <= signature < @book.signatures, 0 <= layer < @book.leaves_per_signature
+
+  // Rule 5: the creep that's clipped is one thickness for each leaf around this one.
+  claim result.depth == leaves_around(@job.binding, signature, 1 << @job.folds.size, layer)
+  claim result.creep == result.depth * @job.thickness
 
   // Creep never costs a page more than its inner margin.
   claim 0 <= result.creep <= @job.inner_margin

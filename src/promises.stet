@@ -31,27 +31,33 @@ spec fn Plan.has_room_to_trim(self, folded: Paper) -> Bool {
     and folded.height == @job.page.height + @job.trims.head + @job.trims.foot
 }
 
+// How many leaves are wrapped around one layer of a folded signature, once the book is bound.
+spec fn leaves_around(bound: Binding, signature: Int, layers: Int, layer: Int) -> Int {
+  half = layers / 2
+  in_signature = if layer < half { layer } else { layers - 1 - layer }
+  in_signature + if bound == :nested { signature * half } else { 0 }
+}
+
+// How many leaves are wrapped around the middle of a job's last signature.
+spec fn Job.greatest_depth(self) -> Int {
+  layers = 1 << @folds.size
+  leaves_around(@binding, (@pages - 1) / (2 * layers), layers, layers / 2)
+}
+
 // Binds and trims a folded signature, whose spine is on the left, and looks for the dot.
 spec fn Plan.sight_in(self, signature: Int, folded: Paper) -> Sight {
   is_nested = @job.binding == :nested
-  half = folded.layers / 2
-  is_before_middle = folded.layer < half
-  around_in_signature = if is_before_middle {
-    folded.layer
-  } else {
-    folded.layers - 1 - folded.layer
-  }
-
-  leaves_around = around_in_signature + if is_nested { signature * half } else { 0 }
+  is_before_middle = folded.layer < folded.layers / 2
+  around = leaves_around(@job.binding, signature, folded.layers, folded.layer)
   leaves_before = if not is_nested {
     signature * folded.layers + folded.layer
   } else if is_before_middle {
-    leaves_around
+    around
   } else {
-    @book.signatures * folded.layers - 1 - leaves_around
+    @book.signatures * folded.layers - 1 - around
   }
 
-  from_spine = folded.x + leaves_around * @job.thickness
+  from_spine = folded.x + around * @job.thickness
   up = folded.y - @job.trims.foot
   if folded.is_on_front {
     Sight { page: 2 * leaves_before + 1, across: from_spine, up }
