@@ -91,10 +91,6 @@ pub fn Rect.without_strip(self, edge: Edge, size: Int) -> Rect {
   }
 }
 
-pub spec fn are_apart(a: Rect, b: Rect) -> Bool {
-  a.x + a.width <= b.x or b.x + b.width <= a.x or a.y + a.height <= b.y or b.y + b.height <= a.y
-}
-
 test "turning paper over mirrors what's on it" {
   paper = Extent { width: 100, height: 50 }
   box = Rect { x: 10, y: 5, width: 30, height: 20 }

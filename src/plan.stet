@@ -28,11 +28,7 @@ pub data TooMuchCreep { creep: Int, shortfall: Int }
 // `form` is where each signature lies on its sheet, as seen from its front.
 pub type Plan { pub readonly job: Job, pub readonly book: Book, pub readonly form: Rect }
   claim @book.binding == @job.binding and @book.leaves_per_signature == 1 << @job.folds.size
-  claim folding.folds_down_to(
-    Extent { width: @form.width, height: @form.height },
-    @job.folds,
-    @job.folded_extent(),
-  )
+  claim @job.is_form(@form)
   claim press.is_workable(@job.press, @form)
   claim @job.pages <= @book.page_count() < @job.pages + 2 * @book.leaves_per_signature
   claim @book.max_depth() == @job.greatest_depth()
@@ -52,6 +48,11 @@ fn Job.folded_head(self) -> Edge { @folds[@folds.size - 1].clockwise() }
 
 fn Job.folded_extent(self) -> Extent { @leaf().rotated(@folded_head()) }
 
+// Whether paper of this size folds down to one untrimmed leaf.
+spec fn Job.is_form(self, area: Rect) -> Bool {
+  folding.folds_down_to(Extent { width: area.width, height: area.height }, @folds, @folded_extent())
+}
+
 pub fn Job.form_extent(self) -> Extent { folding.flat_extent(@folded_extent(), @folds) }
 
 pub fn Plan.new(take job: Job) -> Plan {
@@ -63,14 +64,21 @@ pub fn Plan.new(take job: Job) -> Plan {
   claim if succeeds { result.job == given }
 
   // Rule 7: these are the only reasons to refuse a job, and each comes with its exact shortfall.
-  claim fails == (sheet.width < needs.width or sheet.height < needs.height or excess_creep > 0)
+  spec is_misfit = sheet.width < needs.width or sheet.height < needs.height
+  claim fails == (is_misfit or excess_creep > 0)
   claim if fails Shortfall(short) {
-    short.width == max(needs.width - sheet.width, 0)
-      and short.height == max(needs.height - sheet.height, 0)
+    is_misfit and press.is_shortfall(short, given.press, given.form_extent())
   }
 
   claim if fails TooMuchCreep(refusal) {
-    refusal.creep == greatest_creep and refusal.shortfall == excess_creep and excess_creep > 0
+    refusal.creep == greatest_creep and refusal.shortfall == excess_creep and not is_misfit
+  }
+
+  // No job is sent away for a larger sheet if there's any place for its form on this one.
+  claim if fails Shortfall(_) {
+    every form: Rect {
+      if given.is_form(form) { not press.is_workable(given.press, form) }
+    }
   }
 
   form = job.press.lay(job.form_extent())

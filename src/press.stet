@@ -23,21 +23,28 @@ pub data Shortfall { width: Int, height: Int, is_gripper_only: Bool }
 // A page on a plate, as it's seen on the printed side with the gripped edge at the bottom.
 pub data Impression { plate: Plate, box: Rect, head: Edge }
 
-// Whether a pass can print this rectangle of its plate.
-pub spec fn is_printable(press: Press, area: Rect) -> Bool {
-  press.margin <= area.x
-    and area.x + area.width <= press.sheet.width - press.margin
-    and press.margin <= area.y
-    and area.y + area.height <= press.sheet.height - press.margin
-    and press.gripper <= area.y
+// Whether a pass can print a rectangle of this size at x and y on its plate.
+spec fn is_printable(press: Press, x: Int, y: Int, width: Int, height: Int) -> Bool {
+  press.margin <= x
+    and x + width <= press.sheet.width - press.margin
+    and press.margin <= y
+    and y + height <= press.sheet.height - press.margin
+    and press.gripper <= y
 }
 
 // Whether a form can lie here: both its sides can be printed, and on a common plate they're apart.
+// It mirrors the form itself, so that a slip in the planner's mirroring can't change it too.
 pub spec fn is_workable(press: Press, form: Rect) -> Bool {
-  behind = form.flipped(press.method.flip, press.sheet)
-  is_printable(press, form)
-    and is_printable(press, behind)
-    and (press.method == :sheetwise or geometry.are_apart(form, behind))
+  (back_x, back_y) = if press.method == :work_and_tumble {
+    (form.x, press.sheet.height - form.y - form.height)
+  } else {
+    (press.sheet.width - form.x - form.width, form.y)
+  }
+
+  are_apart = (back_x - form.x).abs() >= form.width or (back_y - form.y).abs() >= form.height
+  is_printable(press, form.x, form.y, form.width, form.height)
+    and is_printable(press, back_x, back_y, form.width, form.height)
+    and (press.method == :sheetwise or are_apart)
 }
 
 fn Press.gripped_margin(self) -> Int { max(@gripper, @margin) }
@@ -59,6 +66,16 @@ pub fn Press.needed_sheet(self, form: Extent) -> Extent {
   }
 }
 
+// Whether `short` is just what the sheet lacks, and blames the gripper only if the height would do
+// on a press without one.
+pub spec fn is_shortfall(short: Shortfall, press: Press, form: Extent) -> Bool {
+  needs = press.needed_sheet(form)
+  without_gripper = Press { ..press, gripper: 0 }.needed_sheet(form)
+  short.width == max(needs.width - press.sheet.width, 0)
+    and short.height == max(needs.height - press.sheet.height, 0)
+    and short.is_gripper_only == (without_gripper.height <= press.sheet.height < needs.height)
+}
+
 // Chooses where the form lies, as seen from its front. The layout is centered from side to side,
 // and starts at the gripped margin, except that tumbled forms have to meet in the middle.
 pub fn Press.lay(self, form: Extent) -> Rect {
@@ -66,10 +83,7 @@ pub fn Press.lay(self, form: Extent) -> Rect {
 
   spec needs = @needed_sheet(form)
   claim fails == (@sheet.width < needs.width or @sheet.height < needs.height)
-  claim if fails Shortfall(short) {
-    short.width == max(needs.width - @sheet.width, 0)
-      and short.height == max(needs.height - @sheet.height, 0)
-  }
+  claim if fails Shortfall(short) { is_shortfall(short, self, form) }
 
   claim if succeeds {
     result.width == form.width and result.height == form.height and is_workable(self, result)
