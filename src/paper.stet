@@ -24,6 +24,22 @@ pub spec fn artwork_dot(box: Rect, head: Edge, across: Int, up: Int) -> (Int, In
   }
 }
 
+// Rotates the paper clockwise by a quarter turn at a time.
+spec fn Paper.rotated(self, degrees: Int) -> Paper {
+  if degrees <= 0 { return self }
+  Paper { ..self, width: @height, height: @width, x: @y, y: @width - 1 - @x }.rotated(degrees - 90)
+}
+
+// The proofs go by the edge that a page's head is at, and the shop by its rotation. They agree.
+pub proof fn degrees_bring_the_head_round(upright: Paper, box: Rect, head: Edge) {
+  spec rotated = upright.rotated(head.degrees)
+
+  require box.width == rotated.width, box.height == rotated.height
+
+  claim head.degrees % 90 == 0
+  claim artwork_dot(box, head, upright.x, upright.y) == (box.x + rotated.x, box.y + rotated.y)
+}
+
 pub spec fn Paper.has_dot(self) -> Bool {
   0 <= @x < @width and 0 <= @y < @height and 0 <= @layer < @layers
 }

@@ -7,6 +7,9 @@ spec data Sight { page: Int, across: Int, up: Int }
 // A dot on one of a signature's pages.
 pub data PageDot { layer: Int, side: Side, across: Int, up: Int }
 
+// A place for one page in the book.
+pub spec data Slot { signature: Int, layer: Int, side: Side }
+
 // The two passes through the press, or the two copies on a sheet.
 type Turn = first | second
 
@@ -140,6 +143,51 @@ pub proof fn backs_its_reverse(
     folding.unfold(plan.folded(signature, layer, :front), plan.job.folds).dot(across, up),
     plan.job.folds,
   )
+}
+
+// Where to look for a page.
+spec fn Plan.slot_of(self, page: Int) -> Slot {
+  side: Side = if page % 2 == 1 { :front } else { :back }
+  layers = @book.leaves_per_signature
+  half = layers / 2
+  before = (page - 1) / 2
+  after = @book.signatures * layers - 1 - before
+  match @job.binding {
+    :gathered => Slot { signature: before / layers, layer: before % layers, side }
+    :nested if before < after => Slot { signature: before / half, layer: before % half, side }
+    :nested => Slot { signature: after / half, layer: layers - 1 - after % half, side }
+  }
+}
+
+// Rule 3: every page of the book is on a plate, and isn't marked as blank.
+pub proof fn every_page_is_placed(plan: Plan, page: Int) {
+  require 1 <= page <= plan.job.pages
+
+  spec slot = plan.slot_of(page)
+  claim plan.book.has_layer(slot.signature, slot.layer)
+  claim plan.place(slot.signature, slot.layer, slot.side).page == page
+  claim not plan.is_blank(page)
+}
+
+// Rule 3: whatever else is placed is marked as blank, and follows the last page by less than a
+// signature.
+pub proof fn the_rest_is_blank(plan: Plan, signature: Int, layer: Int, side: Side) {
+  require plan.book.has_layer(signature, layer)
+
+  spec page = plan.place(signature, layer, side).page
+  claim 1 <= page < plan.job.pages + (2 << plan.job.folds.size)
+  claim page <= plan.job.pages or plan.is_blank(page)
+}
+
+// Rule 3: no page is placed twice.
+pub proof fn no_page_is_repeated(plan: Plan, a: Slot, b: Slot) {
+  require plan.book.has_layer(a.signature, a.layer), plan.book.has_layer(b.signature, b.layer)
+
+  spec first = plan.place(a.signature, a.layer, a.side)
+  spec second = plan.place(b.signature, b.layer, b.side)
+  claim if first.page == second.page { a == b }
+
+  binding.each_leaf_is_there_once(plan.book, a.signature, a.layer, b.signature, b.layer)
 }
 
 // Rule 5: a page keeps its size, and clipping takes only the strip that creep hides.
