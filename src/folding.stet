@@ -49,6 +49,23 @@ pub spec fn Packet.dot(self, across: Int, up: Int) -> Paper {
   }
 }
 
+// The longest side of a leaf, which is a page and two trims.
+const max_leaf = 3 * geometry.max_length
+
+// Whether paper is no larger than a leaf that's been unfolded this many times. That's what rules
+// out overflow.
+pub spec fn is_in_range(extent: Extent, unfoldings: Int) -> Bool {
+  0 < extent.width <= max_leaf << unfoldings and 0 < extent.height <= max_leaf << unfoldings
+}
+
+// Whether the page is on its paper, or hangs over the edge by no more than creep can make it.
+pub spec fn Packet.is_page_in_range(self) -> Bool {
+  box = @face.box
+  overhang = geometry.max_length
+  -overhang <= box.x < box.x + box.width <= @extent.width + overhang
+    and -overhang <= box.y < box.y + box.height <= @extent.height + overhang
+}
+
 pub fn leaf_count(folds: Folds) -> Int { 1 << folds.size }
 
 // How many panels lie side by side when folds of this kind have been undone.
@@ -65,11 +82,17 @@ pub spec fn folds_down_to(flat: Extent, folds: [Edge], closed: Extent) -> Bool {
 }
 
 // The size of the paper that folds down to `closed`.
-pub fn flat_extent(closed: Extent, folds: [Edge]) -> Extent {
-  claim folds_down_to(result, folds, closed)
+pub fn flat_extent(closed: Extent, folds: Folds) -> Extent {
+  proved require is_in_range(closed, 0)
+  claim never panics
+  claim folds_down_to(result, folds, closed) and is_in_range(result, max_folds)
 
   var extent = closed
-  for fold in reverse folds { extent = extent.doubled(fold.flip()) }
+  for at, fold in reverse folds {
+    invariant folds_down_to(extent, folds[at..], closed) and is_in_range(extent, folds.size - at)
+
+    extent = extent.doubled(fold.flip())
+  }
 
   extent
 }
@@ -111,6 +134,11 @@ pub spec fn folds_into(flat: Packet, folds: [Edge], closed: Packet) -> Bool {
 // The flat paper, once every fold has been undone.
 pub fn unfold(closed: Packet, folds: Folds) -> Packet {
   proved require closed.layers == 1 << folds.size
+  proved require is_in_range(closed.extent, 0)
+    and closed.is_page_in_range()
+    and 0 <= closed.layer < closed.layers
+  claim never panics
+  claim is_in_range(result.extent, max_folds) and result.is_page_in_range()
   claim result.layers == 1 and folds_down_to(result.extent, folds, closed.extent)
   claim folds_into(result, folds, closed) and result.face.page_size() == closed.face.page_size()
 
@@ -118,6 +146,8 @@ pub fn unfold(closed: Packet, folds: Folds) -> Packet {
   for at, fold in reverse folds {
     invariant packet.layers == 1 << at and packet.face.page_size() == closed.face.page_size()
     invariant folds_down_to(packet.extent, folds[at..], closed.extent)
+    invariant is_in_range(packet.extent, folds.size - at) and packet.is_page_in_range()
+    invariant 0 <= packet.layer < packet.layers
 
     // Making the folds that have been undone so far would put the page back where it started.
     invariant folds_into(packet, folds[at..], closed)

@@ -165,11 +165,11 @@ fn height_for_gripper(job: Job) -> Int {
 
 // Runs the job on a sheet that's this much too narrow and too short.
 fn expect_misfit(job: Job, width: Int, height: Int) {
+  // A sheet has to have some size.
+  smallest = jobs.smallest_sheet(job)
+  if width >= smallest.width or height >= smallest.height { return }
+
   misfit = jobs.with_spare(job, -width, -height)
-
-  // There's no such sheet, so the options would be refused.
-  if misfit.press.sheet.width <= 0 or misfit.press.sheet.height <= 0 { return }
-
   var problems = List<Text>()
   if width > 0 { problems.push("is {mm(width)} mm too wide") }
   if height > height_for_gripper(job) {

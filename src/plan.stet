@@ -3,7 +3,7 @@ part promises
 
 import ./binding { Binding, Book, PageCount }
 import ./folding { Face, Folds, Packet, Side }
-import ./geometry { Edge, Extent, Length, Rect }
+import ./geometry { Edge, Extent, GivenExtent, Length, Rect }
 import ./paper { Paper }
 import ./press { Plate, Press, Shortfall }
 
@@ -13,14 +13,14 @@ pub data Trims { head: Length, foot: Length, face: Length }
 // `page` is the trimmed size, and `inner_margin` is the blank part of it beside the spine.
 pub data Job {
   pages: PageCount,
-  page: Extent,
+  page: GivenExtent,
   inner_margin: Length,
   trims: Trims,
   thickness: Length,
   folds: Folds,
   binding: Binding,
   press: Press,
-} where inner_margin < page.width, page.height > 0
+} where inner_margin < page.width
 
 // Creep would move the innermost pages by more than their inner margin.
 pub data TooMuchCreep { creep: Int, shortfall: Int }
@@ -61,6 +61,7 @@ pub fn Plan.new(take job: Job) -> Plan {
   spec sheet = given.press.sheet
   spec greatest_creep = given.greatest_depth() * given.thickness
   spec excess_creep = greatest_creep - given.inner_margin
+  claim never panics
   claim if succeeds { result.job == given }
 
   // Rule 7: these are the only reasons to refuse a job, and each comes with its exact shortfall.
@@ -118,6 +119,8 @@ fn Plan.folded(self, signature: Int, layer: Int, side: Side) -> Packet {
 pub fn Plan.place(self, signature: Int, layer: Int, side: Side) -> Placement {
   require 0 <= signature < @book.signatures, 0 <= layer < @book.leaves_per_signature
 
+  claim never panics
+
   // Rule 5: the creep that's clipped is one thickness for each leaf around this one.
   claim result.depth == leaves_around(@job.binding, signature, 1 << @job.folds.size, layer)
   claim result.creep == result.depth * @job.thickness
@@ -139,6 +142,8 @@ pub fn Plan.place(self, signature: Int, layer: Int, side: Side) -> Placement {
 
 // All of one signature's pages, in reading order.
 pub fn Plan.placements(self, signature: Int) -> List<Placement> {
+  require 0 <= signature < @book.signatures
+  claim never panics
   claim result.size == 2 * @book.leaves_per_signature
   claim every index, placed in result {
     placed == @place(signature, index / 2, if index % 2 == 0 { :front } else { :back })

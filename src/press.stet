@@ -1,7 +1,7 @@
 // Puts a form on the press sheet and on its plates. A form is the part of the sheet that's cut out
 // and folded into one signature. The press grips the bottom edge, where y is 0.
 import ./folding { Face }
-import ./geometry { Edge, Extent, Flip, Length, Rect }
+import ./geometry { Edge, Extent, Flip, GivenExtent, Length, Rect }
 
 // `flip` is how the sheet is turned over between its two passes through the press.
 pub table Method  | flip: Flip    | copies: Int {
@@ -14,7 +14,7 @@ pub table Method  | flip: Flip    | copies: Int {
 pub type Plate = front | back | common
 
 // `margin` is kept clear along every edge, and `gripper` along an edge that's gripped.
-pub data Press { method: Method, sheet: Extent, gripper: Length, margin: Length }
+pub data Press { method: Method, sheet: GivenExtent, gripper: Length, margin: Length }
 
 // How much larger the sheet would have to be. `is_gripper_only` means that the height would do, if
 // the layout could run into the gripped margin.
