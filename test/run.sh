@@ -30,11 +30,35 @@ test ! -s out
 expect_exit 2 "$PROGRAM" $octavo
 expect_text err '--sheet is needed'
 
+# A plan that can't be written isn't passed off as whole.
+expect_exit 3 sh -c '"$@" > /dev/full' sh "$PROGRAM" $octavo --sheet 640x450
+expect_text err 'the output is incomplete'
+
 # The most folds, in a book of two signatures.
 eight=left,top,right,bottom,left,top,right,bottom
 expect_exit 0 "$PROGRAM" --sheet 1000000x1000000 --page 148x210 --pages 262144 \
   --folds $eight,$eight --thickness 0.001 --inner-margin 40
 test "$(grep -cE '^ *[0-9]+  .*\.[0-9]{3}$' out)" = 262144
+
+# Its tables have each page once, and each diagram shows a page in the panel where its table puts
+# it. The form starts at y 10, and is 256 panels each way. The pages lie on their sides.
+awk -v panel_width=216 -v panel_height=151 '
+  BEGIN { arrow[90] = "→"; arrow[270] = "←"; left = (1000000 - 256 * panel_width) / 2 }
+  /^Signature/ { row = 256; split("", drawn) }
+  /→|←/ {
+    row--
+    for (at = 1; at < NF; at += 2) drawn[$at] = (at - 1) / 2 " " row " " $(at + 1)
+    cells += NF / 2
+  }
+  /^ *[0-9]+  .*\.[0-9][0-9][0-9]$/ {
+    middle_x = $2 + 210 / 2 - left
+    middle_y = $3 + 148 / 2 - 10
+    listed = int(middle_x / panel_width) " " int(middle_y / panel_height) " " arrow[$4]
+    if (drawn[$1] != listed) { print "page " $1 " is drawn at " drawn[$1] ", not " listed; exit 1 }
+    if ($1 < 1 || $1 > 262144 || seen[$1]++) { print "page " $1 " is one too many"; exit 1 }
+  }
+  END { exit cells != 262144 }
+' out
 
 # Every number at its limit is refused, and nothing overflows.
 most=1000000
