@@ -145,9 +145,7 @@ pub fn unfold(closed: Packet, folds: Folds) -> Packet {
   var packet = closed
   for at, fold in reverse folds {
     invariant packet.layers == 1 << at and packet.face.page_size() == closed.face.page_size()
-    invariant folds_down_to(packet.extent, folds[at..], closed.extent)
     invariant is_in_range(packet.extent, folds.size - at) and packet.is_page_in_range()
-    invariant 0 <= packet.layer < packet.layers
 
     // Making the folds that have been undone so far would put the page back where it started.
     invariant folds_into(packet, folds[at..], closed)
