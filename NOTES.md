@@ -11,6 +11,8 @@
   inner margin.
 - **Are a book's signatures stacked, or put inside each other?** The spec calls a signature "a run of
   book pages", so they're stacked unless the user asks for nesting.
+- **Should a trim of 0 be refused where a fold has to be cut open?** The spec doesn't mention trims.
+  It's accepted, so `--folds top,left --head-trim 0` leaves the leaves joined at the head.
 
 ## Rules that must always hold
 1. Folded as described, every signature reads in order and upright.
@@ -27,6 +29,7 @@
 - The layout is centered from side to side, and starts at the gripped margin. For work-and-tumble
   it's centered both ways, so that the two copies meet.
 - A gripped edge keeps the larger of `--gripper` and `--margin` clear, and not their sum.
+- For work-and-tumble, an intrusion is given as the total for both gripped margins.
 - Sheetwise work is turned sideways between its plates, and keeps its gripped edge.
 - Trims have to fit inside the margins too, and so do blank pages.
 - A sheet carries one signature, even if more would fit, and the layout is never rotated to fit.

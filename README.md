@@ -43,7 +43,8 @@ Lengths are in millimeters, to at most three places. The first five options are 
 **Folds.** Hold the paper with its front toward you and the gripped edge down, and don't turn it
 between folds. Each fold takes the half that it names behind the other half. The last fold is the
 spine, so ending with `top` or `bottom` lays the pages on their sides. `left` makes 4 pages,
-`top,left` 8, and `left,top,left` 16.
+`top,left` 8, and `left,top,left` 16. To bring the spine to the left, rotate the folded signature,
+and don't turn it over.
 
 **Refusals.** A job that doesn't fit exits with 1, and gives the shortfall:
 
@@ -53,21 +54,36 @@ spine, so ending with `top` or `bottom` lays the pages on their sides. `left` ma
 A wrong option exits with 2, and output that can't be written with 3.
 
 ## What's proved, and what's tested
-The proofs follow one dot of a page through printing, cutting, folding, binding and trimming
-(src/promises.stet and src/paper.stet). They take folds to be sharp, and creep to be one thickness
-for each enclosing leaf. For every job, fold sequence and method, the positions that are worked out
-are proved to keep these rules:
+**Proved.** The proofs follow one dot of a page through printing, cutting, folding, binding and
+trimming (src/promises.stet and src/paper.stet). They take folds to be sharp, and creep to be one
+thickness for each enclosing leaf. For every job, fold sequence and method, the positions and
+rotations that are worked out are proved to keep these rules:
 
 - Every copy reads in order and upright, and its pages line up after creep. The one-plate methods
   give two such copies.
 - Each page is exactly behind its reverse.
-- Each leaf of the book is placed once, and less than a signature of blanks is added.
+- Each page of the book is placed once. Only the pages after the last one count as blank, and there's
+  less than a signature of them.
+- A page's depth is the number of leaves around it, and its creep is that many thicknesses. Clipping
+  takes only the creep, which is never more than the inner margin.
 - Once pages are clipped, nothing prints over another page, off the sheet, in a margin or under the
-  gripper. Clipping takes only the creep, which is never more than the inner margin.
-- A job is refused only if no position on the sheet would do, or its creep exceeds the inner margin.
-  The shortfall is exact.
+  gripper.
+- A job is refused only if no position on the sheet would do without rotating the layout, or its
+  innermost pages creep by more than the inner margin. The shortfall is exact. The gripper is blamed
+  just when the sheet would be tall enough without it.
+- Checking a job and placing its pages never overflows or crashes.
 
-These are only tested: reading the options, printing the steps, diagrams and tables, marking the
-blanks, and wording a refusal, including whether it blames the gripper. The tests make books from
-the printed plan on a simulated folding dummy, and compare the standard folio, quarto and octavo
-layouts. Overflow is checked at run time, and a test runs the command with its numbers at their limits.
+**Only tested.** The proofs start at a job that's been read, and stop before anything is printed. So
+reading the options, the exit codes and all of the printed text are only tested:
+
+- For generated jobs of up to three folds, a simulated folding dummy makes the book from the printed
+  steps and tables, and reads every dot of it. It takes all of its steps from the text.
+- For generated jobs of real sizes and up to six folds, the summary, steps and tables are read back
+  and compared with what was ordered and worked out. So are the steps for up to 16 folds.
+- Every diagram in those plans is checked against its table, and so are those of one 16-fold book.
+- Refusals are compared word for word with a separate calculation, down to a micron short.
+- The folio, quarto and octavo are compared with the standard layouts. Centering the layout on the
+  sheet is checked by examples.
+
+**Checked at run time.** Overflow and indexes in the code that reads options, clips pages and prints.
+A test runs the command with its numbers at their limits.
