@@ -32,6 +32,13 @@ test "each method's plan is printed in full" with scenarios {
   })
 }
 
+test "a fold that isn't trimmed off is slit open" with scenarios {
+  with_tool(() => {
+    plan = run_command("{quarto} --sheet 320x450 --head-trim 0").stdout
+    expect plan.contains("\n7. Slit the folds at the head, which the trim leaves closed.\n\n")
+  })
+}
+
 fn follow_printed_plan(line: Str, job: Job) {
   with_tool(() => {
     printed = reader.read_plan(run_command(line).stdout)
