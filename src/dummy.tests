@@ -23,7 +23,8 @@ pub data Printing { first: Plate, turn: Flip, keeps_gripped_edge: Bool, second: 
 // `face` is measured from the spine.
 pub data Trimming { head: Int, foot: Int, face: Int }
 
-// What a plan tells the shop to do. `second_copy` is how to turn the sheet to cut another form.
+// What a plan tells the shop to do. `second_copy` is how to turn the sheet to cut another form,
+// and `slit` names the edges of the book whose folds are opened by hand.
 pub data Steps {
   printing: Printing,
   form: Rect,
@@ -31,6 +32,24 @@ pub data Steps {
   folds: List<Edge>,
   binding: Binding,
   trimming: Trimming,
+  slit: List<Text>,
+}
+
+// The edges that have folds and no trim. It follows the creases from one fold to the next.
+fn edges_to_slit(job: Job) -> List<Text> {
+  var creases = List<Int>()
+  for fold in job.folds {
+    // The creases at the edge that's folded behind end up at the opposite one.
+    creases = creases.map(at => if at == fold.degrees { (at + 180) % 360 } else { at })
+    creases.push(fold.degrees)
+  }
+
+  spine = job.folds[job.folds.size - 1].degrees
+  var edges = List<Text>()
+  if job.trims.head == 0 and creases.has((spine + 90) % 360) { edges.push("head") }
+  if job.trims.foot == 0 and creases.has((spine + 270) % 360) { edges.push("foot") }
+  if job.trims.face == 0 and creases.has((spine + 180) % 360) { edges.push("face") }
+  edges
 }
 
 // The steps that a job calls for, going by SPEC.md.
@@ -63,6 +82,7 @@ pub fn steps_for(job: Job, form: Rect) -> Steps {
     folds: job.folds,
     binding: job.binding,
     trimming: Trimming { head: job.trims.head, foot: job.trims.foot, face: job.page.width },
+    slit: edges_to_slit(job),
   }
 }
 
@@ -215,6 +235,31 @@ fn expect_good_book(job: Job, steps: Steps, forms: [Paper]) {
   expect job.pages < page <= job.pages + 2 * signatures[0].size
 }
 
+// Whether the paper runs on from one leaf into another at this spot. Each spot has to be marked
+// with where it was on the flat paper.
+fn are_joined_at(leaves: [Paper], x: Int, y: Int) -> Bool {
+  marks = leaves.filter_map(leaf => leaf[y][x].front else leaf[y][x].back)
+  marks.any(a => marks.any(b => (a.across - b.across).abs() + (a.up - b.up).abs() == 1))
+}
+
+// Every leaf can be turned: each fold but the spine is trimmed off or slit, and nothing else is
+// slit. It folds a scrap down to 3 x 3 spots, so that each edge has a middle spot to itself.
+pub fn expect_leaves_come_apart(job: Job, steps: Steps) {
+  sideways = steps.folds.count(fold => fold is :left | :right)
+  scrap = paper_of(3 << sideways, 3 << (steps.folds.size - sideways), (across, up) => Spot {
+    front: Ink { page: 0, across, up },
+  })
+
+  leaves = signature_from(steps.folds, scrap)
+  trimming = steps.trimming
+  leaf_width = job.page.width + job.trims.face
+  var closed = List<Text>()
+  if trimming.head == 0 and are_joined_at(leaves, 1, 2) { closed.push("head") }
+  if trimming.foot == 0 and are_joined_at(leaves, 1, 0) { closed.push("foot") }
+  if trimming.face >= leaf_width and are_joined_at(leaves, 2, 1) { closed.push("face") }
+  expect steps.slit == closed
+}
+
 // Cuts the form out of each sheet, which leaves no ink in its place.
 fn cut_out(edit sheets: List<Paper>, form: Rect) -> List<Paper> {
   forms = sheets.map(sheet => cut(sheet, form))
@@ -231,6 +276,7 @@ fn cut_out(edit sheets: List<Paper>, form: Rect) -> List<Paper> {
 pub fn expect_good_books(job: Job, steps: Steps, signatures: [List<Printed>]) {
   var sheets = signatures.map(pages => printed_sheet(job, steps.printing, pages))
   expect_good_book(job, steps, cut_out(edit sheets, steps.form))
+  expect_leaves_come_apart(job, steps)
   expect (steps.second_copy is none) == (job.press.method == :sheetwise)
   if steps.second_copy is some(flip) {
     sheets = sheets.map(sheet => turned_over(sheet, flip))

@@ -64,10 +64,17 @@ const second_cut_step = "Turn the rest _, and cut the second copy from the same 
 const fold_step = "Without turning the paper, fold its _ half behind."
 const bind_step = "Rotate each signature, same side up, until its last fold is on the left, and put it _ the one before."
 const trim_step = "Trim _ mm off the head and _ off the foot, and cut the face _ from the spine."
+const slit_step = "Slit the folds at the _, which the trim leaves closed."
 
 fn read_steps(paragraph: Str) -> Steps {
   var lines = List<Text>()
   for index, line in paragraph.lines() { lines.push(required_fields(line, "{index + 1}. _")[0]) }
+
+  var slit = List<Text>()
+  while fields(lines[lines.size - 1], slit_step) is some(said) {
+    slit.insert(0, said[0])
+    lines.truncate(lines.size - 1)
+  }
 
   cut = required_fields(lines[1], cut_step).map(word => microns(word))
   second_copy = fields(lines[2], second_cut_step).map(said => flip_from(said[0]))
@@ -83,6 +90,7 @@ fn read_steps(paragraph: Str) -> Steps {
     }),
     binding: if one_of(place, ["behind", "inside"]) == 0 { :gathered } else { :nested },
     trimming: Trimming { head: trims[0], foot: trims[1], face: trims[2] },
+    slit,
   }
 }
 

@@ -21,6 +21,16 @@ test "pages on their sides stay in their rows, however far they creep" {
   expect front_diagram("left,top", each("0", "0.1", "10")) == ["5 ← 8 →", "4 ← 1 →"]
 }
 
+test "the leaves come apart, whichever edges have no trim" {
+  set_time_limit(120s)
+  folds = List.filled_by(each(1..=4), _ => each(Edge.all))
+  line = "--sheet 4000x4000 --page 148x210 --pages 1 --thickness 0.1 "
+    + "--folds {folds.map(fold => fold.name).join(",")} --head-trim {each(0, 3)} "
+    + "--foot-trim {each(0, 3)} --face-trim {each(0, 3)}"
+  job = cli.parse<Options>("impose", line.words().list()).job()
+  dummy.expect_leaves_come_apart(job, reader.read_plan(introduction(Plan(job))).steps)
+}
+
 // The steps are printed without the signatures, which would be too large to try many of.
 test "any list of folds is printed in full and in order" (small: SmallJob, folds: Folds) {
   job = jobs.with_spare(Job { ..small.job(), folds, thickness: 0 }, 0, 0)
