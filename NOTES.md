@@ -12,10 +12,10 @@
 - **Are a book's signatures stacked, or put inside each other?** The spec calls a signature "a run of
   book pages", so they're stacked unless the user asks for nesting.
 - **Should a trim of 0 be refused where a fold has to be cut open?** The spec doesn't mention trims.
-  It's accepted, so `--folds top,left --head-trim 0` leaves the leaves joined at the head.
+  It's accepted, and the plan ends with a step to slit those folds by hand.
 
 ## Rules that must always hold
-1. Folded as described, every signature reads in order and upright.
+1. Folded as described, every signature reads in order and upright, and no page is shut inside a fold.
 2. Each page lands exactly behind its reverse, under all three methods and after creep is corrected.
 3. Every page of the book is there once, and blanks come only at the end.
 4. Work-and-turn and work-and-tumble give two whole copies from one plate.

@@ -44,7 +44,7 @@ Lengths are in millimeters, to at most three places. The first five options are 
 between folds. Each fold takes the half that it names behind the other half. The last fold is the
 spine, so ending with `top` or `bottom` lays the pages on their sides. `left` makes 4 pages,
 `top,left` 8, and `left,top,left` 16. To bring the spine to the left, rotate the folded signature,
-and don't turn it over.
+and don't turn it over. If an edge has folds and a trim of 0, the plan says to slit them.
 
 **Refusals.** A job that doesn't fit exits with 1, and gives the shortfall:
 
@@ -78,6 +78,8 @@ reading the options, the exit codes and all of the printed text are only tested:
 
 - For generated jobs of up to three folds, a simulated folding dummy makes the book from the printed
   steps and tables, and reads every dot of it. It takes all of its steps from the text.
+- The proofs take it that the leaves come apart. The dummy checks that every fold but the spine is
+  trimmed off or slit, for each sequence of up to four folds and each mix of missing trims.
 - For generated jobs of real sizes and up to six folds, the summary, steps and tables are read back
   and compared with what was ordered and worked out. So are the steps for up to 16 folds.
 - Every diagram in those plans is checked against its table, and so are those of one 16-fold book.

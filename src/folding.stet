@@ -68,6 +68,12 @@ pub spec fn Packet.is_page_in_range(self) -> Bool {
 
 pub fn leaf_count(folds: Folds) -> Int { 1 << folds.size }
 
+// Whether the folded paper's layers are joined along this edge. A fold leaves its crease at its own
+// edge, and the next one from that edge carries the crease to the opposite one.
+pub fn has_crease_at(folds: Folds, edge: Edge) -> Bool {
+  folds.has(edge) or folds.count(fold => fold == edge.opposite()) >= 2
+}
+
 // How many panels lie side by side when folds of this kind have been undone.
 pub spec fn panels(folds: [Edge], flip: Flip) -> Int {
   claim result >= 1

@@ -10,6 +10,8 @@ import ./press { Plate, Press, Shortfall }
 // The paper that's cut off each edge of a leaf after binding. The face is opposite the spine.
 pub data Trims { head: Length, foot: Length, face: Length }
 
+pub type TrimmedEdge = head | foot | face
+
 // `page` is the trimmed size, and `inner_margin` is the blank part of it beside the spine.
 pub data Job {
   pages: PageCount,
@@ -54,6 +56,19 @@ spec fn Job.is_form(self, area: Rect) -> Bool {
 }
 
 pub fn Job.form_extent(self) -> Extent { folding.flat_extent(@folded_extent(), @folds) }
+
+// Whether leaves are still joined along this edge after trimming, so that they have to be slit
+// apart.
+pub fn Job.is_left_closed(self, edge: TrimmedEdge) -> Bool {
+  head = @folded_head()
+  (trim, folded_edge) = match edge {
+    :head => (@trims.head, head)
+    :foot => (@trims.foot, head.opposite())
+    :face => (@trims.face, head.clockwise())
+  }
+
+  trim == 0 and folding.has_crease_at(@folds, folded_edge)
+}
 
 pub fn Plan.new(take job: Job) -> Plan {
   spec given = old job

@@ -1,7 +1,7 @@
 // The plan and the refusals, in words for the people in the shop.
 import unicode
 import ./geometry { Edge, Flip, Millimeters, Rect }
-import ./plan { Placement, Plan, TooMuchCreep }
+import ./plan { Placement, Plan, TooMuchCreep, TrimmedEdge }
 import ./press { Plate, Press, Shortfall }
 
 fn mm(microns: Int) -> Text { Millimeters.units(microns).text().without_trailing_zeros() }
@@ -56,6 +56,12 @@ fn steps(plan: Plan) -> List<Text> {
   steps.push(
     "Trim {mm(job.trims.head)} mm off the head and {mm(job.trims.foot)} off the foot, and cut the face {mm(job.page.width)} from the spine."
   )
+  for edge in TrimmedEdge.all {
+    if job.is_left_closed(edge) {
+      steps.push("Slit the folds at the {edge.name}, which the trim leaves closed.")
+    }
+  }
+
   steps
 }
 
