@@ -13,6 +13,13 @@
   book pages", so they're stacked unless the user asks for nesting.
 - **Should a trim of 0 be refused where a fold has to be cut open?** The spec doesn't mention trims.
   It's accepted, and the plan ends with a step to slit those folds by hand.
+- **Should thickness count at folds other than the spine?** The spec only moves pages toward the
+  spine, so the other folds are taken to be sharp. Leaves inside a fold at the head aren't moved
+  toward it, and any trim above 0 counts as opening a fold, even one that's thinner than the paper.
+- **May a trim lie under the gripper?** It isn't printed, but it counts as part of the layout. So
+  README.md's example is refused for 2 mm, though only its 3 mm foot trim would be gripped.
+- **Should blank pages count when a job is refused for creep?** They do, so a 2-page book in a
+  16-page signature can be refused for the creep of leaves that have nothing on them.
 
 ## Rules that must always hold
 1. Folded as described, every signature reads in order and upright, and no page is shut inside a fold.
@@ -22,7 +29,8 @@
 5. Inner leaves move toward the spine by just their creep, so all pages line up once the book is
    trimmed, and no page prints over another.
 6. Nothing is printed off the sheet, in its margins or where the press grips it.
-7. A job is refused only if it doesn't fit, and then I'm told exactly how much is missing.
+7. A job is refused only if it doesn't fit or creeps by more than its inner margin, and then I'm told
+   exactly how much is missing.
 
 ## Other rules
 - Books read from left to right, with the spine to the left of page 1.
@@ -37,4 +45,6 @@
 - Creep starts again in each gathered signature, and runs through the whole of a nested book.
 - If a job both doesn't fit and creeps too far, the refusal is about the fit.
 - `--inner-margin` has to be less than the page's width, so a page of 10 mm or less needs it set.
+- A shortfall is given even where no option could make it up, as when creep is wider than the page.
+- If an option is given twice, the last one counts. That goes for `--folds` too.
 - A length may be up to 1,000,000 mm, a book up to 1,000,000,000 pages, and a signature up to 16 folds.

@@ -51,7 +51,8 @@ and don't turn it over. If an edge has folds and a trim of 0, the plan says to s
     $ tmp/main --sheet 640x445 --page 148x210 --pages 30 --folds left,top,left --thickness 0.1
     impose: refused: the layout intrudes on the gripped margin by 2 mm. It would fit a sheet of 640 x 447 mm
 
-A wrong option exits with 2, and output that can't be written with 3.
+A wrong option exits with 2, and a plan that can't be written with 3. If its reader stops early, as
+`head` does, it exits quietly with 141.
 
 ## What's proved, and what's tested
 **Proved.** The proofs follow one dot of a page through printing, cutting, folding, binding and
@@ -68,9 +69,10 @@ rotations that are worked out are proved to keep these rules:
   takes only the creep, which is never more than the inner margin.
 - Once pages are clipped, nothing prints over another page, off the sheet, in a margin or under the
   gripper.
-- A job is refused only if no position on the sheet would do without rotating the layout, or its
-  innermost pages creep by more than the inner margin. The shortfall is exact. The gripper is blamed
-  just when the sheet would be tall enough without it.
+- A job is refused only if no position on the sheet would keep the layout clear of the margins and
+  the gripper without rotating it, or its innermost pages creep by more than the inner margin. Trims
+  count as part of the layout, and blanks count as pages. The shortfall is exact. The gripper is
+  blamed just when the sheet would be tall enough without it.
 - Checking a job and placing its pages never overflows or crashes.
 
 **Only tested.** The proofs start at a job that's been read, and stop before anything is printed. So
