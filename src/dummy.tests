@@ -38,13 +38,13 @@ pub data Steps {
 // The edges that have folds and no trim. It follows the creases from one fold to the next.
 fn edges_to_slit(job: Job) -> List<Text> {
   var creases = List<Int>()
-  for fold in job.folds {
+  for fold in job.scheme.folds {
     // The creases at the edge that's folded behind end up at the opposite one.
     creases = creases.map(at => if at == fold.degrees { (at + 180) % 360 } else { at })
     creases.push(fold.degrees)
   }
 
-  spine = job.folds[job.folds.size - 1].degrees
+  spine = job.scheme.folds[job.scheme.folds.size - 1].degrees
   var edges = List<Text>()
   if job.trims.head == 0 and creases.has((spine + 90) % 360) { edges.push("head") }
   if job.trims.foot == 0 and creases.has((spine + 270) % 360) { edges.push("foot") }
@@ -54,7 +54,7 @@ fn edges_to_slit(job: Job) -> List<Text> {
 
 // The steps that a job calls for, going by SPEC.md.
 pub fn steps_for(job: Job, form: Rect) -> Steps {
-  printing = match job.press.method {
+  printing = match job.scheme.press.method {
     :sheetwise => Printing {
       first: :front,
       turn: :sideways,
@@ -78,8 +78,8 @@ pub fn steps_for(job: Job, form: Rect) -> Steps {
   Steps {
     printing,
     form,
-    second_copy: if job.press.method == :sheetwise { none } else { printing.turn },
-    folds: job.folds,
+    second_copy: if job.scheme.press.method == :sheetwise { none } else { printing.turn },
+    folds: job.scheme.folds,
     binding: job.binding,
     trimming: Trimming { head: job.trims.head, foot: job.trims.foot, face: job.page.width },
     slit: edges_to_slit(job),
@@ -122,7 +122,7 @@ fn rotated_clockwise(take paper: Paper, degrees: Int) -> Paper {
 // One pass through the press, which prints on the front and grips the bottom. A blank page is inked
 // too, to show where it ends up.
 fn print_pass(edit sheet: Paper, job: Job, plate: Plate, pages: [Printed]) {
-  margin = job.press.margin
+  margin = job.scheme.press.margin
   for printed in pages.filter(each => each.plate == plate) {
     expect printed.is_blank == (printed.page > job.pages)
     upright = paper_of(job.page.width, job.page.height, (across, up) => Spot {
@@ -134,8 +134,9 @@ fn print_pass(edit sheet: Paper, job: Job, plate: Plate, pages: [Printed]) {
     clip = printed.clip
     for y in clip.y..clip.y + clip.height {
       for x in clip.x..clip.x + clip.width {
-        expect margin <= x < job.press.sheet.width - margin
-        expect margin <= y < job.press.sheet.height - margin and y >= job.press.gripper
+        expect margin <= x < job.scheme.press.sheet.width - margin
+        expect margin <= y < job.scheme.press.sheet.height - margin
+          and y >= job.scheme.press.gripper
         expect sheet[y][x].front is none
         sheet[y][x].front = artwork[y - printed.box.y][x - printed.box.x].front
       }
@@ -145,7 +146,8 @@ fn print_pass(edit sheet: Paper, job: Job, plate: Plate, pages: [Printed]) {
 
 // The sheet after both passes, with its first side up again.
 fn printed_sheet(job: Job, printing: Printing, pages: [Printed]) -> Paper {
-  var sheet = paper_of(job.press.sheet.width, job.press.sheet.height, (_, _) => Spot {})
+  var sheet =
+    paper_of(job.scheme.press.sheet.width, job.scheme.press.sheet.height, (_, _) => Spot {})
   print_pass(edit sheet, job, printing.first, pages)
   sheet = turned_over(sheet, printing.turn)
 
@@ -277,7 +279,7 @@ pub fn expect_good_books(job: Job, steps: Steps, signatures: [List<Printed>]) {
   var sheets = signatures.map(pages => printed_sheet(job, steps.printing, pages))
   expect_good_book(job, steps, cut_out(edit sheets, steps.form))
   expect_leaves_come_apart(job, steps)
-  expect (steps.second_copy is none) == (job.press.method == :sheetwise)
+  expect (steps.second_copy is none) == (job.scheme.press.method == :sheetwise)
   if steps.second_copy is some(flip) {
     sheets = sheets.map(sheet => turned_over(sheet, flip))
     expect_good_book(job, steps, cut_out(edit sheets, steps.form))

@@ -1,8 +1,8 @@
 // Generated jobs for tests. What a job needs is worked out here, and not by the planner.
 import ./binding { Binding }
 import ./dummy { Printed }
-import ./geometry { Edge, Extent, Millimeters }
-import ./plan { Job, Plan, Trims }
+import ./geometry { Edge, Extent, Length, Millimeters }
+import ./plan { Job, Plan, Scheme, Trims }
 import ./press { Method, Press }
 
 // How many leaves are wrapped around the innermost ones.
@@ -16,14 +16,14 @@ pub fn greatest_depth(bound: Binding, pages: Int, folds: [Edge]) -> Int {
 pub fn smallest_sheet(job: Job) -> Extent {
   var width = job.page.width + job.trims.face
   var height = job.page.height + job.trims.head + job.trims.foot
-  if job.folds[job.folds.size - 1] is :top | :bottom { swap(edit width, edit height) }
-  for fold in job.folds {
+  if job.scheme.folds[job.scheme.folds.size - 1] is :top | :bottom { swap(edit width, edit height) }
+  for fold in job.scheme.folds {
     if fold is :left | :right { width *= 2 } else { height *= 2 }
   }
 
-  margin = job.press.margin
-  gripped = max(job.press.gripper, margin)
-  match job.press.method {
+  margin = job.scheme.press.margin
+  gripped = max(job.scheme.press.gripper, margin)
+  match job.scheme.press.method {
     :sheetwise => Extent { width: width + 2 * margin, height: height + gripped + margin }
     :work_and_turn => Extent { width: 2 * width + 2 * margin, height: height + gripped + margin }
     :work_and_tumble => Extent { width: width + 2 * margin, height: 2 * height + 2 * gripped }
@@ -33,18 +33,22 @@ pub fn smallest_sheet(job: Job) -> Extent {
 // The job on a sheet that's this much wider and taller than it needs.
 pub fn with_spare(take job: Job, width: Int, height: Int) -> Job {
   smallest = smallest_sheet(job)
-  job.press.sheet = Extent { width: smallest.width + width, height: smallest.height + height }
+  job.scheme.press.sheet = Extent {
+    width: smallest.width + width,
+    height: smallest.height + height,
+  }
+
   job
 }
 
 fn mm(microns: Int) -> Text { Millimeters.units(microns).text() }
 
 pub fn command_line(job: Job) -> Text {
-  "--sheet {mm(job.press.sheet.width)}x{mm(job.press.sheet.height)} "
+  "--sheet {mm(job.scheme.press.sheet.width)}x{mm(job.scheme.press.sheet.height)} "
     + "--page {mm(job.page.width)}x{mm(job.page.height)} --pages {job.pages} "
-    + "--folds {job.folds.map(fold => fold.name).join(",")} --thickness {mm(job.thickness)} "
-    + "--method {job.press.method.name.replace("_", "-")} --binding {job.binding.name} "
-    + "--gripper {mm(job.press.gripper)} --margin {mm(job.press.margin)} "
+    + "--folds {job.scheme.folds.map(fold => fold.name).join(",")} --thickness {mm(job.thickness)} "
+    + "--method {job.scheme.press.method.name.replace("_", "-")} --binding {job.binding.name} "
+    + "--gripper {mm(job.scheme.press.gripper)} --margin {mm(job.scheme.press.margin)} "
     + "--head-trim {mm(job.trims.head)} --foot-trim {mm(job.trims.foot)} "
     + "--face-trim {mm(job.trims.face)} --inner-margin {mm(job.inner_margin)}"
 }
@@ -62,6 +66,11 @@ pub fn planned_pages(plan: Plan) -> List<List<Printed>> {
       is_blank: each.page > plan.job.pages,
     })
   })
+}
+
+// `with_spare` gives it a sheet.
+fn sheetless_press(method: Method, gripper: Length, margin: Length) -> Press {
+  Press { method, sheet: Extent { width: 1, height: 1 }, gripper, margin }
 }
 
 // The dummy holds every micron, so the sizes are small.
@@ -91,14 +100,8 @@ pub fn SmallJob.job(self) -> Job {
     inner_margin,
     trims: Trims { head: @trims.0, foot: @trims.1, face: @trims.2 },
     thickness: @thickness,
-    folds: @folds,
     binding: @binding,
-    press: Press {
-      method: @method,
-      sheet: Extent { width: 1, height: 1 },
-      gripper: @gripper,
-      margin: @margin,
-    },
+    scheme: Scheme { folds: @folds, press: sheetless_press(@method, @gripper, @margin) },
   }
 
   with_spare(job, @spare.0, @spare.1)
@@ -133,14 +136,8 @@ pub fn LargeJob.job(self) -> Job {
     inner_margin,
     trims: Trims { head: @trims.0, foot: @trims.1, face: @trims.2 },
     thickness: @thickness,
-    folds: @folds,
     binding: @binding,
-    press: Press {
-      method: @method,
-      sheet: Extent { width: 1, height: 1 },
-      gripper: @gripper,
-      margin: @margin,
-    },
+    scheme: Scheme { folds: @folds, press: sheetless_press(@method, @gripper, @margin) },
   }
 
   with_spare(job, @spare.0, @spare.1)

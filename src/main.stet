@@ -24,7 +24,7 @@ fn main() -> u8 {
   job = options.job()
   plan = Plan(job) catch e {
     return refuse(match e {
-      Shortfall(short) => report.sheet_refusal(job.press, short)
+      Shortfall(short) => report.sheet_refusal(job.scheme.press, short)
       TooMuchCreep(creep) => report.creep_refusal(creep)
     })
   }

@@ -5,7 +5,7 @@ import ./dummy
 import ./geometry { Edge, Extent }
 import ./jobs { LargeJob, SmallJob }
 import ./plan { Job }
-import ./press { Method, Press }
+import ./press { Method }
 import ./reader
 
 fn with_tool(scene: fn()) { scenarios.run(main, autostart: false, scene) }
@@ -77,11 +77,11 @@ fn mm(microns: Int) -> Text {
 fn size(extent: Extent) -> Text { "{mm(extent.width)} x {mm(extent.height)} mm" }
 
 fn summary_for(job: Job) -> List<Text> {
-  per_signature = 2 << job.folds.size
+  per_signature = 2 << job.scheme.folds.size
   signatures = job.pages.ceil_div(per_signature)
   blanks = signatures * per_signature - job.pages
   padding = if blanks > 0 { " and {blanks.with_noun("blank", "blanks")}" } else { "" }
-  method = match job.press.method {
+  method = match job.scheme.press.method {
     :sheetwise => "sheetwise, 1 copy"
     :work_and_turn => "work-and-turn, 2 copies"
     :work_and_tumble => "work-and-tumble, 2 copies"
@@ -91,9 +91,9 @@ fn summary_for(job: Job) -> List<Text> {
     "Book    {job.pages.with_noun("page", "pages")}{padding}, "
       + "in {signatures.with_noun("signature", "signatures")} of {per_signature} pages",
     "Page    {size(job.page)}",
-    "Sheet   {size(job.press.sheet)}",
+    "Sheet   {size(job.scheme.press.sheet)}",
     "Method  {method} per sheet",
-    "Creep   up to {mm(jobs.greatest_depth(job.binding, job.pages, job.folds) * job.thickness)} mm",
+    "Creep   up to {mm(jobs.greatest_depth(job.binding, job.pages, job.scheme.folds) * job.thickness)} mm",
   ]
 }
 
@@ -105,7 +105,7 @@ fn expect_plan_is_printed(job: Job) {
     expect result.exit_code == 0 and result.stderr == ""
     printed = reader.read_plan(result.stdout)
     expect printed.summary == summary_for(job)
-    expect printed.steps == dummy.steps_for(job, planned.form)
+    expect printed.steps == dummy.steps_for(job, planned.layout.form)
     expect printed.signatures.map(pages => pages.sorted_by(each => each.page))
       == jobs.planned_pages(planned)
   })
@@ -166,7 +166,8 @@ test "creep that would hide some of the text is refused with the shortfall" with
 
 // How much of the sheet's height the job needs only because of the gripper.
 fn height_for_gripper(job: Job) -> Int {
-  ungripped = Job { ..job, press: Press { ..job.press, gripper: 0 } }
+  var ungripped = job
+  ungripped.scheme.press.gripper = 0
   jobs.smallest_sheet(job).height - jobs.smallest_sheet(ungripped).height
 }
 
@@ -182,11 +183,11 @@ fn expect_misfit(job: Job, width: Int, height: Int) {
   if height > height_for_gripper(job) {
     problems.push("is {mm(height)} mm too tall")
   } else if height > 0 {
-    plural = if job.press.method == :work_and_tumble { "s" } else { "" }
+    plural = if job.scheme.press.method == :work_and_tumble { "s" } else { "" }
     problems.push("intrudes on the gripped margin{plural} by {mm(height)} mm")
   }
 
-  enough = jobs.with_spare(job, max(-width, 0), max(-height, 0)).press.sheet
+  enough = jobs.with_spare(job, max(-width, 0), max(-height, 0)).scheme.press.sheet
   expect run_command(jobs.command_line(misfit))
     == refusal("the layout {problems.join(" and ")}. It would fit a sheet of {size(enough)}")
 }
@@ -210,7 +211,7 @@ test "any job is told what its inner margin lacks, unless it doesn't fit" (large
     with scenarios {
   set_time_limit(120s)
   job = large.job()
-  creep = jobs.greatest_depth(job.binding, job.pages, job.folds) * job.thickness
+  creep = jobs.greatest_depth(job.binding, job.pages, job.scheme.folds) * job.thickness
   if creep == 0 { return }
   with_tool(() => {
     for lack in [1, creep] {

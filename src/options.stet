@@ -3,7 +3,7 @@ import cli
 import ./binding { Binding, PageCount }
 import ./folding { Folds }
 import ./geometry { Edge, Extent, Length, Millimeters }
-import ./plan { Job, Trims }
+import ./plan { Job, Scheme, Trims }
 import ./press { Method, Press }
 
 type Distance = Millimeters
@@ -78,6 +78,11 @@ pub Options is cli.Cli {
   inner_margin as "--inner-margin MM"
 }
 
+fn Options.scheme(self, folds: FoldList, method: Method, sheet: Dimensions) -> Scheme {
+  press = Press { method, sheet: sheet.extent(), gripper: @gripper.units, margin: @margin.units }
+  Scheme { folds: folds.folds, press }
+}
+
 pub fn Options.job(self) -> Job {
   Job {
     pages: @pages,
@@ -85,13 +90,7 @@ pub fn Options.job(self) -> Job {
     inner_margin: @inner_margin.units,
     trims: Trims { head: @head_trim.units, foot: @foot_trim.units, face: @face_trim.units },
     thickness: @thickness.units,
-    folds: @folds.folds,
     binding: @binding,
-    press: Press {
-      method: @method,
-      sheet: @sheet.extent(),
-      gripper: @gripper.units,
-      margin: @margin.units,
-    },
+    scheme: @scheme(@folds, @method, @sheet),
   }
 }

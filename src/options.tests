@@ -21,13 +21,15 @@ test "every option reaches the job, in microns" {
     inner_margin: 7500,
     trims: Trims { head: 1000, foot: 2000, face: 4000 },
     thickness: 105,
-    folds: [:top, :left],
     binding: :nested,
-    press: Press {
-      method: :work_and_tumble,
-      sheet: Extent { width: 640_000, height: 450_500 },
-      gripper: 12_000,
-      margin: 0,
+    scheme: Scheme {
+      folds: [:top, :left],
+      press: Press {
+        method: :work_and_tumble,
+        sheet: Extent { width: 640_000, height: 450_500 },
+        gripper: 12_000,
+        margin: 0,
+      },
     },
   }
 }

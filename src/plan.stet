@@ -12,6 +12,9 @@ pub data Trims { head: Length, foot: Length, face: Length }
 
 pub type TrimmedEdge = head | foot | face
 
+// One size of signature: how it's folded, and how it's printed.
+pub data Scheme { folds: Folds, press: Press }
+
 // `page` is the trimmed size, and `inner_margin` is the blank part of it beside the spine.
 pub data Job {
   pages: PageCount,
@@ -19,19 +22,20 @@ pub data Job {
   inner_margin: Length,
   trims: Trims,
   thickness: Length,
-  folds: Folds,
   binding: Binding,
-  press: Press,
+  scheme: Scheme,
 } where inner_margin < page.width
 
 // Creep would move the innermost pages by more than their inner margin.
 pub data TooMuchCreep { creep: Int, shortfall: Int }
 
-// `form` is where each signature lies on its sheet, as seen from its front.
-pub type Plan { pub readonly job: Job, pub readonly book: Book, pub readonly form: Rect }
-  claim @book.binding == @job.binding and @book.leaves_per_signature == 1 << @job.folds.size
-  claim @job.is_form(@form)
-  claim press.is_workable(@job.press, @form)
+// `form` is where a signature of this size lies on its sheet, as seen from its front.
+pub data Layout { scheme: Scheme, form: Rect }
+
+pub type Plan { pub readonly job: Job, pub readonly book: Book, pub readonly layout: Layout }
+  claim @book.binding == @job.binding and @book.leaves_per_signature == 1 << @job.scheme.folds.size
+  claim @layout.scheme == @job.scheme and @job.is_form(@layout.scheme, @layout.form)
+  claim press.is_workable(@layout.scheme.press, @layout.form)
   claim @job.pages <= @book.page_count() < @job.pages + 2 * @book.leaves_per_signature
   claim @book.max_depth() == @job.greatest_depth()
   claim @book.max_depth() * @job.thickness <= @job.inner_margin
@@ -46,34 +50,37 @@ fn Job.leaf(self) -> Extent {
 
 // Where the heads of the pages are when the last fold has been made, given that it's the spine, and
 // that the spine is to the left of the first page.
-fn Job.folded_head(self) -> Edge { @folds[@folds.size - 1].clockwise() }
+fn Scheme.folded_head(self) -> Edge { @folds[@folds.size - 1].clockwise() }
 
-fn Job.folded_extent(self) -> Extent { @leaf().rotated(@folded_head()) }
+fn Job.folded_extent(self, scheme: Scheme) -> Extent { @leaf().rotated(scheme.folded_head()) }
 
 // Whether paper of this size folds down to one untrimmed leaf.
-spec fn Job.is_form(self, area: Rect) -> Bool {
-  folding.folds_down_to(Extent { width: area.width, height: area.height }, @folds, @folded_extent())
+spec fn Job.is_form(self, scheme: Scheme, area: Rect) -> Bool {
+  flat = Extent { width: area.width, height: area.height }
+  folding.folds_down_to(flat, scheme.folds, @folded_extent(scheme))
 }
 
-pub fn Job.form_extent(self) -> Extent { folding.flat_extent(@folded_extent(), @folds) }
+pub fn Job.form_extent(self, scheme: Scheme) -> Extent {
+  folding.flat_extent(@folded_extent(scheme), scheme.folds)
+}
 
 // Whether leaves are still joined along this edge after trimming, so that they have to be slit
 // apart.
-pub fn Job.is_left_closed(self, edge: TrimmedEdge) -> Bool {
-  head = @folded_head()
+pub fn Job.is_left_closed(self, scheme: Scheme, edge: TrimmedEdge) -> Bool {
+  head = scheme.folded_head()
   (trim, folded_edge) = match edge {
     :head => (@trims.head, head)
     :foot => (@trims.foot, head.opposite())
     :face => (@trims.face, head.clockwise())
   }
 
-  trim == 0 and folding.has_crease_at(@folds, folded_edge)
+  trim == 0 and folding.has_crease_at(scheme.folds, folded_edge)
 }
 
 pub fn Plan.new(take job: Job) -> Plan {
   spec given = old job
-  spec needs = given.press.needed_sheet(given.form_extent())
-  spec sheet = given.press.sheet
+  spec needs = given.scheme.press.needed_sheet(given.form_extent(given.scheme))
+  spec sheet = given.scheme.press.sheet
   spec greatest_creep = given.greatest_depth() * given.thickness
   spec excess_creep = greatest_creep - given.inner_margin
   claim never panics
@@ -83,7 +90,7 @@ pub fn Plan.new(take job: Job) -> Plan {
   spec is_misfit = sheet.width < needs.width or sheet.height < needs.height
   claim fails == (is_misfit or excess_creep > 0)
   claim if fails Shortfall(short) {
-    is_misfit and press.is_shortfall(short, given.press, given.form_extent())
+    is_misfit and press.is_shortfall(short, given.scheme.press, given.form_extent(given.scheme))
   }
 
   claim if fails TooMuchCreep(refusal) {
@@ -93,18 +100,18 @@ pub fn Plan.new(take job: Job) -> Plan {
   // No job is sent away for a larger sheet if there's any place for its form on this one.
   claim if fails Shortfall(_) {
     every form: Rect {
-      if given.is_form(form) { not press.is_workable(given.press, form) }
+      if given.is_form(given.scheme, form) { not press.is_workable(given.scheme.press, form) }
     }
   }
 
-  form = job.press.lay(job.form_extent())
-  book = Book(job.binding, job.pages, folding.leaf_count(job.folds))
+  form = job.scheme.press.lay(job.form_extent(job.scheme))
+  book = Book(job.binding, job.pages, folding.leaf_count(job.scheme.folds))
   creep = book.max_depth() * job.thickness
   if creep > job.inner_margin {
     fail TooMuchCreep { creep, shortfall: creep - job.inner_margin }
   }
 
-  Plan { job, book, form }
+  Plan { layout: Layout { scheme: job.scheme, form }, job, book }
 }
 
 fn Plan.creep_at(self, signature: Int, layer: Int) -> Int {
@@ -121,9 +128,9 @@ fn Plan.folded(self, signature: Int, layer: Int, side: Side) -> Packet {
     height: @job.page.height,
   }
 
-  head = @job.folded_head()
+  head = @layout.scheme.folded_head()
   Packet {
-    extent: @job.folded_extent(),
+    extent: @job.folded_extent(@layout.scheme),
     layers: @book.leaves_per_signature,
     layer,
     face: Face { box: upright.rotated(head, @job.leaf()), head, side },
@@ -137,14 +144,15 @@ pub fn Plan.place(self, signature: Int, layer: Int, side: Side) -> Placement {
   claim never panics
 
   // Rule 5: the creep that's clipped is one thickness for each leaf around this one.
-  claim result.depth == leaves_around(@job.binding, signature, 1 << @job.folds.size, layer)
+  claim result.depth
+    == leaves_around(@job.binding, signature, 1 << @layout.scheme.folds.size, layer)
   claim result.creep == result.depth * @job.thickness
 
   // Creep never costs a page more than its inner margin.
   claim 0 <= result.creep <= @job.inner_margin
 
-  flat = folding.unfold(@folded(signature, layer, side), @job.folds)
-  printed = @job.press.impression(@form, flat.face)
+  flat = folding.unfold(@folded(signature, layer, side), @layout.scheme.folds)
+  printed = @layout.scheme.press.impression(@layout.form, flat.face)
   Placement {
     page: 2 * @book.leaf_at(signature, layer) + if side == :front { 1 } else { 2 },
     plate: printed.plate,

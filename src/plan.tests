@@ -2,6 +2,13 @@ import ./dummy
 import ./jobs { SmallJob }
 import ./press { Method }
 
+const small_press = Press {
+  method: :sheetwise,
+  sheet: Extent { width: 2260, height: 3300 },
+  gripper: 120,
+  margin: 50,
+}
+
 // An 8-page signature, with a different size for everything. Its form is 2,060 x 3,060.
 fn quarto() -> Job {
   Job {
@@ -10,14 +17,8 @@ fn quarto() -> Job {
     inner_margin: 21,
     trims: Trims { head: 10, foot: 20, face: 30 },
     thickness: 7,
-    folds: [:top, :left],
     binding: :gathered,
-    press: Press {
-      method: :sheetwise,
-      sheet: Extent { width: 2260, height: 3300 },
-      gripper: 120,
-      margin: 50,
-    },
+    scheme: Scheme { folds: [:top, :left], press: small_press },
   }
 }
 
@@ -43,7 +44,8 @@ test "pages that have crept are clipped at the spine" {
 }
 
 test "a spine along the gripped edge puts the pages on their sides" {
-  placements = Plan(Job { ..quarto(), folds: [:top] }).placements(0)
+  placements =
+    Plan(Job { ..quarto(), scheme: Scheme { folds: [:top], press: small_press } }).placements(0)
   expect placements.map(each => each.head) == [:right, :left, :left, :right]
   expect placements[0].box == Rect { x: 385, y: 150, width: 1500, height: 1000 }
 }
@@ -66,7 +68,11 @@ test "trims count toward the size that has to fit" {
 
 fn try_on_a_dummy(take job: Job) {
   plan = Plan(job)
-  dummy.expect_good_books(plan.job, dummy.steps_for(plan.job, plan.form), jobs.planned_pages(plan))
+  dummy.expect_good_books(
+    plan.job,
+    dummy.steps_for(plan.job, plan.layout.form),
+    jobs.planned_pages(plan),
+  )
 }
 
 test "every sequence of up to four folds makes a good book, by every method" {
@@ -78,9 +84,11 @@ test "every sequence of up to four folds makes a good book, by every method" {
     inner_margin: 8,
     trims: Trims { head: 1, foot: 0, face: 1 },
     thickness: 1,
-    folds,
     binding: :gathered,
-    press: Press { ..quarto().press, method: each(Method.all), gripper: 3, margin: 1 },
+    scheme: Scheme {
+      folds,
+      press: Press { ..small_press, method: each(Method.all), gripper: 3, margin: 1 },
+    },
   }
 
   try_on_a_dummy(jobs.with_spare(job, 3, 1))

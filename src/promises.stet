@@ -22,11 +22,13 @@ spec fn Plan.shows(self, placed: Placement, across: Int, up: Int) -> Bool {
 // The sheet with this dot of the artwork, straight after the pass that prints it.
 spec fn Plan.inked(self, placed: Placement, across: Int, up: Int) -> Paper {
   (x, y) = paper.artwork_dot(placed.box, placed.head, across, up)
-  paper.printed(@job.press.sheet, x, y)
+  paper.printed(@layout.scheme.press.sheet, x, y)
 }
 
 spec fn Plan.turned_over(self, sheet: Paper) -> Paper {
-  sheet.turned(if @job.press.method == :work_and_tumble { :end_over_end } else { :sideways })
+  sheet.turned(
+    if @layout.scheme.press.method == :work_and_tumble { :end_over_end } else { :sideways }
+  )
 }
 
 spec fn Plan.has_room_to_trim(self, folded: Paper) -> Bool {
@@ -43,7 +45,7 @@ spec fn leaves_around(bound: Binding, signature: Int, layers: Int, layer: Int) -
 
 // How many leaves are wrapped around the middle of a job's last signature.
 spec fn Job.greatest_depth(self) -> Int {
-  layers = 1 << @folds.size
+  layers = 1 << @scheme.folds.size
   leaves_around(@binding, (@pages - 1) / (2 * layers), layers, layers / 2)
 }
 
@@ -74,10 +76,10 @@ spec fn Plan.sight_in(self, signature: Int, folded: Paper) -> Sight {
 spec fn Plan.sight(self, signature: Int, inked: Paper, pass: Turn, which_copy: Turn) -> Sight? {
   first_side_up = if pass == :first { inked } else { @turned_over(inked) }
   sheet = if which_copy == :first { first_side_up } else { @turned_over(first_side_up) }
-  form = sheet.cut_to(@form)
+  form = sheet.cut_to(@layout.form)
   if not form.has_dot() { return none }
-  spine = @job.folds[@job.folds.size - 1]
-  folded = paper.after_folds(form, @job.folds).with_on_left(spine)
+  spine = @layout.scheme.folds[@layout.scheme.folds.size - 1]
+  folded = paper.after_folds(form, @layout.scheme.folds).with_on_left(spine)
   if @has_room_to_trim(folded) { @sight_in(signature, folded) } else { none }
 }
 
@@ -99,7 +101,7 @@ pub proof fn reads_in_order_and_upright(
 
   spec inked = plan.inked(placed, across, up)
   spec meant = Sight { page: placed.page, across, up }
-  claim (placed.plate == :common) == (plan.job.press.method != :sheetwise)
+  claim (placed.plate == :common) == (plan.layout.scheme.press.method != :sheetwise)
   claim match placed.plate {
     :front => plan.sight(signature, inked, :first, :first) == meant
     :back => plan.sight(signature, inked, :second, :first) == meant
@@ -132,16 +134,17 @@ pub proof fn backs_its_reverse(
 
   spec mirrored = plan.job.page.width - 1 - across
   claim recto.page % 2 == 1 and verso.page == recto.page + 1
-  claim plan.job.press.method != :sheetwise or recto.plate != verso.plate
+  claim plan.layout.scheme.press.method != :sheetwise or recto.plate != verso.plate
   claim plan.turned_over(plan.inked(verso, mirrored, up)).is_behind(plan.inked(recto, across, up))
 
   prove recto.page % 2 == 1 and verso.page == recto.page + 1 and verso.creep == recto.creep
   dot_is_followed(plan, signature, layer, :front, across, up)
   dot_is_followed(plan, signature, layer, :back, mirrored, up)
   paper.folds_keep_dots_apart(
-    folding.unfold(plan.folded(signature, layer, :back), plan.job.folds).dot(mirrored, up),
-    folding.unfold(plan.folded(signature, layer, :front), plan.job.folds).dot(across, up),
-    plan.job.folds,
+    folding.unfold(plan.folded(signature, layer, :back), plan.layout.scheme.folds)
+      .dot(mirrored, up),
+    folding.unfold(plan.folded(signature, layer, :front), plan.layout.scheme.folds).dot(across, up),
+    plan.layout.scheme.folds,
   )
 }
 
@@ -175,7 +178,7 @@ pub proof fn the_rest_is_blank(plan: Plan, signature: Int, layer: Int, side: Sid
   require plan.book.has_layer(signature, layer)
 
   spec page = plan.place(signature, layer, side).page
-  claim 1 <= page < plan.job.pages + (2 << plan.job.folds.size)
+  claim 1 <= page < plan.job.pages + (2 << plan.layout.scheme.folds.size)
   claim page <= plan.job.pages or plan.is_blank(page)
 }
 
@@ -242,9 +245,9 @@ pub proof fn stays_out_of_margins(
   require plan.shows(placed, across, up)
 
   spec dot = plan.inked(placed, across, up)
-  spec margin = plan.job.press.margin
+  spec margin = plan.layout.scheme.press.margin
   claim margin <= dot.x < dot.width - margin and margin <= dot.y < dot.height - margin
-  claim dot.y >= plan.job.press.gripper
+  claim dot.y >= plan.layout.scheme.press.gripper
 
   dot_is_followed(plan, signature, layer, side, across, up)
 }
@@ -259,12 +262,16 @@ proof fn dot_is_followed(plan: Plan, signature: Int, layer: Int, side: Side, acr
 
   spec inked = plan.inked(placed, across, up)
   spec closed = plan.folded(signature, layer, side).dot(across, up)
-  spec flat = folding.unfold(plan.folded(signature, layer, side), plan.job.folds).dot(across, up)
-  spec spine = plan.job.folds[plan.job.folds.size - 1]
+  spec flat =
+    folding.unfold(plan.folded(signature, layer, side), plan.layout.scheme.folds).dot(across, up)
+  spec spine = plan.layout.scheme.folds[plan.layout.scheme.folds.size - 1]
   claim closed.has_dot() and plan.has_room_to_trim(closed.with_on_left(spine))
-  claim flat.has_dot() and paper.after_folds(flat, plan.job.folds) == closed
+  claim flat.has_dot() and paper.after_folds(flat, plan.layout.scheme.folds) == closed
   claim plan.sight_in(signature, closed.with_on_left(spine))
     == Sight { page: placed.page, across, up }
-  claim flat == (if flat.is_on_front { inked } else { plan.turned_over(inked) }).cut_to(plan.form)
-  claim if plan.job.press.method == :sheetwise { (placed.plate == :front) == flat.is_on_front }
+  claim flat
+    == (if flat.is_on_front { inked } else { plan.turned_over(inked) }).cut_to(plan.layout.form)
+  claim if plan.layout.scheme.press.method == :sheetwise {
+    (placed.plate == :front) == flat.is_on_front
+  }
 }

@@ -1,7 +1,7 @@
 // The plan and the refusals, in words for the people in the shop.
 import unicode
 import ./geometry { Edge, Flip, Millimeters, Rect }
-import ./plan { Placement, Plan, TooMuchCreep, TrimmedEdge }
+import ./plan { Layout, Placement, Plan, TooMuchCreep, TrimmedEdge }
 import ./press { Plate, Press, Shortfall }
 
 fn mm(microns: Int) -> Text { Millimeters.units(microns).text().without_trailing_zeros() }
@@ -33,18 +33,18 @@ fn printing(press: Press) -> Str {
 
 fn steps(plan: Plan) -> List<Text> {
   job = plan.job
-  form = plan.form
+  Layout { scheme, form } = plan.layout
   var steps: List<Text> = [
-    printing(job.press),
+    printing(scheme.press),
     "With the first side up and its gripped edge at the bottom, cut out {size(form.width, form.height)} at x {mm(form.x)}, y {mm(form.y)}.",
   ]
-  if job.press.method.copies == 2 {
+  if scheme.press.method.copies == 2 {
     steps.push(
-      "Turn the rest {in_words(job.press.method.flip)}, and cut the second copy from the same place."
+      "Turn the rest {in_words(scheme.press.method.flip)}, and cut the second copy from the same place."
     )
   }
 
-  for fold in job.folds {
+  for fold in scheme.folds {
     steps.push("Without turning the paper, fold its {fold.name} half behind.")
   }
 
@@ -57,7 +57,7 @@ fn steps(plan: Plan) -> List<Text> {
     "Trim {mm(job.trims.head)} mm off the head and {mm(job.trims.foot)} off the foot, and cut the face {mm(job.page.width)} from the spine."
   )
   for edge in TrimmedEdge.all {
-    if job.is_left_closed(edge) {
+    if job.is_left_closed(scheme, edge) {
       steps.push("Slit the folds at the {edge.name}, which the trim leaves closed.")
     }
   }
@@ -68,12 +68,13 @@ fn steps(plan: Plan) -> List<Text> {
 // What comes before the signatures: the job, how to make it, and how to read the tables.
 pub fn introduction(plan: Plan) -> Text {
   job = plan.job
-  copies = job.press.method.copies.with_noun("copy", "copies")
+  scheme = plan.layout.scheme
+  copies = scheme.press.method.copies.with_noun("copy", "copies")
   var text = """
     Book    {book_line(plan)}
     Page    {size(job.page.width, job.page.height)}
-    Sheet   {size(job.press.sheet.width, job.press.sheet.height)}
-    Method  {job.press.method.name.replace("_", "-")}, {copies} per sheet
+    Sheet   {size(scheme.press.sheet.width, scheme.press.sheet.height)}
+    Method  {scheme.press.method.name.replace("_", "-")}, {copies} per sheet
     Creep   up to {mm(plan.book.max_depth() * job.thickness)} mm
 
 

@@ -33,7 +33,9 @@ test "the leaves come apart, whichever edges have no trim" {
 
 // The steps are printed without the signatures, which would be too large to try many of.
 test "any list of folds is printed in full and in order" (small: SmallJob, folds: Folds) {
-  job = jobs.with_spare(Job { ..small.job(), folds, thickness: 0 }, 0, 0)
+  var job = Job { ..small.job(), thickness: 0 }
+  job.scheme.folds = folds
+  job = jobs.with_spare(job, 0, 0)
   plan = Plan(job)
-  expect reader.read_plan(introduction(plan)).steps == dummy.steps_for(job, plan.form)
+  expect reader.read_plan(introduction(plan)).steps == dummy.steps_for(job, plan.layout.form)
 }
