@@ -10,8 +10,25 @@ pub type Binding =
   | nested    // one inside another, as in a stapled booklet
 
 // The fold at the spine joins a signature's leaves in pairs.
-type LeafCount = Int where 2 <= it <= max_pages and it % 2 == 0
+pub type LeafCount = Int where 2 <= it <= max_pages and it % 2 == 0
 type SignatureCount = Int where 1 <= it <= max_pages
+
+// Some signatures of one size, which is how many leaves each has.
+pub data Run { size: LeafCount, count: SignatureCount }
+
+// The signatures that hold `pages` with the fewest blanks, and then in the fewest signatures, from
+// the largest to the smallest. Each size has to divide those before it, which is why it's best to
+// take as many as possible of each in turn.
+pub fn best_mix(pages: PageCount, sizes: [LeafCount]) -> List<Run> {
+  var leaves = pages.ceil_div(2).round_up(sizes[sizes.size - 1])
+  var runs = List<Run>()
+  for size in sizes {
+    if leaves >= size { runs.push(Run { size, count: leaves / size }) }
+    leaves %= size
+  }
+
+  runs
+}
 
 pub data Book { binding: Binding, signatures: SignatureCount, leaves_per_signature: LeafCount }
 

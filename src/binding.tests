@@ -25,3 +25,47 @@ test "nested signatures wrap each other, and depth runs through the book" {
   expect book.each_layer((at, layer) => book.depth_at(at, layer)) == [[0, 1, 1, 0], [2, 3, 3, 2]]
   expect book.max_depth() == 3
 }
+
+test "short signatures take the place of blanks" {
+  expect best_mix(36, [8, 4, 2]) == [Run { size: 8, count: 2 }, Run { size: 2, count: 1 }]
+  expect best_mix(26, [8, 2]) == [Run { size: 8, count: 1 }, Run { size: 2, count: 3 }]
+}
+
+test "a size is left out if it saves nothing, even the full one" {
+  expect best_mix(29, [8, 4, 2]) == [Run { size: 8, count: 2 }]
+  expect best_mix(7, [16, 4, 2]) == [Run { size: 4, count: 1 }]
+}
+
+// The fewest leaves that hold `pages`, and the fewest signatures that make those. It tries every
+// mix, by adding one signature at a time.
+fn best_by_search(pages: Int, sizes: [LeafCount]) -> (Int, Int) {
+  var fewest = Map.of_pairs([(0, 0)]), leaves = 0
+  loop {
+    if fewest.get(leaves) is some(signatures) {
+      if 2 * leaves >= pages { return (leaves, signatures) }
+      for size in sizes {
+        edit known = fewest.get_or_insert(leaves + size, signatures + 1)
+        known = min(known, signatures + 1)
+      }
+    }
+
+    leaves += 1
+  }
+}
+
+// Each choice of sizes with up to five folds.
+fn each_offer() -> List<LeafCount> {
+  all: List<LeafCount> = [32, 16, 8, 4, 2]
+  chosen = each(1..32)
+  all.filter(size => (2 * chosen) & size != 0)
+}
+
+test "no other mix has fewer blanks, or as few in fewer signatures" {
+  sizes = each_offer()
+  for pages in 1..=200 {
+    runs = best_mix(pages, sizes)
+    expect runs.all(run => sizes.has(run.size))
+    expect (runs.sum(run => run.size * run.count), runs.sum(run => run.count))
+      == best_by_search(pages, sizes)
+  }
+}
