@@ -30,48 +30,91 @@ pub fn best_mix(pages: PageCount, sizes: [LeafCount]) -> List<Run> {
   runs
 }
 
-pub data Book { binding: Binding, signatures: SignatureCount, leaves_per_signature: LeafCount }
-
-// The smallest book of whole signatures that holds `pages`.
-pub fn Book.new(binding: Binding, pages: PageCount, leaves_per_signature: LeafCount) -> Book {
-  claim result.binding == binding and result.leaves_per_signature == leaves_per_signature
-
-  // There's room for every page, and no signature is wholly blank.
-  claim pages <= result.page_count() < pages + 2 * leaves_per_signature
-
-  Book { binding, signatures: pages.ceil_div(2 * leaves_per_signature), leaves_per_signature }
+// Short signatures are too weak for the ends of a gathered book, so the second largest goes last.
+// `runs` go from the largest size to the smallest.
+fn with_strong_ends(take runs: List<Run>) -> List<Run> {
+  at = if runs[0].count > 1 { 0 } else { 1 }
+  if at >= runs.size - 1 { return runs }
+  Run { size, count } = runs[at]
+  if count == 1 { _ = runs.remove(at) } else { runs[at] = Run { size, count: count - 1 } }
+  runs + [Run { size, count: 1 }]
 }
 
-pub fn Book.leaf_count(self) -> Int { @signatures * @leaves_per_signature }
+// `runs` go from the first or outermost signature to the last, and neighbors differ in size. A long
+// book has no more of them than a short one.
+pub type Book { pub readonly binding: Binding, pub readonly runs: List<Run> }
+
+// `leaves_before` is how many leaves the signatures with lower numbers have.
+data Signature { size: LeafCount, leaves_before: Int }
+
+// The smallest book of whole signatures that holds `pages`. `sizes` are as for `best_mix`.
+pub fn Book.new(binding: Binding, pages: PageCount, sizes: [LeafCount]) -> Book {
+  claim result.binding == binding
+
+  // There's room for every page, and there are fewer blanks than the smallest signature has pages.
+  claim pages <= result.page_count() < pages + 2 * sizes[sizes.size - 1]
+
+  mix = best_mix(pages, sizes)
+  runs = match binding {
+    :gathered => with_strong_ends(mix)
+    :nested => mix.reversed()
+  }
+
+  Book { binding, runs }
+}
+
+pub fn Book.signature_count(self) -> Int { @runs.sum(run => run.count) }
+
+pub fn Book.leaf_count(self) -> Int { @runs.sum(run => run.size * run.count) }
 
 // This includes the blanks.
 pub fn Book.page_count(self) -> Int { 2 * @leaf_count() }
 
-// Which leaf of the book a signature's layer becomes. All three count from 0, and signature 0 is
-// the first or the outermost.
+// Signature 0 is the first or the outermost.
+fn Book.find(self, signature: Int) -> Signature {
+  var to_skip = signature, leaves = 0
+  for run in @runs {
+    if to_skip < run.count {
+      return Signature { size: run.size, leaves_before: leaves + to_skip * run.size }
+    }
+
+    to_skip -= run.count
+    leaves += run.size * run.count
+  }
+
+  panic("the book has no signature {signature}")
+}
+
+pub fn Book.size_of(self, signature: Int) -> LeafCount { @find(signature).size }
+
+// Which leaf of the book a signature's layer becomes. All three count from 0.
 pub fn Book.leaf_at(self, signature: Int, layer: Int) -> Int {
-  half = @leaves_per_signature / 2
+  Signature { size, leaves_before } = @find(signature)
   match @binding {
-    :gathered => signature * @leaves_per_signature + layer
-    :nested if layer < half => signature * half + layer
-    :nested => @leaf_count() - signature * half - (@leaves_per_signature - layer)
+    :gathered => leaves_before + layer
+    :nested if layer < size / 2 => leaves_before / 2 + layer
+    :nested => @leaf_count() - leaves_before / 2 - (size - layer)
   }
 }
 
 // How many thicknesses of paper are wrapped around this leaf at the spine.
 pub fn Book.depth_at(self, signature: Int, layer: Int) -> Int {
-  within_signature = min(layer, @leaves_per_signature - 1 - layer)
+  Signature { size, leaves_before } = @find(signature)
+  within_signature = min(layer, size - 1 - layer)
   match @binding {
     :gathered => within_signature
-    :nested => signature * (@leaves_per_signature / 2) + within_signature
+    :nested => leaves_before / 2 + within_signature
   }
 }
 
-// The depth of the innermost leaves.
-pub fn Book.max_depth(self) -> Int { @depth_at(@signatures - 1, @leaves_per_signature / 2) }
+// The depth of the innermost leaves. A gathered book begins with its largest signature.
+pub fn Book.max_depth(self) -> Int {
+  deepest = if @binding == :gathered { 0 } else { @signature_count() - 1 }
+  @depth_at(deepest, @size_of(deepest) / 2)
+}
 
 pub spec fn Book.has_layer(self, signature: Int, layer: Int) -> Bool {
-  0 <= signature < @signatures and 0 <= layer < @leaves_per_signature
+  0 <= signature < @signature_count() and 0 <= layer < @size_of(signature)
 }
 
 // `max_depth` is the worst case, so it's enough to check creep there.
@@ -90,7 +133,7 @@ pub proof fn each_leaf_is_there_once(
   other_layer: Int,
 ) {
   require book.has_layer(signature, layer), book.has_layer(other_signature, other_layer)
-  claim 0 <= book.leaf_at(signature, layer) < book.signatures * book.leaves_per_signature
+  claim 0 <= book.leaf_at(signature, layer) < book.leaf_count()
   claim if book.leaf_at(signature, layer) == book.leaf_at(other_signature, other_layer) {
     signature == other_signature and layer == other_layer
   }

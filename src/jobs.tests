@@ -55,7 +55,7 @@ pub fn command_line(job: Job) -> Text {
 
 // Each signature's pages as the planner places them, which is what the proofs are about.
 pub fn planned_pages(plan: Plan) -> List<List<Printed>> {
-  List.filled_by(plan.book.signatures, signature => {
+  List.filled_by(plan.book.signature_count(), signature => {
     plan.placements(signature).map(each => Printed {
       page: each.page,
       plate: each.plate,

@@ -12,7 +12,7 @@ import ./report
 // Prints one signature at a time, so that a long book takes no more memory than a short one.
 fn print(plan: Plan) {
   io.write_stdout(report.introduction(plan))
-  for index in 0..plan.book.signatures { io.write_stdout(report.signature(plan, index)) }
+  for index in 0..plan.book.signature_count() { io.write_stdout(report.signature(plan, index)) }
 }
 
 fn refuse(reason: Str) -> u8 {

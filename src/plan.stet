@@ -33,10 +33,11 @@ pub data TooMuchCreep { creep: Int, shortfall: Int }
 pub data Layout { scheme: Scheme, form: Rect }
 
 pub type Plan { pub readonly job: Job, pub readonly book: Book, pub readonly layout: Layout }
-  claim @book.binding == @job.binding and @book.leaves_per_signature == 1 << @job.scheme.folds.size
+  claim @book.binding == @job.binding
+  claim every run in @book.runs { run.size == 1 << @job.scheme.folds.size }
   claim @layout.scheme == @job.scheme and @job.is_form(@layout.scheme, @layout.form)
   claim press.is_workable(@layout.scheme.press, @layout.form)
-  claim @job.pages <= @book.page_count() < @job.pages + 2 * @book.leaves_per_signature
+  claim @job.pages <= @book.page_count() < @job.pages + (2 << @job.scheme.folds.size)
   claim @book.max_depth() == @job.greatest_depth()
   claim @book.max_depth() * @job.thickness <= @job.inner_margin
 
@@ -105,7 +106,7 @@ pub fn Plan.new(take job: Job) -> Plan {
   }
 
   form = job.scheme.press.lay(job.form_extent(job.scheme))
-  book = Book(job.binding, job.pages, folding.leaf_count(job.scheme.folds))
+  book = Book(job.binding, job.pages, [folding.leaf_count(job.scheme.folds)])
   creep = book.max_depth() * job.thickness
   if creep > job.inner_margin {
     fail TooMuchCreep { creep, shortfall: creep - job.inner_margin }
@@ -131,7 +132,7 @@ fn Plan.folded(self, signature: Int, layer: Int, side: Side) -> Packet {
   head = @layout.scheme.folded_head()
   Packet {
     extent: @job.folded_extent(@layout.scheme),
-    layers: @book.leaves_per_signature,
+    layers: @book.size_of(signature),
     layer,
     face: Face { box: upright.rotated(head, @job.leaf()), head, side },
   }
@@ -139,7 +140,7 @@ fn Plan.folded(self, signature: Int, layer: Int, side: Side) -> Packet {
 
 // Places the page that's on one side of a layer of a folded signature.
 pub fn Plan.place(self, signature: Int, layer: Int, side: Side) -> Placement {
-  require 0 <= signature < @book.signatures, 0 <= layer < @book.leaves_per_signature
+  require 0 <= signature < @book.signature_count(), 0 <= layer < @book.size_of(signature)
 
   claim never panics
 
@@ -165,15 +166,15 @@ pub fn Plan.place(self, signature: Int, layer: Int, side: Side) -> Placement {
 
 // All of one signature's pages, in reading order.
 pub fn Plan.placements(self, signature: Int) -> List<Placement> {
-  require 0 <= signature < @book.signatures
+  require 0 <= signature < @book.signature_count()
   claim never panics
-  claim result.size == 2 * @book.leaves_per_signature
+  claim result.size == 2 * @book.size_of(signature)
   claim every index, placed in result {
     placed == @place(signature, index / 2, if index % 2 == 0 { :front } else { :back })
   }
 
   List.filled_by(
-    2 * @book.leaves_per_signature,
+    2 * @book.size_of(signature),
     index => @place(signature, index / 2, if index % 2 == 0 { :front } else { :back }),
   )
 }

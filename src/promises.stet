@@ -59,7 +59,7 @@ spec fn Plan.sight_in(self, signature: Int, folded: Paper) -> Sight {
   } else if is_before_middle {
     around
   } else {
-    @book.signatures * folded.layers - 1 - around
+    @book.signature_count() * folded.layers - 1 - around
   }
 
   from_spine = folded.x + around * @job.thickness
@@ -151,10 +151,10 @@ pub proof fn backs_its_reverse(
 // Where to look for a page.
 spec fn Plan.slot_of(self, page: Int) -> Slot {
   side: Side = if page % 2 == 1 { :front } else { :back }
-  layers = @book.leaves_per_signature
+  layers = @book.size_of(0)
   half = layers / 2
   before = (page - 1) / 2
-  after = @book.signatures * layers - 1 - before
+  after = @book.signature_count() * layers - 1 - before
   match @job.binding {
     :gathered => Slot { signature: before / layers, layer: before % layers, side }
     :nested if before < after => Slot { signature: before / half, layer: before % half, side }

@@ -17,8 +17,8 @@ fn book_line(plan: Plan) -> Text {
   blanks = plan.book.page_count() - plan.job.pages
   padding = if blanks == 0 { "" } else { " and {blanks.with_noun("blank", "blanks")}" }
   pages = plan.job.pages.with_noun("page", "pages")
-  signatures = plan.book.signatures.with_noun("signature", "signatures")
-  "{pages}{padding}, in {signatures} of {2 * plan.book.leaves_per_signature} pages"
+  signatures = plan.book.signature_count().with_noun("signature", "signatures")
+  "{pages}{padding}, in {signatures} of {2 * plan.book.size_of(0)} pages"
 }
 
 fn printing(press: Press) -> Str {
