@@ -65,6 +65,8 @@ pub fn Book.new(binding: Binding, pages: PageCount, sizes: [LeafCount]) -> Book 
 
 pub fn Book.signature_count(self) -> Int { @runs.sum(run => run.count) }
 
+pub fn Book.uses(self, size: Int) -> Bool { @runs.any(run => run.size == size) }
+
 pub fn Book.leaf_count(self) -> Int { @runs.sum(run => run.size * run.count) }
 
 // This includes the blanks.

@@ -3,8 +3,8 @@
 // steps say, and looks at the job just for its materials and to judge the result.
 import ./binding { Binding }
 import ./geometry { Edge, Flip, Rect }
-import ./plan { Job }
-import ./press { Plate }
+import ./plan { Job, Layout }
+import ./press { Plate, Press }
 
 // What a plan says of one page.
 pub data Printed {
@@ -23,28 +23,33 @@ pub data Printing { first: Plate, turn: Flip, keeps_gripped_edge: Bool, second: 
 // `face` is measured from the spine.
 pub data Trimming { head: Int, foot: Int, face: Int }
 
-// What a plan tells the shop to do. `second_copy` is how to turn the sheet to cut another form,
-// and `slit` names the edges of the book whose folds are opened by hand.
-pub data Steps {
+// How to print, cut and fold the signatures with these numbers. `second_copy` is how to turn the
+// sheet to cut another form.
+pub data Block {
+  signatures: List<Int>,
   printing: Printing,
   form: Rect,
   second_copy: Flip?,
   folds: List<Edge>,
-  binding: Binding,
-  trimming: Trimming,
-  slit: List<Text>,
 }
 
+// What a plan tells the shop to do. `slit` names the edges of the book whose folds are opened by
+// hand.
+pub data Steps { blocks: List<Block>, binding: Binding, trimming: Trimming, slit: List<Text> }
+
+// The book's edges, in the order that they're slit.
+const edge_names: List<Text> = ["head", "foot", "face"]
+
 // The edges that have folds and no trim. It follows the creases from one fold to the next.
-fn edges_to_slit(job: Job) -> List<Text> {
+fn edges_to_slit(job: Job, folds: [Edge]) -> List<Text> {
   var creases = List<Int>()
-  for fold in job.scheme.folds {
+  for fold in folds {
     // The creases at the edge that's folded behind end up at the opposite one.
     creases = creases.map(at => if at == fold.degrees { (at + 180) % 360 } else { at })
     creases.push(fold.degrees)
   }
 
-  spine = job.scheme.folds[job.scheme.folds.size - 1].degrees
+  spine = folds[folds.size - 1].degrees
   var edges = List<Text>()
   if job.trims.head == 0 and creases.has((spine + 90) % 360) { edges.push("head") }
   if job.trims.foot == 0 and creases.has((spine + 270) % 360) { edges.push("foot") }
@@ -52,9 +57,9 @@ fn edges_to_slit(job: Job) -> List<Text> {
   edges
 }
 
-// The steps that a job calls for, going by SPEC.md.
-pub fn steps_for(job: Job, form: Rect) -> Steps {
-  printing = match job.scheme.press.method {
+fn block_for(layout: Layout, sizes: [Int]) -> Block {
+  Layout { scheme, form } = layout
+  printing = match scheme.press.method {
     :sheetwise => Printing {
       first: :front,
       turn: :sideways,
@@ -75,14 +80,24 @@ pub fn steps_for(job: Job, form: Rect) -> Steps {
     }
   }
 
+  var signatures = List<Int>()
+  for index, size in sizes {
+    if size == 2 << scheme.folds.size { signatures.push(index + 1) }
+  }
+
+  second_copy: Flip? = if scheme.press.method == :sheetwise { none } else { printing.turn }
+  Block { signatures, printing, form, second_copy, folds: scheme.folds }
+}
+
+// The steps that a job calls for, going by SPEC.md. `sizes` are the pages in each signature.
+pub fn steps_for(job: Job, layouts: [Layout], sizes: [Int]) -> Steps {
   Steps {
-    printing,
-    form,
-    second_copy: if job.scheme.press.method == :sheetwise { none } else { printing.turn },
-    folds: job.scheme.folds,
+    blocks: layouts.map(layout => block_for(layout, sizes)),
     binding: job.binding,
     trimming: Trimming { head: job.trims.head, foot: job.trims.foot, face: job.page.width },
-    slit: edges_to_slit(job),
+    slit: edge_names.filter(edge => {
+      layouts.any(layout => edges_to_slit(job, layout.scheme.folds).has(edge))
+    }),
   }
 }
 
@@ -121,8 +136,8 @@ fn rotated_clockwise(take paper: Paper, degrees: Int) -> Paper {
 
 // One pass through the press, which prints on the front and grips the bottom. A blank page is inked
 // too, to show where it ends up.
-fn print_pass(edit sheet: Paper, job: Job, plate: Plate, pages: [Printed]) {
-  margin = job.scheme.press.margin
+fn print_pass(edit sheet: Paper, job: Job, press: Press, plate: Plate, pages: [Printed]) {
+  margin = press.margin
   for printed in pages.filter(each => each.plate == plate) {
     expect printed.is_blank == (printed.page > job.pages)
     upright = paper_of(job.page.width, job.page.height, (across, up) => Spot {
@@ -134,9 +149,8 @@ fn print_pass(edit sheet: Paper, job: Job, plate: Plate, pages: [Printed]) {
     clip = printed.clip
     for y in clip.y..clip.y + clip.height {
       for x in clip.x..clip.x + clip.width {
-        expect margin <= x < job.scheme.press.sheet.width - margin
-        expect margin <= y < job.scheme.press.sheet.height - margin
-          and y >= job.scheme.press.gripper
+        expect margin <= x < press.sheet.width - margin
+        expect margin <= y < press.sheet.height - margin and y >= press.gripper
         expect sheet[y][x].front is none
         sheet[y][x].front = artwork[y - printed.box.y][x - printed.box.x].front
       }
@@ -145,15 +159,14 @@ fn print_pass(edit sheet: Paper, job: Job, plate: Plate, pages: [Printed]) {
 }
 
 // The sheet after both passes, with its first side up again.
-fn printed_sheet(job: Job, printing: Printing, pages: [Printed]) -> Paper {
-  var sheet =
-    paper_of(job.scheme.press.sheet.width, job.scheme.press.sheet.height, (_, _) => Spot {})
-  print_pass(edit sheet, job, printing.first, pages)
+fn printed_sheet(job: Job, press: Press, printing: Printing, pages: [Printed]) -> Paper {
+  var sheet = paper_of(press.sheet.width, press.sheet.height, (_, _) => Spot {})
+  print_pass(edit sheet, job, press, printing.first, pages)
   sheet = turned_over(sheet, printing.turn)
 
   // Only a sideways turn leaves the same edge at the bottom.
   expect printing.keeps_gripped_edge == (printing.turn == :sideways)
-  print_pass(edit sheet, job, printing.second, pages)
+  print_pass(edit sheet, job, press, printing.second, pages)
   turned_over(sheet, printing.turn)
 }
 
@@ -211,9 +224,8 @@ fn trimmed(trimming: Trimming, leaf: Paper, pushed_out: Int) -> Paper {
   })
 }
 
-// Makes one copy of the book from its forms, and reads every dot of it.
-fn expect_good_book(job: Job, steps: Steps, forms: [Paper]) {
-  signatures = forms.map(form => signature_from(steps.folds, form))
+// Makes one copy of the book from its folded signatures, and reads every dot of it.
+fn expect_good_book(job: Job, steps: Steps, signatures: [List<Paper>]) {
   var page = 1
   for section in sections_of(steps.binding, signatures) {
     for at, leaf in section {
@@ -233,8 +245,9 @@ fn expect_good_book(job: Job, steps: Steps, forms: [Paper]) {
     }
   }
 
-  // No page is missing, and no signature is wholly blank.
-  expect job.pages < page <= job.pages + 2 * signatures[0].size
+  // No page is missing, and the blanks wouldn't fill a signature of any size.
+  expect job.pages < page
+  for scheme in job.schemes { expect page <= job.pages + (2 << scheme.folds.size) }
 }
 
 // Whether the paper runs on from one leaf into another at this spot. Each spot has to be marked
@@ -244,46 +257,69 @@ fn are_joined_at(leaves: [Paper], x: Int, y: Int) -> Bool {
   marks.any(a => marks.any(b => (a.across - b.across).abs() + (a.up - b.up).abs() == 1))
 }
 
-// Every leaf can be turned: each fold but the spine is trimmed off or slit, and nothing else is
-// slit. It folds a scrap down to 3 x 3 spots, so that each edge has a middle spot to itself.
-pub fn expect_leaves_come_apart(job: Job, steps: Steps) {
-  sideways = steps.folds.count(fold => fold is :left | :right)
-  scrap = paper_of(3 << sideways, 3 << (steps.folds.size - sideways), (across, up) => Spot {
+// The edges where a signature's leaves are still joined once it's trimmed. It folds a scrap down to
+// 3 x 3 spots, so that each edge has a middle spot to itself.
+fn closed_edges(job: Job, folds: [Edge], trimming: Trimming) -> List<Text> {
+  sideways = folds.count(fold => fold is :left | :right)
+  scrap = paper_of(3 << sideways, 3 << (folds.size - sideways), (across, up) => Spot {
     front: Ink { page: 0, across, up },
   })
 
-  leaves = signature_from(steps.folds, scrap)
-  trimming = steps.trimming
+  leaves = signature_from(folds, scrap)
   leaf_width = job.page.width + job.trims.face
   var closed = List<Text>()
   if trimming.head == 0 and are_joined_at(leaves, 1, 2) { closed.push("head") }
   if trimming.foot == 0 and are_joined_at(leaves, 1, 0) { closed.push("foot") }
   if trimming.face >= leaf_width and are_joined_at(leaves, 2, 1) { closed.push("face") }
-  expect steps.slit == closed
+  closed
 }
 
-// Cuts the form out of each sheet, which leaves no ink in its place.
-fn cut_out(edit sheets: List<Paper>, form: Rect) -> List<Paper> {
-  forms = sheets.map(sheet => cut(sheet, form))
-  for edit sheet in sheets {
-    for y in form.y..form.y + form.height {
-      for x in form.x..form.x + form.width { sheet[y][x] = Spot {} }
-    }
+// Every leaf can be turned: each fold but the spine is trimmed off or slit, and nothing else is
+// slit.
+pub fn expect_leaves_come_apart(job: Job, steps: Steps) {
+  closed = steps.blocks.flat_map(block => closed_edges(job, block.folds, steps.trimming))
+  expect steps.slit == edge_names.filter(edge => closed.has(edge))
+}
+
+// Cuts the form out of the sheet, which leaves no ink in its place.
+fn cut_out(edit sheet: Paper, form: Rect) -> Paper {
+  paper = cut(sheet, form)
+  for y in form.y..form.y + form.height {
+    for x in form.x..form.x + form.width { sheet[y][x] = Spot {} }
   }
 
-  forms
+  paper
+}
+
+// Prints one sheet, and folds each copy of its signature.
+fn copies_from(job: Job, block: Block, pages: [Printed]) -> List<List<Paper>> {
+  scheme = job.schemes.first_where(each => each.folds == block.folds) else panic("not offered")
+  var sheet = printed_sheet(job, scheme.press, block.printing, pages)
+  var forms: List<Paper> = [cut_out(edit sheet, block.form)]
+  expect (block.second_copy is none) == (scheme.press.method == :sheetwise)
+  if block.second_copy is some(flip) {
+    sheet = turned_over(sheet, flip)
+    forms.push(cut_out(edit sheet, block.form))
+  }
+
+  expect sheet.all(row => row.all(spot => spot == Spot {}))
+  forms.map(form => signature_from(block.folds, form))
 }
 
 // Follows the steps, with the plan for each signature, to make each copy of the book.
 pub fn expect_good_books(job: Job, steps: Steps, signatures: [List<Printed>]) {
-  var sheets = signatures.map(pages => printed_sheet(job, steps.printing, pages))
-  expect_good_book(job, steps, cut_out(edit sheets, steps.form))
-  expect_leaves_come_apart(job, steps)
-  expect (steps.second_copy is none) == (job.scheme.press.method == :sheetwise)
-  if steps.second_copy is some(flip) {
-    sheets = sheets.map(sheet => turned_over(sheet, flip))
-    expect_good_book(job, steps, cut_out(edit sheets, steps.form))
-  }
+  expect steps.blocks.sum(block => block.signatures.size) == signatures.size
+  copies = List.filled_by(signatures.size, index => {
+    block = steps.blocks.first_where(each => each.signatures.has(index + 1))
+      else panic("no steps for signature {index + 1}")
+    copies_from(job, block, signatures[index])
+  })
 
-  expect sheets.all(sheet => sheet.all(row => row.all(spot => spot == Spot {})))
+  expect_good_book(job, steps, copies.map(each => copy each[0]))
+  expect_leaves_come_apart(job, steps)
+
+  // Where a sheet gives one copy, the second book takes another sheet that's just like it.
+  if copies.any(each => each.size == 2) {
+    expect_good_book(job, steps, copies.map(each => copy each[each.size - 1]))
+  }
 }

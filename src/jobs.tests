@@ -1,6 +1,6 @@
 // Generated jobs for tests. What a job needs is worked out here, and not by the planner.
 import ./binding { Binding }
-import ./dummy { Printed }
+import ./dummy { Printed, Steps }
 import ./geometry { Edge, Extent, Length, Millimeters }
 import ./plan { Job, Plan, Scheme, Trims }
 import ./press { Method, Press }
@@ -12,43 +12,69 @@ pub fn greatest_depth(bound: Binding, pages: Int, folds: [Edge]) -> Int {
   signatures * pages_per_signature / 4 - 1
 }
 
-// The smallest sheet that carries the job.
-pub fn smallest_sheet(job: Job) -> Extent {
+// The smallest sheet that carries one size of the job's signatures.
+pub fn smallest_sheet(job: Job, scheme: Scheme) -> Extent {
+  Scheme { folds, press } = scheme
   var width = job.page.width + job.trims.face
   var height = job.page.height + job.trims.head + job.trims.foot
-  if job.scheme.folds[job.scheme.folds.size - 1] is :top | :bottom { swap(edit width, edit height) }
-  for fold in job.scheme.folds {
+  if folds[folds.size - 1] is :top | :bottom { swap(edit width, edit height) }
+  for fold in folds {
     if fold is :left | :right { width *= 2 } else { height *= 2 }
   }
 
-  margin = job.scheme.press.margin
-  gripped = max(job.scheme.press.gripper, margin)
-  match job.scheme.press.method {
+  margin = press.margin
+  gripped = max(press.gripper, margin)
+  match press.method {
     :sheetwise => Extent { width: width + 2 * margin, height: height + gripped + margin }
     :work_and_turn => Extent { width: 2 * width + 2 * margin, height: height + gripped + margin }
     :work_and_tumble => Extent { width: width + 2 * margin, height: 2 * height + 2 * gripped }
   }
 }
 
-// The job on a sheet that's this much wider and taller than it needs.
-pub fn with_spare(take job: Job, width: Int, height: Int) -> Job {
-  smallest = smallest_sheet(job)
-  job.scheme.press.sheet = Extent {
-    width: smallest.width + width,
-    height: smallest.height + height,
+// The scheme on a sheet that's this much wider and taller than it needs.
+pub fn on_spare_sheet(job: Job, take scheme: Scheme, width: Int, height: Int) -> Scheme {
+  smallest = smallest_sheet(job, scheme)
+  scheme.press.sheet = Extent { width: smallest.width + width, height: smallest.height + height }
+  scheme
+}
+
+// The job with such a sheet for each size.
+pub fn with_spare(job: Job, width: Int, height: Int) -> Job {
+  Job { ..job, schemes: job.schemes.map(scheme => on_spare_sheet(job, scheme, width, height)) }
+}
+
+// How many pages each signature has, in the book's order. It starts from the smallest size, and
+// trades signatures for a larger one for as long as it can.
+pub fn signature_sizes(job: Job) -> List<Int> {
+  offered = job.schemes.map(scheme => 2 << scheme.folds.size).reversed()
+  var rising = List.filled(job.pages.ceil_div(offered[0]), offered[0])
+  for at in 1..offered.size {
+    trade = offered[at] / offered[at - 1]
+    while rising.count(size => size == offered[at - 1]) >= trade {
+      first = rising.find(offered[at - 1]) else panic("it was just counted")
+      rising.remove_range(first, first + trade)
+      rising.push(offered[at])
+    }
   }
 
-  job
+  if job.binding == :nested or rising.size == 1 { return rising }
+  falling = rising.reversed()
+  falling[..1] + falling[2..] + falling[1..2]
+}
+
+pub fn expected_steps(plan: Plan) -> Steps {
+  dummy.steps_for(plan.job, plan.layouts, signature_sizes(plan.job))
 }
 
 fn mm(microns: Int) -> Text { Millimeters.units(microns).text() }
 
 pub fn command_line(job: Job) -> Text {
-  "--sheet {mm(job.scheme.press.sheet.width)}x{mm(job.scheme.press.sheet.height)} "
+  Scheme { folds, press } = job.schemes[0]
+  "--sheet {mm(press.sheet.width)}x{mm(press.sheet.height)} "
     + "--page {mm(job.page.width)}x{mm(job.page.height)} --pages {job.pages} "
-    + "--folds {job.scheme.folds.map(fold => fold.name).join(",")} --thickness {mm(job.thickness)} "
-    + "--method {job.scheme.press.method.name.replace("_", "-")} --binding {job.binding.name} "
-    + "--gripper {mm(job.scheme.press.gripper)} --margin {mm(job.scheme.press.margin)} "
+    + "--folds {folds.map(fold => fold.name).join(",")} --thickness {mm(job.thickness)} "
+    + "--method {press.method.name.replace("_", "-")} --binding {job.binding.name} "
+    + "--gripper {mm(press.gripper)} --margin {mm(press.margin)} "
     + "--head-trim {mm(job.trims.head)} --foot-trim {mm(job.trims.foot)} "
     + "--face-trim {mm(job.trims.face)} --inner-margin {mm(job.inner_margin)}"
 }
@@ -101,7 +127,7 @@ pub fn SmallJob.job(self) -> Job {
     trims: Trims { head: @trims.0, foot: @trims.1, face: @trims.2 },
     thickness: @thickness,
     binding: @binding,
-    scheme: Scheme { folds: @folds, press: sheetless_press(@method, @gripper, @margin) },
+    schemes: [Scheme { folds: @folds, press: sheetless_press(@method, @gripper, @margin) }],
   }
 
   with_spare(job, @spare.0, @spare.1)
@@ -137,8 +163,30 @@ pub fn LargeJob.job(self) -> Job {
     trims: Trims { head: @trims.0, foot: @trims.1, face: @trims.2 },
     thickness: @thickness,
     binding: @binding,
-    scheme: Scheme { folds: @folds, press: sheetless_press(@method, @gripper, @margin) },
+    schemes: [Scheme { folds: @folds, press: sheetless_press(@method, @gripper, @margin) }],
   }
 
   with_spare(job, @spare.0, @spare.1)
+}
+
+// A short size, which takes as many of these folds as it needs.
+pub data Short { is_offered: Bool, folds: [Edge; 5], method: Method, spare: (Small, Small) }
+
+// The sizes with one fold, with two, and so on.
+pub type Shorts = [Short; 5]
+
+// The job with those of the sizes that are offered, and smaller than its own. They can only lessen
+// its creep.
+pub fn with_shorts(job: Job, shorts: Shorts) -> Job {
+  full = job.schemes[0]
+  var schemes: List<Scheme> = [full]
+  for count in reverse 1..full.folds.size {
+    short = shorts[count - 1]
+    if not short.is_offered { continue }
+    press = Press { ..full.press, method: short.method }
+    scheme = Scheme { folds: copy short.folds[..count], press }
+    schemes.push(on_spare_sheet(job, scheme, short.spare.0, short.spare.1))
+  }
+
+  Job { ..job, schemes }
 }

@@ -3,10 +3,8 @@
 // Exits with 1 if the job is refused, with 2 for a wrong option, and with 3 if output was lost.
 import cli
 import io
-import system
 import ./options { Options }
-import ./plan { Plan, TooMuchCreep }
-import ./press { Shortfall }
+import ./plan { DoesNotFit, Plan, TooMuchCreep }
 import ./report
 
 // Prints one signature at a time, so that a long book takes no more memory than a short one.
@@ -15,8 +13,9 @@ fn print(plan: Plan) {
   for index in 0..plan.book.signature_count() { io.write_stdout(report.signature(plan, index)) }
 }
 
-fn refuse(reason: Str) -> u8 {
-  io.report(1, "impose: refused: {system.unquoted_line(reason)}")
+fn refuse(reasons: [Text]) -> u8 {
+  for reason in reasons { io.print_error("impose: refused: {reason}") }
+  1
 }
 
 fn main() -> u8 {
@@ -24,8 +23,9 @@ fn main() -> u8 {
   job = options.job()
   plan = Plan(job) catch e {
     return refuse(match e {
-      Shortfall(short) => report.sheet_refusal(job.scheme.press, short)
-      TooMuchCreep(creep) => report.creep_refusal(creep)
+      DoesNotFit(refusal) =>
+        refusal.misfits.map(each => report.sheet_refusal(each.scheme.press, each.shortfall))
+      TooMuchCreep(creep) => [report.creep_refusal(creep)]
     })
   }
 

@@ -4,7 +4,7 @@ import ./binding { Binding }
 import ./dummy
 import ./geometry { Edge, Extent }
 import ./jobs { LargeJob, SmallJob }
-import ./plan { Job }
+import ./plan { Job, Scheme }
 import ./press { Method }
 import ./reader
 
@@ -77,11 +77,11 @@ fn mm(microns: Int) -> Text {
 fn size(extent: Extent) -> Text { "{mm(extent.width)} x {mm(extent.height)} mm" }
 
 fn summary_for(job: Job) -> List<Text> {
-  per_signature = 2 << job.scheme.folds.size
+  per_signature = 2 << job.schemes[0].folds.size
   signatures = job.pages.ceil_div(per_signature)
   blanks = signatures * per_signature - job.pages
   padding = if blanks > 0 { " and {blanks.with_noun("blank", "blanks")}" } else { "" }
-  method = match job.scheme.press.method {
+  method = match job.schemes[0].press.method {
     :sheetwise => "sheetwise, 1 copy"
     :work_and_turn => "work-and-turn, 2 copies"
     :work_and_tumble => "work-and-tumble, 2 copies"
@@ -91,9 +91,9 @@ fn summary_for(job: Job) -> List<Text> {
     "Book    {job.pages.with_noun("page", "pages")}{padding}, "
       + "in {signatures.with_noun("signature", "signatures")} of {per_signature} pages",
     "Page    {size(job.page)}",
-    "Sheet   {size(job.scheme.press.sheet)}",
+    "Sheet   {size(job.schemes[0].press.sheet)}",
     "Method  {method} per sheet",
-    "Creep   up to {mm(jobs.greatest_depth(job.binding, job.pages, job.scheme.folds) * job.thickness)} mm",
+    "Creep   up to {mm(jobs.greatest_depth(job.binding, job.pages, job.schemes[0].folds) * job.thickness)} mm",
   ]
 }
 
@@ -105,7 +105,7 @@ fn expect_plan_is_printed(job: Job) {
     expect result.exit_code == 0 and result.stderr == ""
     printed = reader.read_plan(result.stdout)
     expect printed.summary == summary_for(job)
-    expect printed.steps == dummy.steps_for(job, planned.layout.form)
+    expect printed.steps == jobs.expected_steps(planned)
     expect printed.signatures.map(pages => pages.sorted_by(each => each.page))
       == jobs.planned_pages(planned)
   })
@@ -165,29 +165,29 @@ test "creep that would hide some of the text is refused with the shortfall" with
 }
 
 // How much of the sheet's height the job needs only because of the gripper.
-fn height_for_gripper(job: Job) -> Int {
-  var ungripped = job
-  ungripped.scheme.press.gripper = 0
-  jobs.smallest_sheet(job).height - jobs.smallest_sheet(ungripped).height
+fn height_for_gripper(job: Job, scheme: Scheme) -> Int {
+  var ungripped = scheme
+  ungripped.press.gripper = 0
+  jobs.smallest_sheet(job, scheme).height - jobs.smallest_sheet(job, ungripped).height
 }
 
 // Runs the job on a sheet that's this much too narrow and too short.
 fn expect_misfit(job: Job, width: Int, height: Int) {
   // A sheet has to have some size.
-  smallest = jobs.smallest_sheet(job)
+  smallest = jobs.smallest_sheet(job, job.schemes[0])
   if width >= smallest.width or height >= smallest.height { return }
 
   misfit = jobs.with_spare(job, -width, -height)
   var problems = List<Text>()
   if width > 0 { problems.push("is {mm(width)} mm too wide") }
-  if height > height_for_gripper(job) {
+  if height > height_for_gripper(job, job.schemes[0]) {
     problems.push("is {mm(height)} mm too tall")
   } else if height > 0 {
-    plural = if job.scheme.press.method == :work_and_tumble { "s" } else { "" }
+    plural = if job.schemes[0].press.method == :work_and_tumble { "s" } else { "" }
     problems.push("intrudes on the gripped margin{plural} by {mm(height)} mm")
   }
 
-  enough = jobs.with_spare(job, max(-width, 0), max(-height, 0)).scheme.press.sheet
+  enough = jobs.with_spare(job, max(-width, 0), max(-height, 0)).schemes[0].press.sheet
   expect run_command(jobs.command_line(misfit))
     == refusal("the layout {problems.join(" and ")}. It would fit a sheet of {size(enough)}")
 }
@@ -196,7 +196,7 @@ test "any job fits its smallest sheet, and is told what a smaller one lacks" (la
     with scenarios {
   set_time_limit(120s)
   job = jobs.with_spare(large.job(), 0, 0)
-  for_gripper = height_for_gripper(job)
+  for_gripper = height_for_gripper(job, job.schemes[0])
   with_tool(() => {
     expect run_command(jobs.command_line(job)).exit_code == 0
     for width in [-7, 0, 1, Int(large.spare.0)] {
@@ -211,7 +211,7 @@ test "any job is told what its inner margin lacks, unless it doesn't fit" (large
     with scenarios {
   set_time_limit(120s)
   job = large.job()
-  creep = jobs.greatest_depth(job.binding, job.pages, job.scheme.folds) * job.thickness
+  creep = jobs.greatest_depth(job.binding, job.pages, job.schemes[0].folds) * job.thickness
   if creep == 0 { return }
   with_tool(() => {
     for lack in [1, creep] {

@@ -91,6 +91,6 @@ pub fn Options.job(self) -> Job {
     trims: Trims { head: @head_trim.units, foot: @foot_trim.units, face: @face_trim.units },
     thickness: @thickness.units,
     binding: @binding,
-    scheme: @scheme(@folds, @method, @sheet),
+    schemes: [@scheme(@folds, @method, @sheet)],
   }
 }

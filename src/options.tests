@@ -22,15 +22,17 @@ test "every option reaches the job, in microns" {
     trims: Trims { head: 1000, foot: 2000, face: 4000 },
     thickness: 105,
     binding: :nested,
-    scheme: Scheme {
-      folds: [:top, :left],
-      press: Press {
-        method: :work_and_tumble,
-        sheet: Extent { width: 640_000, height: 450_500 },
-        gripper: 12_000,
-        margin: 0,
+    schemes: [
+      Scheme {
+        folds: [:top, :left],
+        press: Press {
+          method: :work_and_tumble,
+          sheet: Extent { width: 640_000, height: 450_500 },
+          gripper: 12_000,
+          margin: 0,
+        },
       },
-    },
+    ],
   }
 }
 

@@ -1,7 +1,7 @@
 // Plans a job: checks that it fits, and places each page on a plate.
 part promises
 
-import ./binding { Binding, Book, PageCount }
+import ./binding { Binding, Book, LeafCount, PageCount }
 import ./folding { Face, Folds, Packet, Side }
 import ./geometry { Edge, Extent, GivenExtent, Length, Rect }
 import ./paper { Paper }
@@ -15,6 +15,10 @@ pub type TrimmedEdge = head | foot | face
 // One size of signature: how it's folded, and how it's printed.
 pub data Scheme { folds: Folds, press: Press }
 
+// The sizes that a book may use: the full one, and then any short ones from the largest down.
+pub type Schemes = List<Scheme>
+  where it.size >= 1 and every at in 1..it.size { it[at].folds.size < it[at - 1].folds.size }
+
 // `page` is the trimmed size, and `inner_margin` is the blank part of it beside the spine.
 pub data Job {
   pages: PageCount,
@@ -23,8 +27,14 @@ pub data Job {
   trims: Trims,
   thickness: Length,
   binding: Binding,
-  scheme: Scheme,
+  schemes: Schemes,
 } where inner_margin < page.width
+
+// A size that the book uses, and what its sheet lacks.
+pub data Misfit { scheme: Scheme, shortfall: Shortfall }
+
+// Every size that's used and doesn't fit, from the largest down.
+pub data DoesNotFit { misfits: List<Misfit> }
 
 // Creep would move the innermost pages by more than their inner margin.
 pub data TooMuchCreep { creep: Int, shortfall: Int }
@@ -32,13 +42,13 @@ pub data TooMuchCreep { creep: Int, shortfall: Int }
 // `form` is where a signature of this size lies on its sheet, as seen from its front.
 pub data Layout { scheme: Scheme, form: Rect }
 
-pub type Plan { pub readonly job: Job, pub readonly book: Book, pub readonly layout: Layout }
-  claim @book.binding == @job.binding
-  claim every run in @book.runs { run.size == 1 << @job.scheme.folds.size }
-  claim @layout.scheme == @job.scheme and @job.is_form(@layout.scheme, @layout.form)
-  claim press.is_workable(@layout.scheme.press, @layout.form)
-  claim @job.pages <= @book.page_count() < @job.pages + (2 << @job.scheme.folds.size)
-  claim @book.max_depth() == @job.greatest_depth()
+// There's a layout for each size that the book uses, from the largest down.
+pub type Plan { pub readonly job: Job, pub readonly book: Book, pub readonly layouts: List<Layout> }
+  claim @book == @job.book()
+  claim @layouts.map(layout => layout.scheme) == @job.used_schemes()
+  claim every layout in @layouts {
+    @job.is_form(layout.scheme, layout.form) and press.is_workable(layout.scheme.press, layout.form)
+  }
   claim @book.max_depth() * @job.thickness <= @job.inner_margin
 
 // `box` is the whole page, which has been moved toward the spine by `creep`.
@@ -47,6 +57,12 @@ pub data Placement { page: Int, plate: Plate, box: Rect, head: Edge, depth: Int,
 // The size of a leaf before it's trimmed, held upright.
 fn Job.leaf(self) -> Extent {
   Extent { width: @page.width + @trims.face, height: @trims.foot + @page.height + @trims.head }
+}
+
+pub fn Scheme.leaf_count(self) -> LeafCount { folding.leaf_count(@folds) }
+
+fn Job.book(self) -> Book {
+  Book(@binding, @pages, @schemes.map(scheme => scheme.leaf_count()))
 }
 
 // Where the heads of the pages are when the last fold has been made, given that it's the spine, and
@@ -78,41 +94,70 @@ pub fn Job.is_left_closed(self, scheme: Scheme, edge: TrimmedEdge) -> Bool {
   trim == 0 and folding.has_crease_at(scheme.folds, folded_edge)
 }
 
+spec fn Job.used_schemes(self) -> [Scheme] {
+  @schemes.filter(scheme => @book().uses(scheme.leaf_count()))
+}
+
+spec fn Job.is_misfit(self, scheme: Scheme) -> Bool {
+  needs = scheme.press.needed_sheet(@form_extent(scheme))
+  scheme.press.sheet.width < needs.width or scheme.press.sheet.height < needs.height
+}
+
 pub fn Plan.new(take job: Job) -> Plan {
   spec given = old job
-  spec needs = given.scheme.press.needed_sheet(given.form_extent(given.scheme))
-  spec sheet = given.scheme.press.sheet
-  spec greatest_creep = given.greatest_depth() * given.thickness
+  spec too_large = given.used_schemes().filter(scheme => given.is_misfit(scheme))
+  spec greatest_creep = given.book().max_depth() * given.thickness
   spec excess_creep = greatest_creep - given.inner_margin
   claim never panics
   claim if succeeds { result.job == given }
 
   // Rule 7: these are the only reasons to refuse a job, and each comes with its exact shortfall.
-  spec is_misfit = sheet.width < needs.width or sheet.height < needs.height
-  claim fails == (is_misfit or excess_creep > 0)
-  claim if fails Shortfall(short) {
-    is_misfit and press.is_shortfall(short, given.scheme.press, given.form_extent(given.scheme))
+  claim fails == (too_large.size > 0 or excess_creep > 0)
+  claim if fails DoesNotFit(refusal) {
+    too_large.size > 0 and refusal.misfits.map(misfit => misfit.scheme) == too_large
   }
 
-  claim if fails TooMuchCreep(refusal) {
-    refusal.creep == greatest_creep and refusal.shortfall == excess_creep and not is_misfit
-  }
-
-  // No job is sent away for a larger sheet if there's any place for its form on this one.
-  claim if fails Shortfall(_) {
-    every form: Rect {
-      if given.is_form(given.scheme, form) { not press.is_workable(given.scheme.press, form) }
+  claim if fails DoesNotFit(refusal) {
+    every misfit in refusal.misfits {
+      press.is_shortfall(misfit.shortfall, misfit.scheme.press, given.form_extent(misfit.scheme))
     }
   }
 
-  form = job.scheme.press.lay(job.form_extent(job.scheme))
-  book = Book(job.binding, job.pages, [folding.leaf_count(job.scheme.folds)])
+  claim if fails TooMuchCreep(refusal) {
+    refusal.creep == greatest_creep and refusal.shortfall == excess_creep and too_large.size == 0
+  }
+
+  // No size is sent away for a larger sheet if there's any place for its form on its own.
+  claim if fails DoesNotFit(refusal) {
+    every misfit in refusal.misfits, form: Rect {
+      if given.is_form(misfit.scheme, form) { not press.is_workable(misfit.scheme.press, form) }
+    }
+  }
+
+  book = job.book()
+  var layouts = List<Layout>(), misfits = List<Misfit>()
+  for scheme in job.schemes.filter(scheme => book.uses(scheme.leaf_count())) {
+    form = scheme.press.lay(job.form_extent(scheme)) catch shortfall {
+      misfits.push(Misfit { scheme, shortfall })
+      continue
+    }
+
+    layouts.push(Layout { scheme, form })
+  }
+
+  if not misfits.is_empty() { fail DoesNotFit { misfits } }
   creep = book.max_depth() * job.thickness
   if creep > job.inner_margin {
     fail TooMuchCreep { creep, shortfall: creep - job.inner_margin }
   }
 
-  Plan { layout: Layout { scheme: job.scheme, form }, job, book }
+  Plan { job, book, layouts }
+}
+
+fn Plan.layout_of(self, signature: Int) -> read Layout {
+  size = @book.size_of(signature)
+  @layouts.first_where(layout => layout.scheme.leaf_count() == size)
+    else panic("each size that's used has a layout")
 }
 
 fn Plan.creep_at(self, signature: Int, layer: Int) -> Int {
@@ -129,10 +174,11 @@ fn Plan.folded(self, signature: Int, layer: Int, side: Side) -> Packet {
     height: @job.page.height,
   }
 
-  head = @layout.scheme.folded_head()
+  scheme = @layout_of(signature).scheme
+  head = scheme.folded_head()
   Packet {
-    extent: @job.folded_extent(@layout.scheme),
-    layers: @book.size_of(signature),
+    extent: @job.folded_extent(scheme),
+    layers: scheme.leaf_count(),
     layer,
     face: Face { box: upright.rotated(head, @job.leaf()), head, side },
   }
@@ -145,15 +191,15 @@ pub fn Plan.place(self, signature: Int, layer: Int, side: Side) -> Placement {
   claim never panics
 
   // Rule 5: the creep that's clipped is one thickness for each leaf around this one.
-  claim result.depth
-    == leaves_around(@job.binding, signature, 1 << @layout.scheme.folds.size, layer)
+  claim result.depth == leaves_around(@job.binding, signature, @book.size_of(signature), layer)
   claim result.creep == result.depth * @job.thickness
 
   // Creep never costs a page more than its inner margin.
   claim 0 <= result.creep <= @job.inner_margin
 
-  flat = folding.unfold(@folded(signature, layer, side), @layout.scheme.folds)
-  printed = @layout.scheme.press.impression(@layout.form, flat.face)
+  Layout { scheme, form } = @layout_of(signature)
+  flat = folding.unfold(@folded(signature, layer, side), scheme.folds)
+  printed = scheme.press.impression(form, flat.face)
   Placement {
     page: 2 * @book.leaf_at(signature, layer) + if side == :front { 1 } else { 2 },
     plate: printed.plate,

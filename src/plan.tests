@@ -1,5 +1,5 @@
 import ./dummy
-import ./jobs { SmallJob }
+import ./jobs { Shorts, SmallJob }
 import ./press { Method }
 
 const small_press = Press {
@@ -18,7 +18,7 @@ fn quarto() -> Job {
     trims: Trims { head: 10, foot: 20, face: 30 },
     thickness: 7,
     binding: :gathered,
-    scheme: Scheme { folds: [:top, :left], press: small_press },
+    schemes: [Scheme { folds: [:top, :left], press: small_press }],
   }
 }
 
@@ -45,7 +45,7 @@ test "pages that have crept are clipped at the spine" {
 
 test "a spine along the gripped edge puts the pages on their sides" {
   placements =
-    Plan(Job { ..quarto(), scheme: Scheme { folds: [:top], press: small_press } }).placements(0)
+    Plan(Job { ..quarto(), schemes: [Scheme { folds: [:top], press: small_press }] }).placements(0)
   expect placements.map(each => each.head) == [:right, :left, :left, :right]
   expect placements[0].box == Rect { x: 385, y: 150, width: 1500, height: 1000 }
 }
@@ -58,21 +58,40 @@ test "creep may use up the inner margin, but no more" {
   }
 }
 
-test "trims count toward the size that has to fit" {
-  expect Plan(Job { ..quarto(), trims: Trims { head: 10, foot: 20, face: 81 } }) fails Shortfall {
-    width: 2,
-    height: 0,
-    ..,
+// The folds of each size that doesn't fit, and how much wider and taller its sheet has to be.
+fn misfits_of(job: Job) -> List<(Int, Int, Int)> {
+  _ = Plan(job) catch DoesNotFit(refusal) {
+    return refusal.misfits.map(each => {
+      (each.scheme.folds.size, each.shortfall.width, each.shortfall.height)
+    })
   }
+
+  []
+}
+
+test "trims count toward the size that has to fit" {
+  expect misfits_of(Job { ..quarto(), trims: Trims { head: 10, foot: 20, face: 81 } })
+    == [(2, 2, 0)]
+}
+
+test "only the sizes that are used have to fit" {
+  cramped = Press { ..small_press, sheet: Extent { width: 2150, height: 3000 } }
+  job = Job {
+    ..quarto(),
+    schemes: [
+      Scheme { folds: [:top, :left], press: cramped },
+      Scheme { folds: [:left], press: cramped },
+    ],
+  }
+
+  expect misfits_of(Job { ..job, pages: 4 }) == [(1, 10, 0)]
+  expect misfits_of(Job { ..job, pages: 8 }) == [(2, 10, 230)]
+  expect misfits_of(Job { ..job, pages: 12 }) == [(2, 10, 230), (1, 10, 0)]
 }
 
 fn try_on_a_dummy(take job: Job) {
   plan = Plan(job)
-  dummy.expect_good_books(
-    plan.job,
-    dummy.steps_for(plan.job, plan.layout.form),
-    jobs.planned_pages(plan),
-  )
+  dummy.expect_good_books(plan.job, jobs.expected_steps(plan), jobs.planned_pages(plan))
 }
 
 test "every sequence of up to four folds makes a good book, by every method" {
@@ -85,10 +104,12 @@ test "every sequence of up to four folds makes a good book, by every method" {
     trims: Trims { head: 1, foot: 0, face: 1 },
     thickness: 1,
     binding: :gathered,
-    scheme: Scheme {
-      folds,
-      press: Press { ..small_press, method: each(Method.all), gripper: 3, margin: 1 },
-    },
+    schemes: [
+      Scheme {
+        folds,
+        press: Press { ..small_press, method: each(Method.all), gripper: 3, margin: 1 },
+      },
+    ],
   }
 
   try_on_a_dummy(jobs.with_spare(job, 3, 1))
@@ -97,4 +118,9 @@ test "every sequence of up to four folds makes a good book, by every method" {
 test "any small job makes a good book" (small: SmallJob) {
   set_time_limit(120s)
   try_on_a_dummy(small.job())
+}
+
+test "any small job with short signatures makes a good book" (small: SmallJob, shorts: Shorts) {
+  set_time_limit(120s)
+  try_on_a_dummy(jobs.with_shorts(small.job(), shorts))
 }

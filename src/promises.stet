@@ -20,15 +20,13 @@ spec fn Plan.shows(self, placed: Placement, across: Int, up: Int) -> Bool {
 }
 
 // The sheet with this dot of the artwork, straight after the pass that prints it.
-spec fn Plan.inked(self, placed: Placement, across: Int, up: Int) -> Paper {
+spec fn Layout.inked(self, placed: Placement, across: Int, up: Int) -> Paper {
   (x, y) = paper.artwork_dot(placed.box, placed.head, across, up)
-  paper.printed(@layout.scheme.press.sheet, x, y)
+  paper.printed(@scheme.press.sheet, x, y)
 }
 
-spec fn Plan.turned_over(self, sheet: Paper) -> Paper {
-  sheet.turned(
-    if @layout.scheme.press.method == :work_and_tumble { :end_over_end } else { :sideways }
-  )
+spec fn Layout.turned_over(self, sheet: Paper) -> Paper {
+  sheet.turned(if @scheme.press.method == :work_and_tumble { :end_over_end } else { :sideways })
 }
 
 spec fn Plan.has_room_to_trim(self, folded: Paper) -> Bool {
@@ -41,12 +39,6 @@ spec fn leaves_around(bound: Binding, signature: Int, layers: Int, layer: Int) -
   half = layers / 2
   in_signature = if layer < half { layer } else { layers - 1 - layer }
   in_signature + if bound == :nested { signature * half } else { 0 }
-}
-
-// How many leaves are wrapped around the middle of a job's last signature.
-spec fn Job.greatest_depth(self) -> Int {
-  layers = 1 << @scheme.folds.size
-  leaves_around(@binding, (@pages - 1) / (2 * layers), layers, layers / 2)
 }
 
 // Binds and trims a folded signature, whose spine is on the left, and looks for the dot.
@@ -74,12 +66,13 @@ spec fn Plan.sight_in(self, signature: Int, folded: Paper) -> Sight {
 // Follows the plan's steps from one pass to one copy of the book. It gives none if the dot isn't
 // on the paper that's cut out for that copy, or if that folds down to the wrong size.
 spec fn Plan.sight(self, signature: Int, inked: Paper, pass: Turn, which_copy: Turn) -> Sight? {
-  first_side_up = if pass == :first { inked } else { @turned_over(inked) }
-  sheet = if which_copy == :first { first_side_up } else { @turned_over(first_side_up) }
-  form = sheet.cut_to(@layout.form)
+  layout = @layout_of(signature)
+  first_side_up = if pass == :first { inked } else { layout.turned_over(inked) }
+  sheet = if which_copy == :first { first_side_up } else { layout.turned_over(first_side_up) }
+  form = sheet.cut_to(layout.form)
   if not form.has_dot() { return none }
-  spine = @layout.scheme.folds[@layout.scheme.folds.size - 1]
-  folded = paper.after_folds(form, @layout.scheme.folds).with_on_left(spine)
+  spine = layout.scheme.folds[layout.scheme.folds.size - 1]
+  folded = paper.after_folds(form, layout.scheme.folds).with_on_left(spine)
   if @has_room_to_trim(folded) { @sight_in(signature, folded) } else { none }
 }
 
@@ -99,9 +92,10 @@ pub proof fn reads_in_order_and_upright(
 
   require plan.shows(placed, across, up)
 
-  spec inked = plan.inked(placed, across, up)
+  spec layout = plan.layout_of(signature)
+  spec inked = layout.inked(placed, across, up)
   spec meant = Sight { page: placed.page, across, up }
-  claim (placed.plate == :common) == (plan.layout.scheme.press.method != :sheetwise)
+  claim (placed.plate == :common) == (layout.scheme.press.method != :sheetwise)
   claim match placed.plate {
     :front => plan.sight(signature, inked, :first, :first) == meant
     :back => plan.sight(signature, inked, :second, :first) == meant
@@ -132,19 +126,20 @@ pub proof fn backs_its_reverse(
 
   require plan.shows(recto, across, up)
 
+  spec layout = plan.layout_of(signature)
   spec mirrored = plan.job.page.width - 1 - across
   claim recto.page % 2 == 1 and verso.page == recto.page + 1
-  claim plan.layout.scheme.press.method != :sheetwise or recto.plate != verso.plate
-  claim plan.turned_over(plan.inked(verso, mirrored, up)).is_behind(plan.inked(recto, across, up))
+  claim layout.scheme.press.method != :sheetwise or recto.plate != verso.plate
+  claim layout.turned_over(layout.inked(verso, mirrored, up))
+    .is_behind(layout.inked(recto, across, up))
 
   prove recto.page % 2 == 1 and verso.page == recto.page + 1 and verso.creep == recto.creep
   dot_is_followed(plan, signature, layer, :front, across, up)
   dot_is_followed(plan, signature, layer, :back, mirrored, up)
   paper.folds_keep_dots_apart(
-    folding.unfold(plan.folded(signature, layer, :back), plan.layout.scheme.folds)
-      .dot(mirrored, up),
-    folding.unfold(plan.folded(signature, layer, :front), plan.layout.scheme.folds).dot(across, up),
-    plan.layout.scheme.folds,
+    folding.unfold(plan.folded(signature, layer, :back), layout.scheme.folds).dot(mirrored, up),
+    folding.unfold(plan.folded(signature, layer, :front), layout.scheme.folds).dot(across, up),
+    layout.scheme.folds,
   )
 }
 
@@ -178,7 +173,8 @@ pub proof fn the_rest_is_blank(plan: Plan, signature: Int, layer: Int, side: Sid
   require plan.book.has_layer(signature, layer)
 
   spec page = plan.place(signature, layer, side).page
-  claim 1 <= page < plan.job.pages + (2 << plan.layout.scheme.folds.size)
+  spec smallest = plan.job.schemes[plan.job.schemes.size - 1]
+  claim 1 <= page < plan.job.pages + (2 << smallest.folds.size)
   claim page <= plan.job.pages or plan.is_blank(page)
 }
 
@@ -205,7 +201,8 @@ pub proof fn is_clipped_only_by_creep(
   require plan.book.has_layer(signature, layer)
 
   spec placed = plan.place(signature, layer, side)
-  spec dot = plan.inked(placed, across, up)
+  spec layout = plan.layout_of(signature)
+  spec dot = layout.inked(placed, across, up)
   claim Extent { width: placed.box.width, height: placed.box.height }
     == plan.job.page.rotated(placed.head)
   claim dot.cut_to(placed.clip()).has_dot() == plan.shows(placed, across, up)
@@ -220,8 +217,9 @@ pub proof fn never_prints_over_another(plan: Plan, signature: Int, a: PageDot, b
 
   require plan.shows(first, a.across, a.up), plan.shows(second, b.across, b.up)
 
+  spec layout = plan.layout_of(signature)
   claim if first.plate == second.plate and first.page != second.page {
-    plan.inked(first, a.across, a.up) != plan.inked(second, b.across, b.up)
+    layout.inked(first, a.across, a.up) != layout.inked(second, b.across, b.up)
   }
 
   reads_in_order_and_upright(plan, signature, a.layer, a.side, a.across, a.up)
@@ -244,10 +242,11 @@ pub proof fn stays_out_of_margins(
 
   require plan.shows(placed, across, up)
 
-  spec dot = plan.inked(placed, across, up)
-  spec margin = plan.layout.scheme.press.margin
+  spec layout = plan.layout_of(signature)
+  spec dot = layout.inked(placed, across, up)
+  spec margin = layout.scheme.press.margin
   claim margin <= dot.x < dot.width - margin and margin <= dot.y < dot.height - margin
-  claim dot.y >= plan.layout.scheme.press.gripper
+  claim dot.y >= layout.scheme.press.gripper
 
   dot_is_followed(plan, signature, layer, side, across, up)
 }
@@ -260,18 +259,17 @@ proof fn dot_is_followed(plan: Plan, signature: Int, layer: Int, side: Side, acr
 
   require plan.shows(placed, across, up)
 
-  spec inked = plan.inked(placed, across, up)
+  spec layout = plan.layout_of(signature)
+  spec inked = layout.inked(placed, across, up)
   spec closed = plan.folded(signature, layer, side).dot(across, up)
   spec flat =
-    folding.unfold(plan.folded(signature, layer, side), plan.layout.scheme.folds).dot(across, up)
-  spec spine = plan.layout.scheme.folds[plan.layout.scheme.folds.size - 1]
+    folding.unfold(plan.folded(signature, layer, side), layout.scheme.folds).dot(across, up)
+  spec spine = layout.scheme.folds[layout.scheme.folds.size - 1]
   claim closed.has_dot() and plan.has_room_to_trim(closed.with_on_left(spine))
-  claim flat.has_dot() and paper.after_folds(flat, plan.layout.scheme.folds) == closed
+  claim flat.has_dot() and paper.after_folds(flat, layout.scheme.folds) == closed
   claim plan.sight_in(signature, closed.with_on_left(spine))
     == Sight { page: placed.page, across, up }
   claim flat
-    == (if flat.is_on_front { inked } else { plan.turned_over(inked) }).cut_to(plan.layout.form)
-  claim if plan.layout.scheme.press.method == :sheetwise {
-    (placed.plate == :front) == flat.is_on_front
-  }
+    == (if flat.is_on_front { inked } else { layout.turned_over(inked) }).cut_to(layout.form)
+  claim if layout.scheme.press.method == :sheetwise { (placed.plate == :front) == flat.is_on_front }
 }

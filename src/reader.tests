@@ -1,7 +1,7 @@
 // Reads a printed plan as the shop would, knowing nothing of the job. A line that it doesn't
 // understand, or that's out of place, fails the test, and so does a diagram that disagrees with
 // its table.
-import ./dummy { Printed, Printing, Steps, Trimming }
+import ./dummy { Block, Printed, Printing, Steps, Trimming }
 import ./geometry { Edge, Extent, Flip, Millimeters, Rect }
 import ./press { Plate }
 
@@ -66,7 +66,7 @@ const bind_step = "Rotate each signature, same side up, until its last fold is o
 const trim_step = "Trim _ mm off the head and _ off the foot, and cut the face _ from the spine."
 const slit_step = "Slit the folds at the _, which the trim leaves closed."
 
-fn read_steps(paragraph: Str) -> Steps {
+fn read_steps(paragraph: Str, signature_count: Int) -> Steps {
   var lines = List<Text>()
   for index, line in paragraph.lines() { lines.push(required_fields(line, "{index + 1}. _")[0]) }
 
@@ -81,13 +81,18 @@ fn read_steps(paragraph: Str) -> Steps {
   fold_lines = lines[(if second_copy is none { 2 } else { 3 })..lines.size - 2]
   place = required_fields(lines[lines.size - 2], bind_step)[0]
   trims = required_fields(lines[lines.size - 1], trim_step).map(word => microns(word))
-  Steps {
+  block = Block {
+    signatures: List.filled_by(signature_count, index => index + 1),
     printing: read_printing(lines[0]),
     form: Rect { x: cut[2], y: cut[3], width: cut[0], height: cut[1] },
     second_copy,
     folds: fold_lines.map(line => {
       Edge.from_name(required_fields(line, fold_step)[0]) else panic("not a fold: {line}")
     }),
+  }
+
+  Steps {
+    blocks: [block],
     binding: if one_of(place, ["behind", "inside"]) == 0 { :gathered } else { :nested },
     trimming: Trimming { head: trims[0], foot: trims[1], face: trims[2] },
     slit,
@@ -190,5 +195,6 @@ pub fn read_plan(output: Str) -> PrintedPlan {
     signatures[signatures.size - 1].extend(pages)
   }
 
-  PrintedPlan { summary, steps: read_steps(paragraphs[1]), signatures }
+  count = whole(required_fields(summary[0], "Book    _, in _ signature_ pages")[1].replace(",", ""))
+  PrintedPlan { summary, steps: read_steps(paragraphs[1], count), signatures }
 }

@@ -33,7 +33,7 @@ fn printing(press: Press) -> Str {
 
 fn steps(plan: Plan) -> List<Text> {
   job = plan.job
-  Layout { scheme, form } = plan.layout
+  Layout { scheme, form } = plan.layouts[0]
   var steps: List<Text> = [
     printing(scheme.press),
     "With the first side up and its gripped edge at the bottom, cut out {size(form.width, form.height)} at x {mm(form.x)}, y {mm(form.y)}.",
@@ -68,7 +68,7 @@ fn steps(plan: Plan) -> List<Text> {
 // What comes before the signatures: the job, how to make it, and how to read the tables.
 pub fn introduction(plan: Plan) -> Text {
   job = plan.job
-  scheme = plan.layout.scheme
+  scheme = plan.layouts[0].scheme
   copies = scheme.press.method.copies.with_noun("copy", "copies")
   var text = """
     Book    {book_line(plan)}

@@ -3,7 +3,7 @@ import ./dummy
 import ./folding { Folds }
 import ./jobs { SmallJob }
 import ./options { Options }
-import ./plan { Job }
+import ./plan { Job, Scheme }
 import ./reader
 
 fn front_diagram(folds: Str, thickness: Str) -> List<Text> {
@@ -34,8 +34,8 @@ test "the leaves come apart, whichever edges have no trim" {
 // The steps are printed without the signatures, which would be too large to try many of.
 test "any list of folds is printed in full and in order" (small: SmallJob, folds: Folds) {
   var job = Job { ..small.job(), thickness: 0 }
-  job.scheme.folds = folds
+  job.schemes = [Scheme { ..job.schemes[0], folds }]
   job = jobs.with_spare(job, 0, 0)
   plan = Plan(job)
-  expect reader.read_plan(introduction(plan)).steps == dummy.steps_for(job, plan.layout.form)
+  expect reader.read_plan(introduction(plan)).steps == jobs.expected_steps(plan)
 }
