@@ -87,6 +87,17 @@ fn Book.find(self, signature: Int) -> Signature {
   panic("the book has no signature {signature}")
 }
 
+// The numbers of the first and last signature in each run of this size, counting from 1.
+pub fn Book.ranges_of(self, size: Int) -> List<(Int, Int)> {
+  var ranges = List<(Int, Int)>(), before = 0
+  for run in @runs {
+    if run.size == size { ranges.push((before + 1, before + run.count)) }
+    before += run.count
+  }
+
+  ranges
+}
+
 pub fn Book.size_of(self, signature: Int) -> LeafCount { @find(signature).size }
 
 // Which leaf of the book a signature's layer becomes. All three count from 0.

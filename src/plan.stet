@@ -61,6 +61,8 @@ fn Job.leaf(self) -> Extent {
 
 pub fn Scheme.leaf_count(self) -> LeafCount { folding.leaf_count(@folds) }
 
+pub fn Scheme.page_count(self) -> Int { 2 * @leaf_count() }
+
 fn Job.book(self) -> Book {
   Book(@binding, @pages, @schemes.map(scheme => scheme.leaf_count()))
 }

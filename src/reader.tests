@@ -5,6 +5,7 @@ import ./dummy { Block, Printed, Printing, Steps, Trimming }
 import ./geometry { Edge, Extent, Flip, Millimeters, Rect }
 import ./press { Plate }
 
+// `summary` ends with the sheet and the method of each block, if the sizes are mixed.
 pub data PrintedPlan { summary: List<Text>, steps: Steps, signatures: List<List<Printed>> }
 
 // What stands in `line` for each _ of `form`, or none if the rest of it differs.
@@ -66,37 +67,72 @@ const bind_step = "Rotate each signature, same side up, until its last fold is o
 const trim_step = "Trim _ mm off the head and _ off the foot, and cut the face _ from the spine."
 const slit_step = "Slit the folds at the _, which the trim leaves closed."
 
-fn read_steps(paragraph: Str, signature_count: Int) -> Steps {
-  var lines = List<Text>()
-  for index, line in paragraph.lines() { lines.push(required_fields(line, "{index + 1}. _")[0]) }
+fn without_numbers(lines: [Str]) -> List<Text> {
+  List.filled_by(lines.size, index => required_fields(lines[index], "{index + 1}. _")[0])
+}
 
-  var slit = List<Text>()
-  while fields(lines[lines.size - 1], slit_step) is some(said) {
-    slit.insert(0, said[0])
-    lines.truncate(lines.size - 1)
-  }
-
+fn read_block(take signatures: List<Int>, lines: [Text]) -> Block {
   cut = required_fields(lines[1], cut_step).map(word => microns(word))
   second_copy = fields(lines[2], second_cut_step).map(said => flip_from(said[0]))
-  fold_lines = lines[(if second_copy is none { 2 } else { 3 })..lines.size - 2]
-  place = required_fields(lines[lines.size - 2], bind_step)[0]
-  trims = required_fields(lines[lines.size - 1], trim_step).map(word => microns(word))
-  block = Block {
-    signatures: List.filled_by(signature_count, index => index + 1),
+  Block {
+    signatures,
     printing: read_printing(lines[0]),
     form: Rect { x: cut[2], y: cut[3], width: cut[0], height: cut[1] },
     second_copy,
-    folds: fold_lines.map(line => {
+    folds: lines[(if second_copy is none { 2 } else { 3 })..].map(line => {
       Edge.from_name(required_fields(line, fold_step)[0]) else panic("not a fold: {line}")
     }),
   }
+}
 
+// `lines` are the steps that follow the blocks.
+fn read_binding(take blocks: List<Block>, lines: [Text]) -> Steps {
+  place = required_fields(lines[0], bind_step)[0]
+  trims = required_fields(lines[1], trim_step).map(word => microns(word))
   Steps {
-    blocks: [block],
+    blocks,
     binding: if one_of(place, ["behind", "inside"]) == 0 { :gathered } else { :nested },
     trimming: Trimming { head: trims[0], foot: trims[1], face: trims[2] },
-    slit,
+    slit: lines[2..].map(line => required_fields(line, slit_step)[0]),
   }
+}
+
+// A book of one size has a single list of steps, for all of the signatures in its `book_line`.
+fn read_one_size_steps(book_line: Str, paragraph: Str) -> Steps {
+  count = whole(required_fields(book_line, "Book    _, in _ signature_ pages")[1].replace(",", ""))
+  lines = without_numbers(paragraph.lines())
+  bind_at = lines.find_where(line => fields(line, bind_step) is not none) else panic("never bound")
+  block = read_block(List.filled_by(count, index => index + 1), lines[..bind_at])
+  read_binding([block], lines[bind_at..])
+}
+
+// The signatures that a block's title names. Numbers that follow each other have to be one range.
+fn read_numbers(title: Str) -> List<Int> {
+  said = required_fields(title, "Signature_ _: _ pages")
+  var numbers = List<Int>()
+  for range in said[1].split_text(", ") {
+    ends = range.split('-').map(word => whole(word))
+    expect ends.size == 1 or (ends.size == 2 and ends[0] < ends[1])
+    if numbers.last() is some(before) { expect ends[0] > before + 1 }
+    for number in ends[0]..=ends[ends.size - 1] { numbers.push(number) }
+  }
+
+  expect said[0] == if numbers.size == 1 { "" } else { "s" }
+  numbers
+}
+
+// A book of mixed sizes has a paragraph for each, and then one for the binding.
+fn read_mixed_steps(paragraphs: [Str]) -> Steps {
+  blocks = paragraphs[..paragraphs.size - 1].map(paragraph => {
+    lines = paragraph.lines()
+    block = read_block(read_numbers(lines[0]), without_numbers(lines[3..]))
+    expect lines[0].ends_with(": {2 << block.folds.size} pages")
+    block
+  })
+
+  lines = paragraphs[paragraphs.size - 1].lines()
+  expect lines[0] == "Binding"
+  read_binding(blocks, without_numbers(lines[1..]))
 }
 
 // Reads a line of a table, and clips the page as the plan says to.
@@ -182,10 +218,21 @@ fn expect_diagram_of(paragraph: Str, pages: [Printed]) {
 // table for each plate.
 pub fn read_plan(output: Str) -> PrintedPlan {
   paragraphs = output.split_text("\n\n").list()
-  summary = paragraphs[0].lines().map(line => copy line)
+  legend_at = paragraphs.find_where(each => each.starts_with("Each plate")) else panic("no legend")
+  var summary = paragraphs[0].lines().map(line => copy line)
+  for block in paragraphs[1..legend_at - 1] {
+    summary += block.lines()[1..3].map(line => copy line)
+  }
+
+  steps = if legend_at == 2 {
+    read_one_size_steps(summary[0], paragraphs[1])
+  } else {
+    read_mixed_steps(paragraphs[1..legend_at])
+  }
+
   size = required_fields(summary[1], "Page    _ x _ mm").map(word => microns(word))
   var signatures = List<List<Printed>>()
-  for section in paragraphs[3..].chunks(3) {
+  for section in paragraphs[legend_at + 1..].chunks(3) {
     title = required_fields(section[0], "Signature _, _ plate")
     plate = Plate.from_name(title[1]) else panic("not a plate: {title[1]}")
     if plate != :back { signatures.push([]) }
@@ -195,6 +242,5 @@ pub fn read_plan(output: Str) -> PrintedPlan {
     signatures[signatures.size - 1].extend(pages)
   }
 
-  count = whole(required_fields(summary[0], "Book    _, in _ signature_ pages")[1].replace(",", ""))
-  PrintedPlan { summary, steps: read_steps(paragraphs[1], count), signatures }
+  PrintedPlan { summary, steps, signatures }
 }

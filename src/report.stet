@@ -1,7 +1,8 @@
 // The plan and the refusals, in words for the people in the shop.
 import unicode
+import ./binding { Book }
 import ./geometry { Edge, Flip, Millimeters, Rect }
-import ./plan { Layout, Placement, Plan, TooMuchCreep, TrimmedEdge }
+import ./plan { Layout, Placement, Plan, Scheme, TooMuchCreep, TrimmedEdge }
 import ./press { Plate, Press, Shortfall }
 
 fn mm(microns: Int) -> Text { Millimeters.units(microns).text().without_trailing_zeros() }
@@ -18,7 +19,21 @@ fn book_line(plan: Plan) -> Text {
   padding = if blanks == 0 { "" } else { " and {blanks.with_noun("blank", "blanks")}" }
   pages = plan.job.pages.with_noun("page", "pages")
   signatures = plan.book.signature_count().with_noun("signature", "signatures")
-  "{pages}{padding}, in {signatures} of {2 * plan.book.size_of(0)} pages"
+  "Book    {pages}{padding}, in {signatures}"
+}
+
+fn page_line(plan: Plan) -> Text { "Page    {size(plan.job.page.width, plan.job.page.height)}" }
+
+fn creep_line(plan: Plan) -> Text {
+  "Creep   up to {mm(plan.book.max_depth() * plan.job.thickness)} mm"
+}
+
+fn press_lines(press: Press) -> Text {
+  copies = press.method.copies.with_noun("copy", "copies")
+  """
+    Sheet   {size(press.sheet.width, press.sheet.height)}
+    Method  {press.method.name.replace("_", "-")}, {copies} per sheet
+    """
 }
 
 fn printing(press: Press) -> Str {
@@ -31,9 +46,9 @@ fn printing(press: Press) -> Str {
   }
 }
 
-fn steps(plan: Plan) -> List<Text> {
-  job = plan.job
-  Layout { scheme, form } = plan.layouts[0]
+// From the press to the last fold.
+fn signature_steps(layout: Layout) -> List<Text> {
+  Layout { scheme, form } = layout
   var steps: List<Text> = [
     printing(scheme.press),
     "With the first side up and its gripped edge at the bottom, cut out {size(form.width, form.height)} at x {mm(form.x)}, y {mm(form.y)}.",
@@ -48,6 +63,12 @@ fn steps(plan: Plan) -> List<Text> {
     steps.push("Without turning the paper, fold its {fold.name} half behind.")
   }
 
+  steps
+}
+
+fn binding_steps(plan: Plan) -> List<Text> {
+  job = plan.job
+  var steps = List<Text>()
   steps.push(match job.binding {
     :gathered => "Rotate each signature, same side up, until its last fold is on the left, and put it behind the one before."
     :nested => "Rotate each signature, same side up, until its last fold is on the left, and put it inside the one before."
@@ -57,7 +78,7 @@ fn steps(plan: Plan) -> List<Text> {
     "Trim {mm(job.trims.head)} mm off the head and {mm(job.trims.foot)} off the foot, and cut the face {mm(job.page.width)} from the spine."
   )
   for edge in TrimmedEdge.all {
-    if job.is_left_closed(scheme, edge) {
+    if plan.layouts.any(layout => job.is_left_closed(layout.scheme, edge)) {
       steps.push("Slit the folds at the {edge.name}, which the trim leaves closed.")
     }
   }
@@ -65,22 +86,49 @@ fn steps(plan: Plan) -> List<Text> {
   steps
 }
 
+fn numbered(steps: [Text]) -> Text {
+  var text = ""
+  for index, step in steps { text.add("{index + 1}. {step}\n") }
+  text
+}
+
+fn one_size_instructions(plan: Plan, layout: Layout) -> Text {
+  """
+    {book_line(plan)} of {layout.scheme.page_count()} pages
+    {page_line(plan)}
+    {press_lines(layout.scheme.press)}
+    {creep_line(plan)}
+
+    {numbered(signature_steps(layout) + binding_steps(plan))}
+    """
+}
+
+// As in "Signatures 1-2, 5: 16 pages".
+fn block_title(book: Book, scheme: Scheme) -> Text {
+  ranges = book.ranges_of(scheme.leaf_count())
+  numbers = ranges.map(((first, last)) => if first == last { "{first}" } else { "{first}-{last}" })
+  noun = if ranges[0].0 == ranges[ranges.size - 1].1 { "Signature" } else { "Signatures" }
+  "{noun} {numbers.join(", ")}: {scheme.page_count()} pages"
+}
+
+fn mixed_instructions(plan: Plan) -> Text {
+  var text = "{book_line(plan)}\n{page_line(plan)}\n{creep_line(plan)}\n\n"
+  for layout in plan.layouts {
+    text.add("{block_title(plan.book, layout.scheme)}\n{press_lines(layout.scheme.press)}\n")
+    text.add("{numbered(signature_steps(layout))}\n")
+  }
+
+  text + "Binding\n{numbered(binding_steps(plan))}"
+}
+
 // What comes before the signatures: the job, how to make it, and how to read the tables.
 pub fn introduction(plan: Plan) -> Text {
-  job = plan.job
-  scheme = plan.layouts[0].scheme
-  copies = scheme.press.method.copies.with_noun("copy", "copies")
-  var text = """
-    Book    {book_line(plan)}
-    Page    {size(job.page.width, job.page.height)}
-    Sheet   {size(scheme.press.sheet.width, scheme.press.sheet.height)}
-    Method  {scheme.press.method.name.replace("_", "-")}, {copies} per sheet
-    Creep   up to {mm(plan.book.max_depth() * job.thickness)} mm
+  instructions = match plan.layouts {
+    [only] => one_size_instructions(plan, only)
+    else => mixed_instructions(plan)
+  }
 
-
-    """
-  for index, step in steps(plan) { text.add("{index + 1}. {step}\n") }
-  text + """
+  instructions + """
 
     Each plate is shown as it prints, with the gripped edge at the bottom. An arrow points to a
     page's head, and rotation is in degrees clockwise. x and y are in mm, from the bottom left of

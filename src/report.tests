@@ -1,7 +1,7 @@
 import cli
 import ./dummy
 import ./folding { Folds }
-import ./jobs { SmallJob }
+import ./jobs { Shorts, SmallJob }
 import ./options { Options }
 import ./plan { Job, Scheme }
 import ./reader
@@ -38,4 +38,24 @@ test "any list of folds is printed in full and in order" (small: SmallJob, folds
   job = jobs.with_spare(job, 0, 0)
   plan = Plan(job)
   expect reader.read_plan(introduction(plan)).steps == jobs.expected_steps(plan)
+}
+
+test "the steps for any mix of sizes are printed in a block for each" (
+  small: SmallJob,
+  shorts: Shorts,
+) {
+  plan = Plan(jobs.with_shorts(small.job(), shorts))
+  expect reader.read_plan(introduction(plan)).steps == jobs.expected_steps(plan)
+}
+
+test "a block's title gives consecutive signatures as a range" {
+  line = "--sheet 2000x2000 --page 148x210 --pages 60 --folds left,top,left --thickness 0.1"
+  job = cli.parse<Options>("impose", line.words().list()).job()
+  octavo = job.schemes[0]
+  quarto = Scheme { ..octavo, folds: [:top, :left] }
+  folio = Scheme { ..octavo, folds: [:left] }
+  expect block_title(Book(:gathered, 60, [8, 4, 2]), octavo) == "Signatures 1-2, 5: 16 pages"
+  expect block_title(Book(:gathered, 60, [8, 4, 2]), quarto) == "Signature 3: 8 pages"
+  expect block_title(Book(:gathered, 28, [8, 2]), folio) == "Signatures 2-4: 4 pages"
+  expect block_title(Book(:gathered, 52, [16, 4, 2]), quarto) == "Signatures 2, 4: 8 pages"
 }
