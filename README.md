@@ -30,9 +30,10 @@ Lengths are in millimeters, to at most three places. The first five options are 
 |-|-|-|
 | `--sheet WxH` | The press sheet. Its width runs along the gripped edge | |
 | `--page WxH` | A trimmed page | |
-| `--pages N` | Pages in the book. Blanks at its end fill the last signature | |
+| `--pages N` | Pages in the book. Blanks at its end fill up its signatures | |
 | `--folds LIST` | `left`, `right`, `top` or `bottom` for each fold, with commas between | |
 | `--thickness MM` | One leaf of the paper | |
+| `--short FOLDS[:METHOD[:WxH]]` | A smaller signature that the book may use. Give it once for each size | none |
 | `--method` | `sheetwise`, `work-and-turn` or `work-and-tumble` | `sheetwise` |
 | `--binding` | `gathered` stacks the signatures, and `nested` puts one inside another | `gathered` |
 | `--gripper MM` | Kept clear along a gripped edge | 10 |
@@ -46,10 +47,24 @@ spine, so ending with `top` or `bottom` lays the pages on their sides. `left` ma
 `top,left` 8, and `left,top,left` 16. To bring the spine to the left, rotate the folded signature,
 and don't turn it over. If an edge has folds and a trim of 0, the plan says to slit them.
 
+**Short signatures.** A 36-page book in 16s gets 12 blanks. With `--short left:work-and-turn:640x240`
+it's two 16s and a 4. The folds, method and sheet are written as for `--folds`, `--method` and
+`--sheet`, and whatever is left out is the job's. Each `--short` needs fewer folds than `--folds`,
+and a different number from any other.
+
+Any size, the full one included, may be used any number of times, or never. The book gets the fewest
+blanks, and then the fewest signatures. Nested, the smallest go outside, so 44 pages are 4, 8, 16, 16.
+Gathered, the largest goes first, the next largest last, and the rest between them, largest first:
+16, 8, 4, 16. If more than one size is used, the plan has a block of steps for each, under a title
+such as `Signatures 1, 4: 16 pages`, and then the steps for `Binding`.
+
 **Refusals.** A job that doesn't fit exits with 1, and gives the shortfall:
 
     $ tmp/main --sheet 640x445 --page 148x210 --pages 30 --folds left,top,left --thickness 0.1
     impose: refused: the layout intrudes on the gripped margin by 2 mm. It would fit a sheet of 640 x 447 mm
+
+Only the sizes that are used have to fit. With `--short`, each that doesn't gets a line, largest
+first, such as `impose: refused: for 8-page signatures, the layout is 4 mm too wide. …`
 
 A wrong option exits with 2, and a plan that can't be written with 3. If its reader stops early, as
 `head` does, it exits quietly with 141.

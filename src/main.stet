@@ -23,8 +23,7 @@ fn main() -> u8 {
   job = options.job()
   plan = Plan(job) catch e {
     return refuse(match e {
-      DoesNotFit(refusal) =>
-        refusal.misfits.map(each => report.sheet_refusal(each.scheme.press, each.shortfall))
+      DoesNotFit(refusal) => refusal.misfits.map(misfit => report.misfit_refusal(job, misfit))
       TooMuchCreep(creep) => [report.creep_refusal(creep)]
     })
   }

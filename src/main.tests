@@ -240,3 +240,78 @@ test "a reader that goes away ends the tool with 141" with scenarios {
     expect process.wait_for_exit(1m) == 141
   })
 }
+
+const octavo = "--sheet 640x450 --page 148x210 --folds left,top,left --thickness 0.1"
+
+const short_nested_plan: Str = embed "../test/expected/short_nested.txt"
+const short_gathered_plan: Str = embed "../test/expected/short_gathered.txt"
+const short_repeated_plan: Str = embed "../test/expected/short_repeated.txt"
+const short_slit_plan: Str = embed "../test/expected/short_slit.txt"
+const short_only_plan: Str = embed "../test/expected/short_only.txt"
+
+fn expect_octavo_plan(options: Str, plan: Str) {
+  with_tool(() => {
+    expect run_command("{octavo} {options}") == CommandResult { stdout: plan }
+  })
+}
+
+test "a nested book has its short signatures outside, and an unused size needn't fit"
+    with scenarios {
+  expect_octavo_plan(
+    "--pages 36 --binding nested --short top,left:work-and-turn:100x100 --short left:work-and-turn:640x240",
+    short_nested_plan,
+  )
+  expect_octavo_plan("--pages 26 --binding nested --short top:work-and-turn", short_repeated_plan)
+}
+
+test "a gathered book has its short signatures between the ends" with scenarios {
+  expect_octavo_plan(
+    "--pages 43 --short left:work-and-tumble:320x460 --short top,left:work-and-turn",
+    short_gathered_plan,
+  )
+}
+
+test "an edge is slit if only a short size leaves it closed" with scenarios {
+  expect_octavo_plan("--pages 23 --foot-trim 0 --short bottom,left", short_slit_plan)
+}
+
+test "a book that uses only a short size is printed as that size alone" with scenarios {
+  expect_octavo_plan(
+    "--pages 7 --folds left,top,left,top --method work-and-turn --short top,left --short left:sheetwise",
+    short_only_plan,
+  )
+}
+
+test "each size that doesn't fit is named, if there's a choice of sizes" with scenarios {
+  with_tool(() => {
+    expect run_command(
+      "{octavo} --pages 28 --short left:work-and-tumble:320x450 --short top,left:work-and-turn:610x450"
+    )
+      == refusal(
+        "for 8-page signatures, the layout is 4 mm too wide. It would fit a sheet of 614 x 450 mm\n"
+          + "impose: refused: for 4-page signatures, the layout intrudes on the gripped margins by 2 mm. "
+          + "It would fit a sheet of 320 x 452 mm"
+      )
+    expect run_command("{octavo} --pages 32 --sheet 610x450 --short left") == refusal(
+      "for 16-page signatures, the layout is 4 mm too wide. It would fit a sheet of 614 x 450 mm"
+    )
+  })
+}
+
+test "creep runs through a nested book of mixed sizes" with scenarios {
+  with_tool(() => {
+    expect run_command("{octavo} --pages 36 --binding nested --inner-margin 0.75 --short left")
+      == refusal("the innermost pages creep by 0.8 mm, so the inner margin is 0.05 mm too narrow")
+  })
+}
+
+test "a wrong --short exits with 2, and the help describes it" with scenarios {
+  with_tool(() => {
+    for wrong in ["left --short top:work-and-turn", "top,left,top", "left:640x240"] {
+      result = run_command("{octavo} --pages 36 --short {wrong}")
+      expect result.exit_code == 2 and result.stdout == "" and result.stderr.contains("--short")
+    }
+
+    expect run_command("--help").stdout.contains("--short FOLDS[:METHOD[:WxH]]")
+  })
+}

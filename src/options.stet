@@ -44,14 +44,44 @@ pub FoldList is FromText {
   }
 }
 
+// A smaller signature that's on offer. Its method and sheet are the job's unless they're given.
+type Short { folds: FoldList, method: Method?, sheet: Dimensions? }
+
+pub Short is Shown {
+  fn text(self) -> Text {
+    var text = "{@folds}"
+    if @method is some(method) { text.add(":{method.name.replace("_", "-")}") }
+    if @sheet is some(sheet) { text.add(":{sheet}") }
+    text
+  }
+}
+
+pub Short is FromText {
+  misfit = "has to be FOLDS[:METHOD[:WxH]], as for --folds, --method and --sheet, such as left:work-and-turn:640x240"
+
+  fn read(text: Str) -> Short? {
+    parts = text.split(':').list()
+    if parts.size > 3 { return none }
+    var short = Short { folds: try FoldList.read(parts[0]), method: none, sheet: none }
+    if parts.get(1) is some(name) { short.method = try Method.from_name(name.replace("-", "_")) }
+    if parts.get(2) is some(size) { short.sheet = try Dimensions.read(size) }
+    short
+  }
+}
+
+fn Short.fold_count(self) -> Int { @folds.folds.size }
+
 // Plans where a book's pages go on the press sheet, and which way up. Lengths are in millimeters,
 // to at most three places. Hold the paper with its front toward you and the gripped edge down: each
 // fold takes the half that it names behind the other half, and the last fold is the spine.
 pub data Options {
   sheet: Dimensions,  // the press sheet, whose width runs along the gripped edge
-  page: Dimensions,  // a trimmed page
-  pages: PageCount,  // how many pages the book has. Blanks at its end fill the last signature
-  folds: FoldList,  // left, right, top or bottom for each fold, as in left,top,left
+  page: Dimensions,   // a trimmed page
+  pages: PageCount,   // how many pages the book has. Blanks at its end fill up its signatures
+  folds: FoldList,    // left, right, top or bottom for each fold, as in left,top,left
+  // a signature with fewer folds, used where it saves blanks or signatures. Give it once for each
+  // size, as in left:work-and-turn:640x240. A method or sheet that's left out is the job's
+  short: List<Short>,
   thickness: Distance,  // of one leaf of the paper
   method: Method = :sheetwise,  // how the second side is printed
   binding: Binding = :gathered,  // whether signatures are stacked, or go inside each other
@@ -61,12 +91,18 @@ pub data Options {
   foot_trim: Distance = 3,  // cut off the bottom of each leaf
   face_trim: Distance = 3,  // cut off the edge that's opposite the spine
   inner_margin: Distance = 10,  // the blank part of a page beside the spine, which creep may use up
-} where inner_margin < page.width, "--inner-margin has to be less than the page's width"
+}
+  where inner_margin < page.width, "--inner-margin has to be less than the page's width",
+    short.all(each => each.fold_count() < folds.folds.size),
+    "--short has to have fewer folds than --folds",
+    short.all(each => short.count(other => other.fold_count() == each.fold_count()) == 1),
+    "each --short has to have a different number of folds"
 
 pub Options is cli.Cli {
   sheet as "--sheet WxH",
   page as "--page WxH",
   folds as "--folds LIST",
+  short as "--short FOLDS[:METHOD[:WxH]]",
   thickness as "--thickness MM",
   method as "--method",
   binding as "--binding",
@@ -84,6 +120,10 @@ fn Options.scheme(self, folds: FoldList, method: Method, sheet: Dimensions) -> S
 }
 
 pub fn Options.job(self) -> Job {
+  shorts = @short.sorted_by(each => -each.fold_count()).map(each => {
+    @scheme(each.folds, each.method else @method, each.sheet else @sheet)
+  })
+
   Job {
     pages: @pages,
     page: @page.extent(),
@@ -91,6 +131,6 @@ pub fn Options.job(self) -> Job {
     trims: Trims { head: @head_trim.units, foot: @foot_trim.units, face: @face_trim.units },
     thickness: @thickness.units,
     binding: @binding,
-    schemes: [@scheme(@folds, @method, @sheet)],
+    schemes: [@scheme(@folds, @method, @sheet)] + shorts,
   }
 }

@@ -54,3 +54,53 @@ test "a number that's out of range is refused" {
   expect complaint("--pages 0") == "--pages must be 1 to 1000000000"
   expect complaint("--inner-margin 148") == "--inner-margin has to be less than the page's width"
 }
+
+test "short sizes come largest first, and take what they leave out from the job" {
+  job = job_for(
+    "--folds left,top,right,left --method work-and-turn --gripper 12 --short top:work-and-tumble "
+      + "--short left,top,left --short bottom,left:sheetwise:320x240.5"
+  )
+  press = job.schemes[0].press
+  expect job.schemes[1..] == [
+    Scheme { folds: [:left, :top, :left], press },
+    Scheme {
+      folds: [:bottom, :left],
+      press: Press {
+        ..press,
+        method: :sheetwise,
+        sheet: Extent { width: 320_000, height: 240_500 },
+      },
+    },
+    Scheme { folds: [:top], press: Press { ..press, method: :work_and_tumble } },
+  ]
+}
+
+test "a short size's method is spelled as for --method" {
+  name = each("sheetwise", "work-and-turn", "work_and_tumble", "Sheetwise", "work", "")
+  expect (complaint("--short left:{name}") == "accepted")
+    == (complaint("--method={name}") == "accepted")
+}
+
+test "a malformed short size is refused" {
+  short = each(
+    "",
+    "up",
+    "left,",
+    ":sheetwise",
+    "left:",
+    "left:640x240",
+    "left::640x240",
+    "left:sheetwise:",
+    "left:sheetwise:0x240",
+    "left:sheetwise:640x240:",
+  )
+  expect complaint("--short={short}").starts_with("--short has to be FOLDS[:METHOD[:WxH]]")
+}
+
+test "a short size needs fewer folds than the full one, and a number of its own" {
+  expect complaint("--short {each("top,left", "left,top,left")}")
+    == "--short has to have fewer folds than --folds"
+  expect complaint(
+    "--folds left,top,left --short left --short top,left --short {each("left", "top")}"
+  ) == "each --short has to have a different number of folds"
+}

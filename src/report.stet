@@ -2,7 +2,7 @@
 import unicode
 import ./binding { Book }
 import ./geometry { Edge, Flip, Millimeters, Rect }
-import ./plan { Layout, Placement, Plan, Scheme, TooMuchCreep, TrimmedEdge }
+import ./plan { Job, Layout, Misfit, Placement, Plan, Scheme, TooMuchCreep, TrimmedEdge }
 import ./press { Plate, Press, Shortfall }
 
 fn mm(microns: Int) -> Text { Millimeters.units(microns).text().without_trailing_zeros() }
@@ -195,7 +195,7 @@ fn positions(plan: Plan, placements: [Placement]) -> Text {
   unicode.format_table(rows, List.filled(6, unicode.Align.right))
 }
 
-pub fn sheet_refusal(press: Press, short: Shortfall) -> Text {
+fn sheet_refusal(press: Press, short: Shortfall) -> Text {
   var problems = List<Text>()
   if short.width > 0 { problems.push("is {mm(short.width)} mm too wide") }
   if short.is_gripper_only {
@@ -207,6 +207,13 @@ pub fn sheet_refusal(press: Press, short: Shortfall) -> Text {
 
   enough = size(press.sheet.width + short.width, press.sheet.height + short.height)
   "the layout {problems.join(" and ")}. It would fit a sheet of {enough}"
+}
+
+// If the job offers a choice of sizes, this says which one it's about.
+pub fn misfit_refusal(job: Job, misfit: Misfit) -> Text {
+  reason = sheet_refusal(misfit.scheme.press, misfit.shortfall)
+  if job.schemes.size == 1 { return reason }
+  "for {misfit.scheme.page_count()}-page signatures, {reason}"
 }
 
 pub fn creep_refusal(refusal: TooMuchCreep) -> Text {

@@ -3,7 +3,6 @@ import ./dummy
 import ./folding { Folds }
 import ./jobs { Shorts, SmallJob }
 import ./options { Options }
-import ./plan { Job, Scheme }
 import ./reader
 
 fn front_diagram(folds: Str, thickness: Str) -> List<Text> {
