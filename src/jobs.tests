@@ -62,11 +62,29 @@ pub fn signature_sizes(job: Job) -> List<Int> {
   falling[..1] + falling[2..] + falling[1..2]
 }
 
+// The sizes that the job's book is made of, from the largest down.
+pub fn used_schemes(job: Job) -> List<Scheme> {
+  sizes = signature_sizes(job)
+  job.schemes.filter(scheme => sizes.has(2 << scheme.folds.size))
+}
+
+pub fn greatest_creep(job: Job) -> Int {
+  sizes = signature_sizes(job)
+  pages_in_one_fold = if job.binding == :nested { sizes.sum() } else { sizes.max() else 0 }
+  (pages_in_one_fold / 4 - 1) * job.thickness
+}
+
 pub fn expected_steps(plan: Plan) -> Steps {
   dummy.steps_for(plan.job, plan.layouts, signature_sizes(plan.job))
 }
 
 fn mm(microns: Int) -> Text { Millimeters.units(microns).text() }
+
+fn short_option(scheme: Scheme) -> Text {
+  Scheme { folds, press } = scheme
+  " --short {folds.map(fold => fold.name).join(",")}:{press.method.name.replace("_", "-")}"
+    + ":{mm(press.sheet.width)}x{mm(press.sheet.height)}"
+}
 
 pub fn command_line(job: Job) -> Text {
   Scheme { folds, press } = job.schemes[0]
@@ -77,6 +95,7 @@ pub fn command_line(job: Job) -> Text {
     + "--gripper {mm(press.gripper)} --margin {mm(press.margin)} "
     + "--head-trim {mm(job.trims.head)} --foot-trim {mm(job.trims.foot)} "
     + "--face-trim {mm(job.trims.face)} --inner-margin {mm(job.inner_margin)}"
+    + job.schemes[1..].map(scheme => short_option(scheme)).join("")
 }
 
 // Each signature's pages as the planner places them, which is what the proofs are about.

@@ -3,9 +3,9 @@ import server/scenarios { CommandResult, run_command, start_command }
 import ./binding { Binding }
 import ./dummy
 import ./geometry { Edge, Extent }
-import ./jobs { LargeJob, SmallJob }
+import ./jobs { LargeJob, Shorts, SmallJob }
 import ./plan { Job, Scheme }
-import ./press { Method }
+import ./press { Method, Press }
 import ./reader
 
 fn with_tool(scene: fn()) { scenarios.run(main, autostart: false, scene) }
@@ -76,25 +76,27 @@ fn mm(microns: Int) -> Text {
 
 fn size(extent: Extent) -> Text { "{mm(extent.width)} x {mm(extent.height)} mm" }
 
-fn summary_for(job: Job) -> List<Text> {
-  per_signature = 2 << job.schemes[0].folds.size
-  signatures = job.pages.ceil_div(per_signature)
-  blanks = signatures * per_signature - job.pages
-  padding = if blanks > 0 { " and {blanks.with_noun("blank", "blanks")}" } else { "" }
-  method = match job.schemes[0].press.method {
+fn press_lines(press: Press) -> List<Text> {
+  method = match press.method {
     :sheetwise => "sheetwise, 1 copy"
     :work_and_turn => "work-and-turn, 2 copies"
     :work_and_tumble => "work-and-tumble, 2 copies"
   }
 
-  [
-    "Book    {job.pages.with_noun("page", "pages")}{padding}, "
-      + "in {signatures.with_noun("signature", "signatures")} of {per_signature} pages",
-    "Page    {size(job.page)}",
-    "Sheet   {size(job.schemes[0].press.sheet)}",
-    "Method  {method} per sheet",
-    "Creep   up to {mm(jobs.greatest_depth(job.binding, job.pages, job.schemes[0].folds) * job.thickness)} mm",
-  ]
+  ["Sheet   {size(press.sheet)}", "Method  {method} per sheet"]
+}
+
+fn summary_for(job: Job) -> List<Text> {
+  sizes = jobs.signature_sizes(job)
+  blanks = sizes.sum() - job.pages
+  padding = if blanks > 0 { " and {blanks.with_noun("blank", "blanks")}" } else { "" }
+  book = "Book    {job.pages.with_noun("page", "pages")}{padding}, "
+    + "in {sizes.size.with_noun("signature", "signatures")}"
+  page = "Page    {size(job.page)}"
+  creep = "Creep   up to {mm(jobs.greatest_creep(job))} mm"
+  presses = jobs.used_schemes(job).flat_map(scheme => press_lines(scheme.press))
+  if presses.size > 2 { return [book, page, creep] + presses }
+  ["{book} of {sizes[0]} pages", page] + presses + [creep]
 }
 
 // The proofs stop at the Plan, so this checks that the command prints just that.
@@ -171,25 +173,29 @@ fn height_for_gripper(job: Job, scheme: Scheme) -> Int {
   jobs.smallest_sheet(job, scheme).height - jobs.smallest_sheet(job, ungripped).height
 }
 
-// Runs the job on a sheet that's this much too narrow and too short.
+// Why a size is refused on a sheet that's this much too narrow and too short.
+fn misfit_reason(job: Job, scheme: Scheme, width: Int, height: Int) -> Text {
+  var problems = List<Text>()
+  if width > 0 { problems.push("is {mm(width)} mm too wide") }
+  if height > height_for_gripper(job, scheme) {
+    problems.push("is {mm(height)} mm too tall")
+  } else if height > 0 {
+    plural = if scheme.press.method == :work_and_tumble { "s" } else { "" }
+    problems.push("intrudes on the gripped margin{plural} by {mm(height)} mm")
+  }
+
+  enough = jobs.on_spare_sheet(job, scheme, max(-width, 0), max(-height, 0)).press.sheet
+  "the layout {problems.join(" and ")}. It would fit a sheet of {size(enough)}"
+}
+
+// Runs a job of one size on such a sheet.
 fn expect_misfit(job: Job, width: Int, height: Int) {
   // A sheet has to have some size.
   smallest = jobs.smallest_sheet(job, job.schemes[0])
   if width >= smallest.width or height >= smallest.height { return }
 
-  misfit = jobs.with_spare(job, -width, -height)
-  var problems = List<Text>()
-  if width > 0 { problems.push("is {mm(width)} mm too wide") }
-  if height > height_for_gripper(job, job.schemes[0]) {
-    problems.push("is {mm(height)} mm too tall")
-  } else if height > 0 {
-    plural = if job.schemes[0].press.method == :work_and_tumble { "s" } else { "" }
-    problems.push("intrudes on the gripped margin{plural} by {mm(height)} mm")
-  }
-
-  enough = jobs.with_spare(job, max(-width, 0), max(-height, 0)).schemes[0].press.sheet
-  expect run_command(jobs.command_line(misfit))
-    == refusal("the layout {problems.join(" and ")}. It would fit a sheet of {size(enough)}")
+  expect run_command(jobs.command_line(jobs.with_spare(job, -width, -height)))
+    == refusal(misfit_reason(job, job.schemes[0], width, height))
 }
 
 test "any job fits its smallest sheet, and is told what a smaller one lacks" (large: LargeJob)
@@ -313,5 +319,76 @@ test "a wrong --short exits with 2, and the help describes it" with scenarios {
     }
 
     expect run_command("--help").stdout.contains("--short FOLDS[:METHOD[:WxH]]")
+  })
+}
+
+test "following the printed plan for a mix of sizes makes a good book" (
+  small: SmallJob,
+  shorts: Shorts,
+) with scenarios {
+  set_time_limit(120s)
+  job = jobs.with_shorts(small.job(), shorts)
+  follow_printed_plan(jobs.command_line(job), job)
+}
+
+// Generated jobs seldom have three sizes, each with its spine at a different edge.
+test "following the printed plan for three sizes makes a good book" with scenarios {
+  set_time_limit(120s)
+  line = "--sheet 0.181x0.185 --page 0.02x0.003 --pages 43 --thickness 0.001 --gripper 0.004 "
+    + "--margin 0.001 --head-trim 0.001 --foot-trim 0 --face-trim 0.001 --inner-margin 0.01 "
+    + "--folds left,top,left --binding {each(Binding.all).name} "
+    + "--short right,{each(Edge.all).name}:work-and-tumble:0.09x0.1 "
+    + "--short {each(Edge.all).name}:work-and-turn:0.1x0.05"
+  follow_printed_plan(line, cli.parse<Options>("impose", line.words().list()).job())
+}
+
+test "any large mix of sizes is printed just as it was worked out" (large: LargeJob, shorts: Shorts)
+    with scenarios {
+  set_time_limit(120s)
+  expect_plan_is_printed(jobs.with_shorts(large.job(), shorts))
+}
+
+test "any mix is refused for just the sizes that it uses and that don't fit" (
+  large: LargeJob,
+  shorts: Shorts,
+  is_cramped: [Bool; 6],
+) with scenarios {
+  set_time_limit(120s)
+  roomy = jobs.with_shorts(large.job(), shorts)
+  if roomy.schemes.size == 1 { return }
+  job = Job {
+    ..roomy,
+    schemes: roomy.schemes.map(scheme => {
+      if is_cramped[scheme.folds.size - 1] and jobs.smallest_sheet(roomy, scheme).width > 1 {
+        jobs.on_spare_sheet(roomy, scheme, -1, 0)
+      } else {
+        scheme
+      }
+    }),
+  }
+
+  lines = jobs.used_schemes(job).filter(scheme => not roomy.schemes.has(scheme)).map(scheme => {
+    "impose: refused: for {2 << scheme.folds.size}-page signatures, {misfit_reason(job, scheme, 1, 0)}\n"
+  })
+
+  with_tool(() => {
+    result = run_command(jobs.command_line(job))
+    expect result.stderr == lines.join("")
+    expect (result.exit_code, result.stdout.is_empty())
+      == if lines.is_empty() { (0, false) } else { (1, true) }
+  })
+}
+
+test "any mix may creep by its inner margin, and no more" (large: LargeJob, shorts: Shorts)
+    with scenarios {
+  set_time_limit(120s)
+  job = jobs.with_shorts(large.job(), shorts)
+  creep = jobs.greatest_creep(job)
+  if creep == 0 { return }
+  with_tool(() => {
+    expect run_command(jobs.command_line(Job { ..job, inner_margin: creep })).exit_code == 0
+    expect run_command(jobs.command_line(Job { ..job, inner_margin: creep - 1 })) == refusal(
+      "the innermost pages creep by {mm(creep)} mm, so the inner margin is 0.001 mm too narrow"
+    )
   })
 }

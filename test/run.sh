@@ -74,3 +74,24 @@ expect_text err 'creep by 249999999000000 mm'
 # The longest book starts printing at once.
 "$PROGRAM" $octavo --sheet 640x450 --pages 1000000000 | head -n 1 > out
 expect_text out '62,500,000 signatures'
+
+# Every size at once: one signature of each, from 131,072 pages down to 4, has every page once.
+shorts=
+folds=left
+for fold in top right bottom left top right bottom left top right bottom left top right bottom; do
+  shorts="$shorts --short $folds"
+  folds=$folds,$fold
+done
+every_size="--sheet 1000000x1000000 --page 148x210 --folds $folds $shorts --thickness 0"
+expect_exit 0 "$PROGRAM" $every_size --pages 262140
+expect_text out 'Book    262,140 pages, in 16 signatures'
+expect_text out 'Signature 16: 65536 pages'
+grep -E '^ *[0-9]+  .*\.[0-9]{3}$' out | awk '{ print $1 }' | sort -n > pages
+seq 262140 | cmp - pages
+
+# The longest book starts printing at once with them too.
+"$PROGRAM" $every_size --pages 999999999 --binding nested | head -n 5 > out
+expect_text out 'Book    999,999,999 pages and 1 blank, in 7,633 signatures'
+expect_text out 'Signatures 5-7633: 131072 pages'
+"$PROGRAM" $octavo --sheet 640x450 --pages 999999996 --short left | head -n 5 > out
+expect_text out 'Signatures 1-62499998, 62500002: 16 pages'
