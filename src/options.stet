@@ -79,7 +79,7 @@ pub data Options {
   page: Dimensions,   // a trimmed page
   pages: PageCount,   // how many pages the book has. Blanks at its end fill up its signatures
   folds: FoldList,    // left, right, top or bottom for each fold, as in left,top,left
-  // a signature with fewer folds, used where it saves blanks or signatures. Give it once for each
+  // a signature with fewer folds, used where it saves blanks. Give it once for each
   // size, as in left:work-and-turn:640x240. A method or sheet that's left out is the job's
   short: List<Short>,
   thickness: Distance,  // of one leaf of the paper
