@@ -17,7 +17,8 @@ pub data Scheme { folds: Folds, press: Press }
 
 // The sizes that a book may use: the full one, and then any short ones from the largest down.
 pub type Schemes = List<Scheme>
-  where it.size >= 1 and every at in 1..it.size { it[at].folds.size < it[at - 1].folds.size }
+  where it.size >= 1
+    and every a in 0..it.size, b in a + 1..it.size { it[b].folds.size < it[a].folds.size }
 
 // `page` is the trimmed size, and `inner_margin` is the blank part of it beside the spine.
 pub data Job {
@@ -46,9 +47,13 @@ pub data Layout { scheme: Scheme, form: Rect }
 pub type Plan { pub readonly job: Job, pub readonly book: Book, pub readonly layouts: List<Layout> }
   claim @book == @job.book()
   claim @layouts.map(layout => layout.scheme) == @job.used_schemes()
+  claim every run in @book.runs {
+    any layout in @layouts { layout.scheme.leaf_count() == run.size }
+  }
   claim every layout in @layouts {
     @job.is_form(layout.scheme, layout.form) and press.is_workable(layout.scheme.press, layout.form)
   }
+  claim @book.max_depth() == @job.greatest_depth()
   claim @book.max_depth() * @job.thickness <= @job.inner_margin
 
 // `box` is the whole page, which has been moved toward the spine by `creep`.
@@ -63,9 +68,14 @@ pub fn Scheme.leaf_count(self) -> LeafCount { folding.leaf_count(@folds) }
 
 pub fn Scheme.page_count(self) -> Int { 2 * @leaf_count() }
 
-fn Job.book(self) -> Book {
-  Book(@binding, @pages, @schemes.map(scheme => scheme.leaf_count()))
+fn Job.sizes(self) -> List<LeafCount> {
+  claim never panics
+  claim binding.are_sizes(result)
+
+  @schemes.map(scheme => scheme.leaf_count())
 }
+
+fn Job.book(self) -> Book { Book(@binding, @pages, @sizes()) }
 
 // Where the heads of the pages are when the last fold has been made, given that it's the spine, and
 // that the spine is to the left of the first page.
@@ -108,7 +118,7 @@ spec fn Job.is_misfit(self, scheme: Scheme) -> Bool {
 pub fn Plan.new(take job: Job) -> Plan {
   spec given = old job
   spec too_large = given.used_schemes().filter(scheme => given.is_misfit(scheme))
-  spec greatest_creep = given.book().max_depth() * given.thickness
+  spec greatest_creep = given.greatest_depth() * given.thickness
   spec excess_creep = greatest_creep - given.inner_margin
   claim never panics
   claim if succeeds { result.job == given }
@@ -138,7 +148,20 @@ pub fn Plan.new(take job: Job) -> Plan {
 
   book = job.book()
   var layouts = List<Layout>(), misfits = List<Misfit>()
-  for scheme in job.schemes.filter(scheme => book.uses(scheme.leaf_count())) {
+  used = job.schemes.filter(scheme => book.uses(scheme.leaf_count()))
+  for at, scheme in used {
+    invariant misfits.map(misfit => misfit.scheme) == used[..at].filter(each => job.is_misfit(each))
+    invariant misfits.size > 0 or layouts.map(layout => layout.scheme) == used[..at]
+    invariant every misfit in misfits {
+      press.is_shortfall(misfit.shortfall, misfit.scheme.press, job.form_extent(misfit.scheme))
+        and job.is_misfit(misfit.scheme)
+    }
+
+    invariant every layout in layouts {
+      job.is_form(layout.scheme, layout.form)
+        and press.is_workable(layout.scheme.press, layout.form)
+    }
+
     form = scheme.press.lay(job.form_extent(scheme)) catch shortfall {
       misfits.push(Misfit { scheme, shortfall })
       continue
@@ -157,18 +180,30 @@ pub fn Plan.new(take job: Job) -> Plan {
 }
 
 fn Plan.layout_of(self, signature: Int) -> read Layout {
+  proved require 0 <= signature < @book.signature_count()
+  claim never panics
+  claim @layouts.has(result) and 1 << result.scheme.folds.size == @book.size_of(signature)
+  claim @job.is_form(result.scheme, result.form)
+    and press.is_workable(result.scheme.press, result.form)
+
   size = @book.size_of(signature)
   @layouts.first_where(layout => layout.scheme.leaf_count() == size)
     else panic("each size that's used has a layout")
 }
 
 fn Plan.creep_at(self, signature: Int, layer: Int) -> Int {
+  proved require @book.has_layer(signature, layer)
+  claim 0 <= result <= @job.inner_margin
+
+  proof binding.no_leaf_is_deeper(@book, signature, layer)
   @book.depth_at(signature, layer) * @job.thickness
 }
 
 // Where a page has to be in its folded signature. Both sides of a leaf have the same box, so they
 // stay behind each other whatever creep does to it.
 fn Plan.folded(self, signature: Int, layer: Int, side: Side) -> Packet {
+  proved require @book.has_layer(signature, layer)
+
   upright = Rect {
     x: -@creep_at(signature, layer),
     y: @job.trims.foot,
@@ -188,12 +223,13 @@ fn Plan.folded(self, signature: Int, layer: Int, side: Side) -> Packet {
 
 // Places the page that's on one side of a layer of a folded signature.
 pub fn Plan.place(self, signature: Int, layer: Int, side: Side) -> Placement {
-  require 0 <= signature < @book.signature_count(), 0 <= layer < @book.size_of(signature)
-
+  proved require @book.has_layer(signature, layer)
   claim never panics
+  claim terminates
+  claim result.page == 2 * @book.leaf_at(signature, layer) + if side == :front { 1 } else { 2 }
 
   // Rule 5: the creep that's clipped is one thickness for each leaf around this one.
-  claim result.depth == leaves_around(@job.binding, signature, @book.size_of(signature), layer)
+  claim result.depth == leaves_around(@book, signature, @book.size_of(signature), layer)
   claim result.creep == result.depth * @job.thickness
 
   // Creep never costs a page more than its inner margin.

@@ -35,23 +35,33 @@ spec fn Plan.has_room_to_trim(self, folded: Paper) -> Bool {
 }
 
 // How many leaves are wrapped around one layer of a folded signature, once the book is bound.
-spec fn leaves_around(bound: Binding, signature: Int, layers: Int, layer: Int) -> Int {
+spec fn leaves_around(book: Book, signature: Int, layers: Int, layer: Int) -> Int {
   half = layers / 2
   in_signature = if layer < half { layer } else { layers - 1 - layer }
-  in_signature + if bound == :nested { signature * half } else { 0 }
+  outside = binding.leaves_in_first(book.runs, signature) / 2
+  in_signature + if book.binding == :nested { outside } else { 0 }
+}
+
+// How many leaves are wrapped around the middle of a nested book, or of a gathered book's first
+// signature. `binding.no_leaf_is_deeper` shows that no leaf has more.
+spec fn Job.greatest_depth(self) -> Int {
+  book = @book()
+  signature = if @binding == :nested { book.signature_count() - 1 } else { 0 }
+  layers = binding.size_in(book.runs, signature)
+  leaves_around(book, signature, layers, layers / 2)
 }
 
 // Binds and trims a folded signature, whose spine is on the left, and looks for the dot.
 spec fn Plan.sight_in(self, signature: Int, folded: Paper) -> Sight {
   is_nested = @job.binding == :nested
   is_before_middle = folded.layer < folded.layers / 2
-  around = leaves_around(@job.binding, signature, folded.layers, folded.layer)
+  around = leaves_around(@book, signature, folded.layers, folded.layer)
   leaves_before = if not is_nested {
-    signature * folded.layers + folded.layer
+    binding.leaves_in_first(@book.runs, signature) + folded.layer
   } else if is_before_middle {
     around
   } else {
-    @book.signature_count() * folded.layers - 1 - around
+    binding.leaves_in_first(@book.runs, @book.signature_count()) - 1 - around
   }
 
   from_spine = folded.x + around * @job.thickness
@@ -66,6 +76,7 @@ spec fn Plan.sight_in(self, signature: Int, folded: Paper) -> Sight {
 // Follows the plan's steps from one pass to one copy of the book. It gives none if the dot isn't
 // on the paper that's cut out for that copy, or if that folds down to the wrong size.
 spec fn Plan.sight(self, signature: Int, inked: Paper, pass: Turn, which_copy: Turn) -> Sight? {
+  if not (0 <= signature < @book.signature_count()) { return none }
   layout = @layout_of(signature)
   first_side_up = if pass == :first { inked } else { layout.turned_over(inked) }
   sheet = if which_copy == :first { first_side_up } else { layout.turned_over(first_side_up) }
@@ -143,18 +154,35 @@ pub proof fn backs_its_reverse(
   )
 }
 
+// Which of the first `signatures` has this leaf, if they're laid one after another.
+spec fn signature_with(book: Book, leaf: Int, signatures: Int) -> Int {
+  claim if 0 <= leaf < binding.leaves_in_first(book.runs, signatures) {
+    0 <= result < signatures
+      and 0
+        <= leaf - binding.leaves_in_first(book.runs, result)
+        < binding.size_in(book.runs, result)
+  }
+
+  last = signatures - 1
+  if last <= 0 or binding.leaves_in_first(book.runs, last) <= leaf { return last }
+  signature_with(book, leaf, last)
+}
+
 // Where to look for a page.
 spec fn Plan.slot_of(self, page: Int) -> Slot {
   side: Side = if page % 2 == 1 { :front } else { :back }
-  layers = @book.size_of(0)
-  half = layers / 2
   before = (page - 1) / 2
-  after = @book.signature_count() * layers - 1 - before
-  match @job.binding {
-    :gathered => Slot { signature: before / layers, layer: before % layers, side }
-    :nested if before < after => Slot { signature: before / half, layer: before % half, side }
-    :nested => Slot { signature: after / half, layer: layers - 1 - after % half, side }
+  after = binding.leaves_in(@book.runs) - 1 - before
+  leaf = if @job.binding == :gathered { before } else { 2 * min(before, after) }
+  signature = signature_with(@book, leaf, @book.signature_count())
+  into = leaf - binding.leaves_in_first(@book.runs, signature)
+  layer = match @job.binding {
+    :gathered => into
+    :nested if before < after => into / 2
+    :nested => binding.size_in(@book.runs, signature) - 1 - into / 2
   }
+
+  Slot { signature, layer, side }
 }
 
 // Rule 3: every page of the book is on a plate, and isn't marked as blank.
@@ -165,10 +193,14 @@ pub proof fn every_page_is_placed(plan: Plan, page: Int) {
   claim plan.book.has_layer(slot.signature, slot.layer)
   claim plan.place(slot.signature, slot.layer, slot.side).page == page
   claim not plan.is_blank(page)
+
+  binding.signatures_add_up(plan.book)
+  prove plan.book.has_layer(slot.signature, slot.layer)
+  prove plan.book.leaf_at(slot.signature, slot.layer) == (page - 1) / 2
 }
 
-// Rule 3: whatever else is placed is marked as blank, and follows the last page by less than a
-// signature.
+// Rule 3: whatever else is placed is marked as blank, and follows the last page by less than the
+// smallest signature on offer.
 pub proof fn the_rest_is_blank(plan: Plan, signature: Int, layer: Int, side: Side) {
   require plan.book.has_layer(signature, layer)
 
@@ -186,6 +218,10 @@ pub proof fn no_page_is_repeated(plan: Plan, a: Slot, b: Slot) {
   spec second = plan.place(b.signature, b.layer, b.side)
   claim if first.page == second.page { a == b }
 
+  prove first.page
+    == 2 * plan.book.leaf_at(a.signature, a.layer) + if a.side == :front { 1 } else { 2 }
+  prove second.page
+    == 2 * plan.book.leaf_at(b.signature, b.layer) + if b.side == :front { 1 } else { 2 }
   binding.each_leaf_is_there_once(plan.book, a.signature, a.layer, b.signature, b.layer)
 }
 
@@ -251,6 +287,35 @@ pub proof fn stays_out_of_margins(
   dot_is_followed(plan, signature, layer, side, across, up)
 }
 
+// Rule 8: each signature is folded and printed as one of the offered sizes, and the book has just
+// their pages.
+pub proof fn is_made_of_offered_sizes(plan: Plan, signature: Int) {
+  require 0 <= signature < plan.book.signature_count()
+
+  spec scheme = plan.layout_of(signature).scheme
+  claim plan.job.schemes.has(scheme)
+  claim binding.size_in(plan.book.runs, signature) == 1 << scheme.folds.size
+  claim plan.book.page_count()
+    == 2 * binding.leaves_in_first(plan.book.runs, plan.book.signature_count())
+
+  binding.signatures_add_up(plan.book)
+}
+
+// Rule 8: no other mix of the offered sizes has fewer blanks, or as few in fewer signatures. `mix`
+// has the number of leaves in each signature of some other book with room for the pages.
+pub proof fn no_mix_is_better(plan: Plan, mix: [LeafCount]) {
+  require every leaves in mix {
+    any scheme in plan.job.schemes { leaves == 1 << scheme.folds.size }
+  }
+
+  require 2 * mix.sum() >= plan.job.pages
+
+  claim 2 * mix.sum() >= plan.book.page_count()
+  claim if 2 * mix.sum() == plan.book.page_count() { mix.size >= plan.book.signature_count() }
+
+  binding.greedy_is_fewest(mix, plan.job.sizes())
+}
+
 // The stages between a dot on the plate and the reader.
 proof fn dot_is_followed(plan: Plan, signature: Int, layer: Int, side: Side, across: Int, up: Int) {
   require plan.book.has_layer(signature, layer)
@@ -272,4 +337,6 @@ proof fn dot_is_followed(plan: Plan, signature: Int, layer: Int, side: Side, acr
   claim flat
     == (if flat.is_on_front { inked } else { layout.turned_over(inked) }).cut_to(layout.form)
   claim if layout.scheme.press.method == :sheetwise { (placed.plate == :front) == flat.is_on_front }
+
+  binding.signatures_add_up(plan.book)
 }
