@@ -112,7 +112,6 @@ pub fn Book.new(binding: Binding, pages: PageCount, sizes: [LeafCount]) -> Book 
 pub fn Book.signature_count(self) -> Int {
   claim result == signatures_in(@runs) and 1 <= result <= max_leaves
 
-  proof totals_are_in_range(@runs)
   @runs.sum(run => run.count)
 }
 

@@ -10,16 +10,12 @@ pub spec fn greedy_count(leaves: Int, sizes: [LeafCount]) -> Int {
 proof fn remainder_is_multiple(leaves: Int, size: Int, unit: Int) {
   require leaves >= 0, size > 0, unit > 0, leaves % unit == 0, size % unit == 0
   claim leaves % size % unit == 0
-
-  prove leaves % size == (leaves / unit - leaves / size * (size / unit)) * unit
 }
 
 proof fn adding_multiple(leaves: Int, more: Int, size: Int) {
   require leaves >= 0, more >= 0, size > 0, more % size == 0
   claim (leaves + more) / size == leaves / size + more / size
   claim (leaves + more) % size == leaves % size
-
-  prove leaves + more == (leaves / size + more / size) * size + leaves % size
 }
 
 // The leaves of one more signature never cost more than one more signature.
@@ -29,10 +25,7 @@ proof fn one_more_signature(leaves: Int, size: LeafCount, sizes: [LeafCount]) {
 
   largest = sizes[0]
   rest = leaves % largest
-  if size == largest {
-    adding_multiple(leaves, size, largest)
-  } else {
-    prove sizes[1..].has(size) and largest % size == 0 and size < largest
+  if size != largest {
     one_more_signature(rest, size, sizes[1..])
     adding_multiple(rest + size, leaves - rest, largest)
     if rest + size >= largest {
@@ -54,7 +47,6 @@ pub proof fn greedy_is_fewest(mix: [LeafCount], sizes: [LeafCount]) {
   } else {
     greedy_is_fewest(mix[1..], sizes)
     one_more_signature(mix[1..].sum(), mix[0], sizes)
-    adding_multiple(mix[1..].sum(), mix[0], sizes[sizes.size - 1])
   }
 }
 
@@ -95,10 +87,7 @@ proof fn skipping_runs_adds_up(runs: [Run], signatures: Int) {
 proof fn by_all_runs(runs: [Run]) {
   claim by_runs(runs, signatures_in(runs)) == leaves_in(runs)
 
-  if runs.size > 0 {
-    by_all_runs(runs[1..])
-    totals_are_in_range(runs[1..])
-  }
+  if runs.size > 0 { by_all_runs(runs[1..]) }
 }
 
 // A book's leaves are those of its signatures.
@@ -126,11 +115,7 @@ proof fn run_has_a_signature(runs: [Run], at: Int) {
   spec first = signatures_in(runs[..at])
   claim 0 <= first < signatures_in(runs) and size_in(runs, first) == runs[at].size
 
-  totals_are_in_range(runs[1..])
-  if at > 0 {
-    run_has_a_signature(runs[1..], at - 1)
-    prove signatures_in(runs[..at]) == runs[0].count + signatures_in(runs[1..][..at - 1])
-  }
+  if at > 0 { run_has_a_signature(runs[1..], at - 1) }
 }
 
 proof fn later_signatures_start_later(runs: [Run], a: Int, b: Int) {

@@ -144,7 +144,6 @@ pub proof fn backs_its_reverse(
   claim layout.turned_over(layout.inked(verso, mirrored, up))
     .is_behind(layout.inked(recto, across, up))
 
-  prove recto.page % 2 == 1 and verso.page == recto.page + 1 and verso.creep == recto.creep
   dot_is_followed(plan, signature, layer, :front, across, up)
   dot_is_followed(plan, signature, layer, :back, mirrored, up)
   paper.folds_keep_dots_apart(
@@ -195,7 +194,6 @@ pub proof fn every_page_is_placed(plan: Plan, page: Int) {
   claim not plan.is_blank(page)
 
   binding.signatures_add_up(plan.book)
-  prove plan.book.has_layer(slot.signature, slot.layer)
   prove plan.book.leaf_at(slot.signature, slot.layer) == (page - 1) / 2
 }
 
@@ -218,10 +216,6 @@ pub proof fn no_page_is_repeated(plan: Plan, a: Slot, b: Slot) {
   spec second = plan.place(b.signature, b.layer, b.side)
   claim if first.page == second.page { a == b }
 
-  prove first.page
-    == 2 * plan.book.leaf_at(a.signature, a.layer) + if a.side == :front { 1 } else { 2 }
-  prove second.page
-    == 2 * plan.book.leaf_at(b.signature, b.layer) + if b.side == :front { 1 } else { 2 }
   binding.each_leaf_is_there_once(plan.book, a.signature, a.layer, b.signature, b.layer)
 }
 
