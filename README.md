@@ -72,37 +72,46 @@ A wrong option exits with 2, and a plan that can't be written with 3. If its rea
 ## What's proved, and what's tested
 **Proved.** The proofs follow one dot of a page through printing, cutting, folding, binding and
 trimming (src/promises.stet and src/paper.stet). They take folds to be sharp, and creep to be one
-thickness for each enclosing leaf. For every job, fold sequence and method, the positions and
-rotations that are worked out are proved to keep these rules:
+thickness for each enclosing leaf. For every job, fold sequence, method and mix of sizes, the
+signatures, positions and rotations that are worked out are proved to keep these rules:
 
+- A book is made of the offered sizes. No other mix of them has fewer blanks, or as few blanks in
+  fewer signatures.
 - Every copy reads in order and upright, and its pages line up after creep. The one-plate methods
   give two such copies.
 - Each page is exactly behind its reverse.
 - Each page of the book is placed once. Only the pages after the last one count as blank, and there's
-  less than a signature of them.
+  less than the smallest offered signature of them.
 - A page's depth is the number of leaves around it, and its creep is that many thicknesses. Clipping
   takes only the creep, which is never more than the inner margin.
-- Once pages are clipped, nothing prints over another page, off the sheet, in a margin or under the
-  gripper.
-- A job is refused only if no position on the sheet would keep the layout clear of the margins and
-  the gripper without rotating it, or its innermost pages creep by more than the inner margin. Trims
-  count as part of the layout, and blanks count as pages. The shortfall is exact. The gripper is
-  blamed just when the sheet would be tall enough without it.
+- Once pages are clipped, nothing prints over another page, off its own sheet, in a margin or under
+  the gripper.
+- A job is refused only if, for a size that it uses, no position on the sheet would keep the layout
+  clear of the margins and the gripper without rotating it, or its innermost pages creep by more than
+  the inner margin. Trims count as part of the layout, and blanks count as pages. Each size that's
+  used and doesn't fit is listed, largest first, with its exact shortfall. The gripper is blamed just
+  when the sheet would be tall enough without it.
 - Checking a job and placing its pages never overflows or crashes.
 
 **Only tested.** The proofs start at a job that's been read, and stop before anything is printed. So
-reading the options, the exit codes and all of the printed text are only tested:
+reading the options, the exit codes and all of the printed text are only tested. So is the order of a
+book's sizes, since the proofs hold for whichever order it has:
 
-- For generated jobs of up to three folds, a simulated folding dummy makes the book from the printed
-  steps and tables, and reads every dot of it. It takes all of its steps from the text.
+- For generated jobs of up to three folds, with and without short signatures, a simulated folding
+  dummy makes the book from the printed steps and tables, and reads every dot of it. It takes all of
+  its steps from the text, including which signatures each block of steps is for.
+- The order of the sizes is compared with the rule for every offer of up to five folds, and every
+  book of up to 200 pages.
 - The proofs take it that the leaves come apart. The dummy checks that every fold but the spine is
-  trimmed off or slit, for each sequence of up to four folds and each mix of missing trims.
-- For generated jobs of real sizes and up to six folds, the summary, steps and tables are read back
-  and compared with what was ordered and worked out. So are the steps for up to 16 folds.
+  trimmed off or slit, for each sequence of up to four folds and each mix of missing trims, and
+  in every book of mixed sizes that it makes.
+- For generated jobs of real sizes and up to six folds, with and without short signatures, the
+  summary, steps and tables are read back and compared with what was ordered and worked out. So are
+  the steps for one size of up to 16 folds.
 - Every diagram in those plans is checked against its table, and so are those of one 16-fold book.
 - Refusals are compared word for word with a separate calculation, down to a micron short.
 - The folio, quarto and octavo are compared with the standard layouts. Centering the layout on the
   sheet is checked by examples.
 
 **Checked at run time.** Overflow and indexes in the code that reads options, clips pages and prints.
-A test runs the command with its numbers at their limits.
+A test runs the command with its numbers at their limits, and with all 16 sizes at once.
