@@ -348,6 +348,18 @@ test "any large mix of sizes is printed just as it was worked out" (large: Large
   expect_plan_is_printed(jobs.with_shorts(large.job(), shorts))
 }
 
+// Generated jobs seldom use more than three sizes.
+test "a book of six sizes is printed just as it was worked out" with scenarios {
+  set_time_limit(120s)
+  line = "--sheet 4000x4000 --page 148x210 --pages 379 --thickness 0.105 --face-trim 0 "
+    + "--folds left,top,left,top,left,top --binding {each(Binding.all).name} "
+    + "--short right,right:work-and-tumble:700x500 --short bottom:work-and-turn "
+    + "--short top,left,top,right,top --short left,top,left --short top,top,left,bottom"
+  job = cli.parse<Options>("impose", line.words().list()).job()
+  expect jobs.used_schemes(job).size == 6
+  expect_plan_is_printed(job)
+}
+
 test "any mix is refused for just the sizes that it uses and that don't fit" (
   large: LargeJob,
   shorts: Shorts,
