@@ -1,8 +1,10 @@
 # Notes
 
 ## Open questions about the spec
-- **May a `--short` leave out its method and still give a sheet, as in `left::640x240`?** The form is
-  `FOLDS[:METHOD[:WxH]]`, so an empty part is malformed, and exits with 2.
+- **What should happen when there's no room for the whole bleed?** A bleed that's wider than a trim
+  can reach another page, a margin or the gripper, against rules 5 and 6. Pages may not move, and
+  rule 7 doesn't allow a refusal. So the bleed is cut short at just those edges, with a warning.
+  Would you rather have such a job refused?
 
 ## Rules that must always hold
 1. Made as the steps say, the book reads in order and upright, whatever the sizes of its signatures,
@@ -11,11 +13,14 @@
 3. Every page of the book is there once, and blanks come only at the end.
 4. Work-and-turn and work-and-tumble give two whole copies from one plate.
 5. Inner leaves move toward the spine by just their creep, so all pages line up once the book is
-   trimmed, and no page prints over another.
-6. No size of signature prints off its sheet, in its margins or where the press grips it.
+   trimmed, and no page prints over another, even with its bleed.
+6. No size of signature prints off its sheet, in its margins or where the press grips it, even with
+   its bleed.
 7. A job is refused only if a size that it uses doesn't fit, or it creeps by more than its inner
    margin, and then I'm told exactly how much is missing.
 8. No other mix of the offered sizes has fewer blanks, or as few blanks in fewer signatures.
+9. A page's area covers all of the page that the reader sees, and stops at its spine.
+10. The areas for the two sides of a leaf are exactly behind each other.
 
 ## Other rules
 - Books read from left to right, with the spine to the left of page 1.
@@ -23,6 +28,12 @@
 - Creep is one thickness for each leaf that's wrapped around a leaf, whatever the sizes of their
   signatures. It counts only at the spine, so any trim above 0 opens a fold at another edge.
 - The strip of a page that creep moves across the spine is clipped.
+- Bleed stops at a fold, and at the cut between two copies, since the paper beyond is another leaf's.
+  At the outside of the layout it runs on into the waste, as far as the margin or the gripper.
+- For work-and-tumble, bleed keeps clear of both gripped edges on both sides of the sheet.
+- Bleed doesn't count toward the size that has to fit.
+- If any bleed is cut short, the plan is followed by a warning on standard error for each of the head,
+  foot and face where it is, with the least that's left. Blank pages count, and the exit code is 0.
 - A trim of 0 is accepted, and an edge is slit if any size that's used leaves it closed.
 - The layout is centered from side to side, and starts at the gripped margin. For work-and-tumble
   it's centered both ways, so that the two copies meet.
@@ -42,6 +53,7 @@
 - If a job both doesn't fit and creeps too far, the refusal is about the fit.
 - `--inner-margin` has to be less than the page's width, so a page of 10 mm or less needs it set.
 - A shortfall is given even where no option could make it up, as when creep is wider than the page.
+- A `--short` that gives a sheet has to give a method too, so `left::640x240` is malformed.
 - If an option is given twice, the last one counts. That goes for `--folds` too, but each `--short`
   adds a size, and their order doesn't matter.
 - A length may be up to 1,000,000 mm, a book up to 1,000,000,000 pages, and a signature up to 16 folds.
