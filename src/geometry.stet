@@ -94,6 +94,28 @@ pub fn Rect.without_strip(self, edge: Edge, size: Int) -> Rect {
   }
 }
 
+// This rectangle with a strip added along one edge.
+pub fn Rect.with_strip(self, edge: Edge, size: Int) -> Rect { @without_strip(edge, -size) }
+
+// The smallest rectangle that covers both.
+pub fn Rect.joined(self, other: Rect) -> Rect {
+  x = min(@x, other.x)
+  y = min(@y, other.y)
+  right = max(@x + @width, other.x + other.width)
+  top = max(@y + @height, other.y + other.height)
+  Rect { x, y, width: right - x, height: top - y }
+}
+
+// How far it is from one edge of this rectangle out to the same edge of `outer`.
+pub fn Rect.gap_to(self, outer: Rect, edge: Edge) -> Int {
+  match edge {
+    :top => outer.y + outer.height - @y - @height
+    :right => outer.x + outer.width - @x - @width
+    :bottom => @y - outer.y
+    :left => @x - outer.x
+  }
+}
+
 test "turning paper over mirrors what's on it" {
   paper = Extent { width: 100, height: 50 }
   box = Rect { x: 10, y: 5, width: 30, height: 20 }

@@ -144,6 +144,7 @@ pub fn SmallJob.job(self) -> Job {
     page: Extent { width: inner_margin + 1 + @text_area.0, height: 1 + @text_area.1 },
     inner_margin,
     trims: Trims { head: @trims.0, foot: @trims.1, face: @trims.2 },
+    bleed: 0,
     thickness: @thickness,
     binding: @binding,
     schemes: [Scheme { folds: @folds, press: sheetless_press(@method, @gripper, @margin) }],
@@ -180,6 +181,7 @@ pub fn LargeJob.job(self) -> Job {
     page: Extent { width: inner_margin + 1 + @text_area.0, height: 1 + @text_area.1 },
     inner_margin,
     trims: Trims { head: @trims.0, foot: @trims.1, face: @trims.2 },
+    bleed: 0,
     thickness: @thickness,
     binding: @binding,
     schemes: [Scheme { folds: @folds, press: sheetless_press(@method, @gripper, @margin) }],

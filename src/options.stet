@@ -129,6 +129,7 @@ pub fn Options.job(self) -> Job {
     page: @page.extent(),
     inner_margin: @inner_margin.units,
     trims: Trims { head: @head_trim.units, foot: @foot_trim.units, face: @face_trim.units },
+    bleed: 0,
     thickness: @thickness.units,
     binding: @binding,
     schemes: [@scheme(@folds, @method, @sheet)] + shorts,

@@ -20,6 +20,7 @@ test "every option reaches the job, in microns" {
     page: Extent { width: 148_000, height: 210_000 },
     inner_margin: 7500,
     trims: Trims { head: 1000, foot: 2000, face: 4000 },
+    bleed: 0,
     thickness: 105,
     binding: :nested,
     schemes: [

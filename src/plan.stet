@@ -20,12 +20,14 @@ pub type Schemes = List<Scheme>
   where it.size >= 1
     and every a in 0..it.size, b in a + 1..it.size { it[b].folds.size < it[a].folds.size }
 
-// `page` is the trimmed size, and `inner_margin` is the blank part of it beside the spine.
+// `page` is the trimmed size, and `inner_margin` is the blank part of it beside the spine. `bleed`
+// is how far the artwork runs past its head, foot and face.
 pub data Job {
   pages: PageCount,
   page: GivenExtent,
   inner_margin: Length,
   trims: Trims,
+  bleed: Length,
   thickness: Length,
   binding: Binding,
   schemes: Schemes,
@@ -265,10 +267,48 @@ pub fn Plan.placements(self, signature: Int) -> List<Placement> {
 
 pub fn Plan.is_blank(self, page: Int) -> Bool { page > @job.pages }
 
+// An odd page has its spine on the left.
+fn Placement.spine(self) -> Edge {
+  right = @head.clockwise()
+  if @page % 2 == 0 { right } else { right.opposite() }
+}
+
+// Which way an edge of the page points on its plate.
+fn Placement.direction_of(self, edge: TrimmedEdge) -> Edge {
+  match edge {
+    :head => @head
+    :foot => @head.opposite()
+    :face => @spine().opposite()
+  }
+}
+
 // The part of the page that's printed. The rest has crossed the spine, where it would print over
 // the page beside it.
-pub fn Placement.clip(self) -> Rect {
-  right = @head.clockwise()
-  spine = if @page % 2 == 0 { right } else { right.opposite() }
-  @box.without_strip(spine, @creep)
+pub fn Placement.clip(self) -> Rect { @box.without_strip(@spine(), @creep) }
+
+// How much bleed a page gets at one edge. Past its trim there's either another leaf, which it must
+// not print on, or waste, which it may use as far as the margin or the gripper.
+fn Job.bleed_at(self, layout: Layout, placed: Placement, edge: TrimmedEdge) -> Int {
+  trim = match edge {
+    :head => @trims.head
+    :foot => @trims.foot
+    :face => @trims.face + placed.creep
+  }
+
+  Layout { scheme, form } = layout
+  direction = placed.direction_of(edge)
+  is_by_waste = placed.box.gap_to(scheme.press.outline(form, placed.plate), direction) == trim
+  room = if is_by_waste { placed.box.gap_to(scheme.press.printable(), direction) } else { trim }
+  min(@bleed, room)
+}
+
+// The area to print for one of a signature's pages: what's left after clipping, with its bleed.
+pub fn Plan.area(self, signature: Int, placed: Placement) -> Rect {
+  require 0 <= signature < @book.signature_count()
+
+  layout = @layout_of(signature)
+  placed.clip()
+    .with_strip(placed.direction_of(:head), @job.bleed_at(layout, placed, :head))
+    .with_strip(placed.direction_of(:foot), @job.bleed_at(layout, placed, :foot))
+    .with_strip(placed.direction_of(:face), @job.bleed_at(layout, placed, :face))
 }

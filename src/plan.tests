@@ -16,6 +16,7 @@ fn quarto() -> Job {
     page: Extent { width: 1000, height: 1500 },
     inner_margin: 21,
     trims: Trims { head: 10, foot: 20, face: 30 },
+    bleed: 0,
     thickness: 7,
     binding: :gathered,
     schemes: [Scheme { folds: [:top, :left], press: small_press }],
@@ -41,6 +42,47 @@ test "pages that have crept are clipped at the spine" {
   expect placements[0].clip() == placements[0].box
   expect placements[3].clip() == Rect { x: 1130, y: 1660, width: 993, height: 1500 }
   expect placements[4].clip() == Rect { x: 137, y: 1660, width: 993, height: 1500 }
+}
+
+// The left, bottom, right and top of the area for a page of the first signature.
+fn area_of(job: Job, page: Int) -> (Int, Int, Int, Int) {
+  plan = Plan(job)
+  area = plan.area(0, plan.placements(0)[page - 1])
+  (area.x, area.y, area.x + area.width, area.y + area.height)
+}
+
+// A 4-page signature, whose form is 2,060 x 1,530.
+fn folio(method: Method, width: Int, height: Int) -> Job {
+  press = Press { ..small_press, method, sheet: Extent { width, height } }
+  Job { ..quarto(), pages: 4, schemes: [Scheme { folds: [:left], press }] }
+}
+
+test "a page bleeds at its head, foot and face, and not at its spine" {
+  job = Job { ..quarto(), bleed: 5 }
+  expect area_of(job, 1) == (1130, 135, 2135, 1645)
+  expect area_of(job, 4) == (1130, 1655, 2128, 3165)
+  expect area_of(job, 5) == (132, 1655, 1130, 3165)
+}
+
+test "bleed stops at a fold, at the gripper and at a margin" {
+  job = Job { ..quarto(), bleed: 200 }
+  expect area_of(job, 1) == (1130, 120, 2210, 1650)
+  expect area_of(job, 5) == (50, 1650, 1130, 3250)
+}
+
+test "bleed that's wider than the trim is kept where there's only waste" {
+  expect area_of(Job { ..quarto(), bleed: 40 }, 4) == (1130, 1650, 2163, 3200)
+  expect area_of(Job { ..folio(:sheetwise, 2260, 3300), bleed: 20 }, 1) == (1130, 120, 2150, 1660)
+}
+
+test "bleed stops between two copies, and at both edges that a tumbled sheet is gripped by" {
+  turned = Job { ..folio(:work_and_turn, 4320, 1700), bleed: 200 }
+  expect area_of(turned, 1) == (1130, 120, 2160, 1650)
+  expect area_of(turned, 2) == (2160, 120, 3190, 1650)
+
+  tumbled = Job { ..folio(:work_and_tumble, 2260, 3400), bleed: 200 }
+  expect area_of(tumbled, 1) == (1130, 120, 2210, 1700)
+  expect area_of(tumbled, 2) == (1130, 1700, 2210, 3280)
 }
 
 test "a spine along the gripped edge puts the pages on their sides" {
@@ -102,6 +144,7 @@ test "every sequence of up to four folds makes a good book, by every method" {
     page: Extent { width: 9, height: 2 },
     inner_margin: 8,
     trims: Trims { head: 1, foot: 0, face: 1 },
+    bleed: 0,
     thickness: 1,
     binding: :gathered,
     schemes: [

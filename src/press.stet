@@ -49,6 +49,21 @@ pub spec fn is_workable(press: Press, form: Rect) -> Bool {
 
 fn Press.gripped_margin(self) -> Int { max(@gripper, @margin) }
 
+// A tumbled sheet is gripped by its top edge on the second pass.
+fn Press.top_margin(self) -> Int {
+  if @method == :work_and_tumble { @gripped_margin() } else { @margin }
+}
+
+// The part of the sheet that can be printed on both sides.
+pub fn Press.printable(self) -> Rect {
+  Rect {
+    x: @margin,
+    y: @gripped_margin(),
+    width: @sheet.width - 2 * @margin,
+    height: @sheet.height - @gripped_margin() - @top_margin(),
+  }
+}
+
 // What's printed on each side of the sheet, which is two forms if there's a common plate.
 fn Press.layout(self, form: Extent) -> Extent {
   if @method == :sheetwise { form } else { form.doubled(@method.flip) }
@@ -57,12 +72,9 @@ fn Press.layout(self, form: Extent) -> Extent {
 // The smallest sheet that can carry this form.
 pub fn Press.needed_sheet(self, form: Extent) -> Extent {
   layout = @layout(form)
-
-  // A tumbled sheet is gripped by its top edge on the second pass.
-  top_margin = if @method == :work_and_tumble { @gripped_margin() } else { @margin }
   Extent {
     width: layout.width + 2 * @margin,
-    height: layout.height + @gripped_margin() + top_margin,
+    height: layout.height + @gripped_margin() + @top_margin(),
   }
 }
 
@@ -116,6 +128,16 @@ pub proof fn no_smaller_sheet_will_do(press: Press, form: Rect) {
 
   spec needs = press.needed_sheet(Extent { width: form.width, height: form.height })
   claim press.sheet.width >= needs.width and press.sheet.height >= needs.height
+}
+
+// The part of a plate that's cut out, for every copy. The rest of the sheet is waste.
+pub fn Press.outline(self, form: Rect, plate: Plate) -> Rect {
+  back = form.flipped(@method.flip, @sheet)
+  match plate {
+    :front => form
+    :back => back
+    :common => form.joined(back)
+  }
 }
 
 // Where a page goes on its plate, given where it is on the flat form. A page on the back is printed
