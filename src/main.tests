@@ -404,3 +404,53 @@ test "any mix may creep by its inner margin, and no more" (large: LargeJob, shor
     )
   })
 }
+
+const bleed_sheetwise_plan: Str = embed "../test/expected/bleed_sheetwise.txt"
+const bleed_turn_plan: Str = embed "../test/expected/bleed_turn.txt"
+const bleed_tumble_plan: Str = embed "../test/expected/bleed_tumble.txt"
+const bleed_mixed_plan: Str = embed "../test/expected/bleed_mixed.txt"
+const bleed_zero_plan: Str = embed "../test/expected/bleed_zero.txt"
+
+test "with a bleed, each method's tables give the areas to print" with scenarios {
+  expect_octavo_plan("--pages 16 --bleed 3", bleed_sheetwise_plan)
+  expect_octavo_plan(
+    "--sheet 640x460 --pages 6 --folds top,left --thickness 0.25 --method work-and-turn "
+      + "--head-trim 4 --foot-trim 6 --face-trim 5 --bleed 2.5",
+    bleed_turn_plan,
+  )
+  expect_octavo_plan(
+    "--sheet 240x640 --pages 8 --folds top --method work-and-tumble --binding nested --bleed 2",
+    bleed_tumble_plan,
+  )
+}
+
+test "every size of signature gets the bleed" with scenarios {
+  expect_octavo_plan(
+    "--sheet 320x450 --pages 11 --folds top,left --binding nested --bleed 3 "
+      + "--short left:work-and-turn:640x240",
+    bleed_mixed_plan,
+  )
+}
+
+test "a bleed of 0 changes nothing" with scenarios {
+  expect_octavo_plan("--pages 4 --folds left {each("", "--bleed 0")}", bleed_zero_plan)
+}
+
+test "bleed adds nothing to a shortfall" with scenarios {
+  with_tool(() => {
+    expect run_command("{octavo} --sheet 640x445 --pages 16 --bleed {each(3, 20)}") == refusal(
+      "the layout intrudes on the gripped margin by 2 mm. It would fit a sheet of 640 x 447 mm"
+    )
+  })
+}
+
+test "a wrong --bleed exits with 2, and the help describes it" with scenarios {
+  with_tool(() => {
+    for wrong in ["3mm", "-1", "0.0001", "1000000.001", ""] {
+      result = run_command("{octavo} --pages 16 --bleed {wrong}")
+      expect result.exit_code == 2 and result.stdout == "" and result.stderr.contains("--bleed")
+    }
+
+    expect run_command("--help").stdout.contains("--bleed MM")
+  })
+}

@@ -91,6 +91,9 @@ pub data Options {
   foot_trim: Distance = 3,  // cut off the bottom of each leaf
   face_trim: Distance = 3,  // cut off the edge that's opposite the spine
   inner_margin: Distance = 10,  // the blank part of a page beside the spine, which creep may use up
+  // how far artwork runs past a page's head, foot and face. Above 0, the tables give
+  // each page's area to print, which stops at a fold, a second copy, a margin or the gripper
+  bleed: Distance = 0,
 }
   where inner_margin < page.width, "--inner-margin has to be less than the page's width",
     short.all(each => each.fold_count() < folds.folds.size),
@@ -111,7 +114,8 @@ pub Options is cli.Cli {
   head_trim as "--head-trim MM",
   foot_trim as "--foot-trim MM",
   face_trim as "--face-trim MM",
-  inner_margin as "--inner-margin MM"
+  inner_margin as "--inner-margin MM",
+  bleed as "--bleed MM"
 }
 
 fn Options.scheme(self, folds: FoldList, method: Method, sheet: Dimensions) -> Scheme {
@@ -129,7 +133,7 @@ pub fn Options.job(self) -> Job {
     page: @page.extent(),
     inner_margin: @inner_margin.units,
     trims: Trims { head: @head_trim.units, foot: @foot_trim.units, face: @face_trim.units },
-    bleed: 0,
+    bleed: @bleed.units,
     thickness: @thickness.units,
     binding: @binding,
     schemes: [@scheme(@folds, @method, @sheet)] + shorts,

@@ -13,14 +13,14 @@ fn complaint(more: Str) -> Text {
 test "every option reaches the job, in microns" {
   job = job_for(
     "--method work-and-tumble --binding nested --gripper 12 --margin 0 --head-trim 1 "
-      + "--foot-trim 2 --face-trim 4 --inner-margin 7.5"
+      + "--foot-trim 2 --face-trim 4 --inner-margin 7.5 --bleed 2.5"
   )
   expect job == Job {
     pages: 30,
     page: Extent { width: 148_000, height: 210_000 },
     inner_margin: 7500,
     trims: Trims { head: 1000, foot: 2000, face: 4000 },
-    bleed: 0,
+    bleed: 2500,
     thickness: 105,
     binding: :nested,
     schemes: [

@@ -282,8 +282,8 @@ fn Placement.direction_of(self, edge: TrimmedEdge) -> Edge {
   }
 }
 
-// The part of the page that's printed. The rest has crossed the spine, where it would print over
-// the page beside it.
+// The part of the trimmed page that's printed. The rest has crossed the spine, where it would print
+// over the page beside it.
 pub fn Placement.clip(self) -> Rect { @box.without_strip(@spine(), @creep) }
 
 // How much bleed a page gets at one edge. Past its trim there's either another leaf, which it must

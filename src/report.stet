@@ -22,7 +22,10 @@ fn book_line(plan: Plan) -> Text {
   "Book    {pages}{padding}, in {signatures}"
 }
 
-fn page_line(plan: Plan) -> Text { "Page    {size(plan.job.page.width, plan.job.page.height)}" }
+fn page_lines(job: Job) -> Text {
+  bleed = if job.bleed > 0 { "\nBleed   {mm(job.bleed)} mm" } else { "" }
+  "Page    {size(job.page.width, job.page.height)}{bleed}"
+}
 
 fn creep_line(plan: Plan) -> Text {
   "Creep   up to {mm(plan.book.max_depth() * plan.job.thickness)} mm"
@@ -95,7 +98,7 @@ fn numbered(steps: [Text]) -> Text {
 fn one_size_instructions(plan: Plan, layout: Layout) -> Text {
   """
     {book_line(plan)} of {layout.scheme.page_count()} pages
-    {page_line(plan)}
+    {page_lines(plan.job)}
     {press_lines(layout.scheme.press)}
     {creep_line(plan)}
 
@@ -112,7 +115,7 @@ fn block_title(book: Book, scheme: Scheme) -> Text {
 }
 
 fn mixed_instructions(plan: Plan) -> Text {
-  var text = "{book_line(plan)}\n{page_line(plan)}\n{creep_line(plan)}\n\n"
+  var text = "{book_line(plan)}\n{page_lines(plan.job)}\n{creep_line(plan)}\n\n"
   for layout in plan.layouts {
     text.add("{block_title(plan.book, layout.scheme)}\n{press_lines(layout.scheme.press)}\n")
     text.add("{numbered(signature_steps(layout))}\n")
@@ -128,7 +131,7 @@ pub fn introduction(plan: Plan) -> Text {
     else => mixed_instructions(plan)
   }
 
-  instructions + """
+  legend = """
 
     Each plate is shown as it prints, with the gripped edge at the bottom. An arrow points to a
     page's head, and rotation is in degrees clockwise. x and y are in mm, from the bottom left of
@@ -136,6 +139,10 @@ pub fn introduction(plan: Plan) -> Text {
     much off its spine side.
 
     """
+  if plan.job.bleed == 0 { return instructions + legend }
+  instructions
+    + legend
+    + "left, bottom, right and top are the edges of the area to print, with its bleed.\n"
 }
 
 // Each plate of one signature, as a diagram and with a line for each page.
@@ -146,7 +153,7 @@ pub fn signature(plan: Plan, index: Int) -> Text {
     on_plate = placements.filter(each => each.plate == plate)
     if on_plate.is_empty() { continue }
     text.add("\nSignature {index + 1}, {plate.name} plate\n\n")
-    text.add("{diagram(on_plate)}\n{positions(plan, on_plate)}")
+    text.add("{diagram(on_plate)}\n{positions(plan, index, on_plate)}")
   }
 
   text
@@ -177,8 +184,15 @@ fn diagram(placements: [Placement]) -> Text {
   unicode.format_table(rows, List.filled(rows[0].size, unicode.Align.right))
 }
 
-fn positions(plan: Plan, placements: [Placement]) -> Text {
+fn area_cells(area: Rect) -> List<Text> {
+  edges = [area.x, area.y, area.x + area.width, area.y + area.height]
+  edges.map(edge => Millimeters.units(edge).text())
+}
+
+fn positions(plan: Plan, index: Int, placements: [Placement]) -> Text {
+  has_bleed = plan.job.bleed > 0
   var rows: List<List<Text>> = [["page", "x", "y", "rotation", "depth", "creep"]]
+  if has_bleed { rows[0].append(["left", "bottom", "right", "top"]) }
   for each in placements {
     var row: List<Text> = [
       "{each.page}",
@@ -188,11 +202,12 @@ fn positions(plan: Plan, placements: [Placement]) -> Text {
       "{each.depth}",
       Millimeters.units(each.creep).text(),
     ]
+    if has_bleed { row.append(area_cells(plan.area(index, each))) }
     if plan.is_blank(each.page) { row.push("blank") }
     rows.push(row)
   }
 
-  unicode.format_table(rows, List.filled(6, unicode.Align.right))
+  unicode.format_table(rows, List.filled(rows[0].size, unicode.Align.right))
 }
 
 fn sheet_refusal(press: Press, short: Shortfall) -> Text {
