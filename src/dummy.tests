@@ -6,12 +6,13 @@ import ./geometry { Edge, Flip, Rect }
 import ./plan { Job, Layout }
 import ./press { Plate, Press }
 
-// What a plan says of one page.
+// What a plan says of one page. `area` is `clip` with its bleed.
 pub data Printed {
   page: Int,
   plate: Plate,
   box: Rect,
   clip: Rect,
+  area: Rect,
   degrees: Int,
   depth: Int,
   is_blank: Bool,
@@ -101,7 +102,7 @@ pub fn steps_for(job: Job, layouts: [Layout], sizes: [Int]) -> Steps {
   }
 }
 
-// One dot of a page's artwork, counted from its bottom left.
+// One dot of a page's artwork, counted from the bottom left of the trimmed page.
 data Ink { page: Int, across: Int, up: Int }
 data Spot { front: Ink? = none, back: Ink? = none }
 
@@ -138,24 +139,34 @@ fn rotated_clockwise(take paper: Paper, degrees: Int) -> Paper {
 // too, to show where it ends up.
 fn print_pass(edit sheet: Paper, job: Job, press: Press, plate: Plate, pages: [Printed]) {
   margin = press.margin
+  bleed = job.bleed
   for printed in pages.filter(each => each.plate == plate) {
     expect printed.is_blank == (printed.page > job.pages)
-    upright = paper_of(job.page.width, job.page.height, (across, up) => Spot {
-      front: Ink { page: printed.page, across, up },
+
+    // The artwork runs past all four edges, so it's up to the plan to leave out the spine's.
+    upright = paper_of(job.page.width + 2 * bleed, job.page.height + 2 * bleed, (x, y) => Spot {
+      front: Ink { page: printed.page, across: x - bleed, up: y - bleed },
     })
 
     artwork = rotated_clockwise(upright, printed.degrees)
-    expect (printed.box.width, printed.box.height) == (artwork[0].size, artwork.size)
-    clip = printed.clip
-    for y in clip.y..clip.y + clip.height {
-      for x in clip.x..clip.x + clip.width {
+    Printed { box, area, .. } = printed
+    expect (box.width + 2 * bleed, box.height + 2 * bleed) == (artwork[0].size, artwork.size)
+    for y in area.y..area.y + area.height {
+      for x in area.x..area.x + area.width {
         expect margin <= x < press.sheet.width - margin
         expect margin <= y < press.sheet.height - margin and y >= press.gripper
         expect sheet[y][x].front is none
-        sheet[y][x].front = artwork[y - printed.box.y][x - printed.box.x].front
+        sheet[y][x].front = artwork[y - box.y + bleed][x - box.x + bleed].front
       }
     }
   }
+}
+
+// Whether a spot is bare on both sides, or has the same point of one leaf on both.
+fn is_backed(job: Job, spot: Spot) -> Bool {
+  ink = spot.front else return spot.back is none
+  page = if ink.page % 2 == 1 { ink.page + 1 } else { ink.page - 1 }
+  spot.back == Ink { page, across: job.page.width - 1 - ink.across, up: ink.up }
 }
 
 // The sheet after both passes, with its first side up again.
@@ -167,6 +178,7 @@ fn printed_sheet(job: Job, press: Press, printing: Printing, pages: [Printed]) -
   // Only a sideways turn leaves the same edge at the bottom.
   expect printing.keeps_gripped_edge == (printing.turn == :sideways)
   print_pass(edit sheet, job, press, printing.second, pages)
+  expect sheet.all(row => row.all(spot => is_backed(job, spot)))
   turned_over(sheet, printing.turn)
 }
 
@@ -224,6 +236,18 @@ fn trimmed(trimming: Trimming, leaf: Paper, pushed_out: Int) -> Paper {
   })
 }
 
+// The untrimmed leaf has its page and its bleed as far as the paper goes, and no other ink.
+fn expect_full_bleed(job: Job, leaf: Paper, page: Int, pushed_out: Int) {
+  for y, row in leaf {
+    for x, spot in row {
+      ink = Ink { page, across: x + pushed_out, up: y - job.trims.foot }
+      is_inked = ink.across < job.page.width + job.bleed
+        and -job.bleed <= ink.up < job.page.height + job.bleed
+      expect spot.front == if is_inked { some(ink) } else { none }
+    }
+  }
+}
+
 // Makes one copy of the book from its folded signatures, and reads every dot of it.
 fn expect_good_book(job: Job, steps: Steps, signatures: [List<Paper>]) {
   var page = 1
@@ -232,6 +256,7 @@ fn expect_good_book(job: Job, steps: Steps, signatures: [List<Paper>]) {
       pushed_out = min(at, section.size - 1 - at) * job.thickness
       expect pushed_out <= job.inner_margin
       expect leaf[0].size == job.page.width + job.trims.face
+      expect_full_bleed(job, leaf, page, pushed_out)
       expect trimmed(steps.trimming, leaf, pushed_out)
         == paper_of(job.page.width, job.page.height, (x, up) => {
           if x < pushed_out { return Spot {} }
@@ -291,6 +316,12 @@ fn cut_out(edit sheet: Paper, form: Rect) -> Paper {
   paper
 }
 
+fn is_bare_or_bleed(job: Job, side: Ink?) -> Bool {
+  ink = side else return true
+  is_past_face = if ink.page % 2 == 1 { ink.across >= job.page.width } else { ink.across < 0 }
+  is_past_face or not (0 <= ink.up < job.page.height)
+}
+
 // Prints one sheet, and folds each copy of its signature.
 fn copies_from(job: Job, block: Block, pages: [Printed]) -> List<List<Paper>> {
   scheme = job.schemes.first_where(each => each.folds == block.folds) else panic("not offered")
@@ -302,7 +333,10 @@ fn copies_from(job: Job, block: Block, pages: [Printed]) -> List<List<Paper>> {
     forms.push(cut_out(edit sheet, block.form))
   }
 
-  expect sheet.all(row => row.all(spot => spot == Spot {}))
+  expect sheet.all(row => {
+    row.all(spot => is_bare_or_bleed(job, spot.front) and is_bare_or_bleed(job, spot.back))
+  })
+
   forms.map(form => signature_from(block.folds, form))
 }
 

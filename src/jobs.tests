@@ -95,6 +95,7 @@ pub fn command_line(job: Job) -> Text {
     + "--gripper {mm(press.gripper)} --margin {mm(press.margin)} "
     + "--head-trim {mm(job.trims.head)} --foot-trim {mm(job.trims.foot)} "
     + "--face-trim {mm(job.trims.face)} --inner-margin {mm(job.inner_margin)}"
+    + (if job.bleed > 0 { " --bleed {mm(job.bleed)}" } else { "" })
     + job.schemes[1..].map(scheme => short_option(scheme)).join("")
 }
 
@@ -106,6 +107,7 @@ pub fn planned_pages(plan: Plan) -> List<List<Printed>> {
       plate: each.plate,
       box: each.box,
       clip: each.clip(),
+      area: plan.area(signature, each),
       degrees: each.head.degrees,
       depth: each.depth,
       is_blank: each.page > plan.job.pages,
@@ -127,6 +129,7 @@ pub data SmallJob {
   pages: FewPages,
   text_area: (Small, Small),
   trims: (Small, Small, Small),
+  bleed: Small,
   thickness: Small,
   folds: FewFolds,
   binding: Binding,
@@ -144,7 +147,7 @@ pub fn SmallJob.job(self) -> Job {
     page: Extent { width: inner_margin + 1 + @text_area.0, height: 1 + @text_area.1 },
     inner_margin,
     trims: Trims { head: @trims.0, foot: @trims.1, face: @trims.2 },
-    bleed: 0,
+    bleed: @bleed,
     thickness: @thickness,
     binding: @binding,
     schemes: [Scheme { folds: @folds, press: sheetless_press(@method, @gripper, @margin) }],
@@ -165,6 +168,7 @@ pub data LargeJob {
   text_area: (Large, Large),
   spare_inner_margin: Thickness,
   trims: (Large, Large, Large),
+  bleed: Large,
   thickness: Thickness,
   folds: ManyFolds,
   binding: Binding,
@@ -181,7 +185,7 @@ pub fn LargeJob.job(self) -> Job {
     page: Extent { width: inner_margin + 1 + @text_area.0, height: 1 + @text_area.1 },
     inner_margin,
     trims: Trims { head: @trims.0, foot: @trims.1, face: @trims.2 },
-    bleed: 0,
+    bleed: @bleed,
     thickness: @thickness,
     binding: @binding,
     schemes: [Scheme { folds: @folds, press: sheetless_press(@method, @gripper, @margin) }],

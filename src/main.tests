@@ -92,11 +92,12 @@ fn summary_for(job: Job) -> List<Text> {
   padding = if blanks > 0 { " and {blanks.with_noun("blank", "blanks")}" } else { "" }
   book = "Book    {job.pages.with_noun("page", "pages")}{padding}, "
     + "in {sizes.size.with_noun("signature", "signatures")}"
-  page = "Page    {size(job.page)}"
+  var page: List<Text> = ["Page    {size(job.page)}"]
+  if job.bleed > 0 { page.push("Bleed   {mm(job.bleed)} mm") }
   creep = "Creep   up to {mm(jobs.greatest_creep(job))} mm"
   presses = jobs.used_schemes(job).flat_map(scheme => press_lines(scheme.press))
-  if presses.size > 2 { return [book, page, creep] + presses }
-  ["{book} of {sizes[0]} pages", page] + presses + [creep]
+  if presses.size > 2 { return [book] + page + [creep] + presses }
+  ["{book} of {sizes[0]} pages"] + page + presses + [creep]
 }
 
 // The proofs stop at the Plan, so this checks that the command prints just that.
@@ -125,6 +126,7 @@ test "a thick book's plan is printed just as it was worked out" with scenarios {
     text_area: (148_499, 209_999),
     spare_inner_margin: 0,
     trims: (3175, 12_700, 6350),
+    bleed: each(0, 5001),
     thickness: 105,
     folds: [:right, :top, :left, :bottom, each(Edge.all)],
     binding: each(Binding.all),
@@ -338,7 +340,7 @@ test "following the printed plan for three sizes makes a good book" with scenari
     + "--margin 0.001 --head-trim 0.001 --foot-trim 0 --face-trim 0.001 --inner-margin 0.01 "
     + "--folds left,top,left --binding {each(Binding.all).name} "
     + "--short right,{each(Edge.all).name}:work-and-tumble:0.09x0.1 "
-    + "--short {each(Edge.all).name}:work-and-turn:0.1x0.05"
+    + "--short {each(Edge.all).name}:work-and-turn:0.1x0.05 --bleed {each("0", "0.002")}"
   follow_printed_plan(line, cli.parse<Options>("impose", line.words().list()).job())
 }
 

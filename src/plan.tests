@@ -144,7 +144,7 @@ test "every sequence of up to four folds makes a good book, by every method" {
     page: Extent { width: 9, height: 2 },
     inner_margin: 8,
     trims: Trims { head: 1, foot: 0, face: 1 },
-    bleed: 0,
+    bleed: each(0, 2),
     thickness: 1,
     binding: :gathered,
     schemes: [

@@ -136,10 +136,10 @@ fn read_mixed_steps(paragraphs: [Str]) -> Steps {
 }
 
 // Reads a line of a table, and clips the page as the plan says to.
-fn read_row(line: Str, plate: Plate, size: Extent) -> Printed {
+fn read_row(line: Str, plate: Plate, size: Extent, columns: Int) -> Printed {
   cells = line.words().list()
-  is_blank = cells[6..] == ["blank"]
-  expect is_blank or cells.size == 6
+  is_blank = cells[columns..] == ["blank"]
+  expect is_blank or cells.size == columns
   page = whole(cells[0])
   degrees = 90 * one_of(cells[3], ["0", "90", "180", "270"])
   (width, height) = if degrees % 180 == 0 {
@@ -158,13 +158,25 @@ fn read_row(line: Str, plate: Plate, size: Extent) -> Printed {
     height: height - if spine % 180 == 0 { creep } else { 0 },
   }
 
-  Printed { page, plate, box, clip, degrees, depth: whole(cells[4]), is_blank }
+  area = match cells[6..columns].map(cell => microns(cell)) {
+    [left, bottom, right, top] => Rect {
+      x: left,
+      y: bottom,
+      width: right - left,
+      height: top - bottom,
+    }
+    else => clip
+  }
+
+  Printed { page, plate, box, clip, area, degrees, depth: whole(cells[4]), is_blank }
 }
 
-fn read_table(paragraph: Str, plate: Plate, size: Extent) -> List<Printed> {
+fn read_table(paragraph: Str, plate: Plate, size: Extent, has_bleed: Bool) -> List<Printed> {
   lines = paragraph.lines()
-  expect lines[0].words().list() == ["page", "x", "y", "rotation", "depth", "creep"]
-  lines[1..].map(line => read_row(line, plate, size))
+  titles = lines[0].words().list()
+  expect titles[..6] == ["page", "x", "y", "rotation", "depth", "creep"]
+  expect titles[6..].join(" ") == if has_bleed { "left bottom right top" } else { "" }
+  lines[1..].map(line => read_row(line, plate, size, titles.size))
 }
 
 // The table's line for each page of a diagram, from the top row down.
@@ -231,13 +243,15 @@ pub fn read_plan(output: Str) -> PrintedPlan {
   }
 
   size = required_fields(summary[1], "Page    _ x _ mm").map(word => microns(word))
+  has_bleed = summary[2].starts_with("Bleed")
+  expect paragraphs[legend_at].contains("with its bleed.") == has_bleed
   var signatures = List<List<Printed>>()
   for section in paragraphs[legend_at + 1..].chunks(3) {
     title = required_fields(section[0], "Signature _, _ plate")
     plate = Plate.from_name(title[1]) else panic("not a plate: {title[1]}")
     if plate != :back { signatures.push([]) }
     expect whole(title[0]) == signatures.size
-    pages = read_table(section[2], plate, Extent { width: size[0], height: size[1] })
+    pages = read_table(section[2], plate, Extent { width: size[0], height: size[1] }, has_bleed)
     expect_diagram_of(section[1], pages)
     signatures[signatures.size - 1].extend(pages)
   }
