@@ -1,7 +1,7 @@
 // Generated jobs for tests. What a job needs is worked out here, and not by the planner.
 import ./binding { Binding }
 import ./dummy { Printed, Steps }
-import ./geometry { Edge, Extent, Length, Millimeters }
+import ./geometry { Edge, Extent, Length, Millimeters, Rect }
 import ./plan { Job, Plan, Scheme, Trims }
 import ./press { Method, Press }
 
@@ -112,6 +112,44 @@ pub fn planned_pages(plan: Plan) -> List<List<Printed>> {
       depth: each.depth,
       is_blank: each.page > plan.job.pages,
     })
+  })
+}
+
+// How far a rectangle reaches in a direction, which is in degrees clockwise from the top.
+pub fn reach(box: Rect, degrees: Int) -> Int {
+  match degrees % 360 {
+    0 => box.y + box.height
+    90 => box.x + box.width
+    180 => -box.y
+    else => -box.x
+  }
+}
+
+// The directions of a page's head, foot, face and spine.
+pub fn directions(printed: Printed) -> List<Int> {
+  turns: List<Int> = if printed.page % 2 == 1 { [0, 180, 90, 270] } else { [0, 180, 270, 90] }
+  turns.map(turn => (printed.degrees + turn) % 360)
+}
+
+// The bleed that a page should have at its head, foot and face, given its signature's `pages`. It
+// ends with the trim if any page lies beyond that edge, and otherwise at the margin or the gripper.
+pub fn expected_bleeds(job: Job, pages: [Printed], printed: Printed) -> List<Int> {
+  scheme = job.schemes.first_where(each => 2 << each.folds.size == pages.size)
+  Press { method, sheet, gripper, margin } = (scheme else panic("not offered")).press
+  bottom = max(gripper, margin)
+  top = sheet.height - if method == :work_and_tumble { bottom } else { margin }
+  clear = Rect { x: margin, y: bottom, width: sheet.width - 2 * margin, height: top - bottom }
+  trims: List<Int> = [
+    job.trims.head,
+    job.trims.foot,
+    job.trims.face + printed.depth * job.thickness,
+  ]
+  List.filled_by(3, at => {
+    toward = directions(printed)[at]
+    edge = reach(printed.clip, toward)
+    has_neighbor =
+      pages.any(other => other.plate == printed.plate and -reach(other.clip, toward + 180) >= edge)
+    min(job.bleed, if has_neighbor { trims[at] } else { reach(clear, toward) - edge })
   })
 }
 

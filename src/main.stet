@@ -34,5 +34,6 @@ fn main() -> u8 {
     return io.report(3, "impose: the output is incomplete: {e}")
   }
 
+  for warning in report.bleed_warnings(plan) { io.print_error("impose: warning: {warning}") }
   0
 }

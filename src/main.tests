@@ -1,7 +1,7 @@
 // These tests run the real main on a simulated machine.
 import server/scenarios { CommandResult, run_command, start_command }
 import ./binding { Binding }
-import ./dummy
+import ./dummy { Printed }
 import ./geometry { Edge, Extent }
 import ./jobs { LargeJob, Shorts, SmallJob }
 import ./plan { Job, Scheme }
@@ -41,7 +41,9 @@ test "a fold that isn't trimmed off is slit open" with scenarios {
 
 fn follow_printed_plan(line: Str, job: Job) {
   with_tool(() => {
-    printed = reader.read_plan(run_command(line).stdout)
+    result = run_command(line)
+    printed = reader.read_plan(result.stdout)
+    expect_bleeds(job, printed.signatures, result.stderr)
     dummy.expect_good_books(job, printed.steps, printed.signatures)
   })
 }
@@ -100,13 +102,43 @@ fn summary_for(job: Job) -> List<Text> {
   ["{book} of {sizes[0]} pages"] + page + presses + [creep]
 }
 
+fn bleed_warning(edge: Str, least: Str, bleed: Str) -> Text {
+  "impose: warning: the {edge} has room for only {least} mm of bleed on some pages. "
+    + "A {edge} trim of {bleed} mm would hold all of it\n"
+}
+
+// Each area has all of the bleed that there's room for, and `warnings` tell of the rest.
+fn expect_bleeds(job: Job, signatures: [List<Printed>], warnings: Str) {
+  var least = List.filled(3, Int(job.bleed))
+  for pages in signatures {
+    for page in pages {
+      bleeds = jobs.directions(page).map(toward => {
+        jobs.reach(page.area, toward) - jobs.reach(page.clip, toward)
+      })
+
+      expect bleeds == jobs.expected_bleeds(job, pages, page) + [0]
+      for at in 0..3 { least[at] = min(least[at], bleeds[at]) }
+    }
+  }
+
+  var expected = ""
+  for at, edge in ["head", "foot", "face"] {
+    if least[at] < job.bleed {
+      expected.add(bleed_warning(edge, mm(least[at]), mm(job.bleed)))
+    }
+  }
+
+  expect warnings == expected
+}
+
 // The proofs stop at the Plan, so this checks that the command prints just that.
 fn expect_plan_is_printed(job: Job) {
   planned = Plan(job)
   with_tool(() => {
     result = run_command(jobs.command_line(job))
-    expect result.exit_code == 0 and result.stderr == ""
+    expect result.exit_code == 0
     printed = reader.read_plan(result.stdout)
+    expect_bleeds(job, printed.signatures, result.stderr)
     expect printed.summary == summary_for(job)
     expect printed.steps == jobs.expected_steps(planned)
     expect printed.signatures.map(pages => pages.sorted_by(each => each.page))
@@ -387,7 +419,12 @@ test "any mix is refused for just the sizes that it uses and that don't fit" (
 
   with_tool(() => {
     result = run_command(jobs.command_line(job))
-    expect result.stderr == lines.join("")
+    if lines.is_empty() {
+      expect_bleeds(job, reader.read_plan(result.stdout).signatures, result.stderr)
+    } else {
+      expect result.stderr == lines.join("")
+    }
+
     expect (result.exit_code, result.stdout.is_empty())
       == if lines.is_empty() { (0, false) } else { (1, true) }
   })
@@ -436,6 +473,24 @@ test "every size of signature gets the bleed" with scenarios {
 
 test "a bleed of 0 changes nothing" with scenarios {
   expect_octavo_plan("--pages 4 --folds left {each("", "--bleed 0")}", bleed_zero_plan)
+}
+
+test "bleed that has no room is cut short, with a warning" with scenarios {
+  with_tool(() => {
+    result = run_command("{octavo} --pages 16 --bleed 5")
+    expect result.exit_code == 0
+    expect result.stdout.contains("0.000  471.000   10.000  624.000  226.000\n")
+    expect result.stderr
+      == ["head", "foot", "face"].map(edge => bleed_warning(edge, "3", "5")).join("")
+  })
+}
+
+test "bleed that runs past the trim into waste is whole, with no warning" with scenarios {
+  with_tool(() => {
+    result = run_command("{octavo} --pages 4 --folds left --foot-trim 5 --bleed 5")
+    expect result.exit_code == 0 and result.stderr == ""
+    expect result.stdout.contains("0.000  320.000  10.000  473.000  230.000\n")
+  })
 }
 
 test "bleed adds nothing to a shortfall" with scenarios {

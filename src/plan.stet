@@ -302,6 +302,18 @@ fn Job.bleed_at(self, layout: Layout, placed: Placement, edge: TrimmedEdge) -> I
   min(@bleed, room)
 }
 
+// The least bleed that any page gets at this edge. Creep only adds room at the face, so it's enough
+// to look at the outermost signature of each size.
+pub fn Plan.least_bleed(self, edge: TrimmedEdge) -> Int {
+  var least: Int = @job.bleed
+  for layout in @layouts {
+    (first, _) = @book.ranges_of(layout.scheme.leaf_count())[0]
+    for placed in @placements(first - 1) { least = min(least, @job.bleed_at(layout, placed, edge)) }
+  }
+
+  least
+}
+
 // The area to print for one of a signature's pages: what's left after clipping, with its bleed.
 pub fn Plan.area(self, signature: Int, placed: Placement) -> Rect {
   require 0 <= signature < @book.signature_count()

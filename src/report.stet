@@ -210,6 +210,22 @@ fn positions(plan: Plan, index: Int, placements: [Placement]) -> Text {
   unicode.format_table(rows, List.filled(rows[0].size, unicode.Align.right))
 }
 
+// A line for each edge where some page has no room for the whole bleed.
+pub fn bleed_warnings(plan: Plan) -> List<Text> {
+  if plan.job.bleed == 0 { return [] }
+  var warnings = List<Text>()
+  for edge in TrimmedEdge.all {
+    least = plan.least_bleed(edge)
+    if least < plan.job.bleed {
+      warnings.push(
+        "the {edge.name} has room for only {mm(least)} mm of bleed on some pages. A {edge.name} trim of {mm(plan.job.bleed)} mm would hold all of it"
+      )
+    }
+  }
+
+  warnings
+}
+
 fn sheet_refusal(press: Press, short: Shortfall) -> Text {
   var problems = List<Text>()
   if short.width > 0 { problems.push("is {mm(short.width)} mm too wide") }
