@@ -137,6 +137,14 @@ pub spec fn folds_into(flat: Packet, folds: [Edge], closed: Packet) -> Bool {
   }
 }
 
+// Which way a page's head points once the paper is flat. It's the same for both sides of a layer.
+pub spec fn flat_head(head: Edge, layer: Int, layers: Int, folds: [Edge]) -> Edge {
+  fold = folds.last() else return head
+  earlier = folds[..folds.size - 1]
+  if layer < layers / 2 { return flat_head(head, layer, layers / 2, earlier) }
+  flat_head(head.flipped(fold.flip()), layers - 1 - layer, layers / 2, earlier)
+}
+
 // The flat paper, once every fold has been undone.
 pub fn unfold(closed: Packet, folds: Folds) -> Packet {
   proved require closed.layers == 1 << folds.size
@@ -147,11 +155,14 @@ pub fn unfold(closed: Packet, folds: Folds) -> Packet {
   claim is_in_range(result.extent, max_folds) and result.is_page_in_range()
   claim result.layers == 1 and folds_down_to(result.extent, folds, closed.extent)
   claim folds_into(result, folds, closed) and result.face.page_size() == closed.face.page_size()
+  claim result.face.head == flat_head(closed.face.head, closed.layer, closed.layers, folds)
 
   var packet = closed
   for at, fold in reverse folds {
     invariant packet.layers == 1 << at and packet.face.page_size() == closed.face.page_size()
     invariant is_in_range(packet.extent, folds.size - at) and packet.is_page_in_range()
+    invariant flat_head(packet.face.head, packet.layer, packet.layers, folds[..at])
+      == flat_head(closed.face.head, closed.layer, closed.layers, folds)
 
     // Making the folds that have been undone so far would put the page back where it started.
     invariant folds_into(packet, folds[at..], closed)

@@ -1,5 +1,5 @@
 // Plans a job: checks that it fits, and places each page on a plate.
-part promises
+part promises, area_proofs
 
 import ./binding { Binding, Book, LeafCount, PageCount }
 import ./folding { Face, Folds, Packet, Side }

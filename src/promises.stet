@@ -13,10 +13,31 @@ pub spec data Slot { signature: Int, layer: Int, side: Side }
 // The two passes through the press, or the two copies on a sheet.
 type Turn = first | second
 
+spec fn Plan.from_spine(self, placed: Placement, across: Int) -> Int {
+  if placed.page % 2 == 1 { across } else { @job.page.width - 1 - across }
+}
+
 // Whether this dot of the artwork is on the page, and clear of the strip that creep hides.
 spec fn Plan.shows(self, placed: Placement, across: Int, up: Int) -> Bool {
-  from_spine = if placed.page % 2 == 1 { across } else { @job.page.width - 1 - across }
-  placed.creep <= from_spine < @job.page.width and 0 <= up < @job.page.height
+  placed.creep <= @from_spine(placed, across) < @job.page.width and 0 <= up < @job.page.height
+}
+
+// Whether it's on the page's leaf, before that's trimmed.
+spec fn Plan.is_on_leaf(self, placed: Placement, across: Int, up: Int) -> Bool {
+  0 <= @from_spine(placed, across) - placed.creep < @job.page.width + @job.trims.face
+    and -@job.trims.foot <= up < @job.page.height + @job.trims.head
+}
+
+// Whether it shows, or is in the bleed that was asked for at the head, foot or face.
+spec fn Plan.is_within_bleed(self, placed: Placement, across: Int, up: Int) -> Bool {
+  placed.creep <= @from_spine(placed, across) < @job.page.width + @job.bleed
+    and -@job.bleed <= up < @job.page.height + @job.bleed
+}
+
+// Whether it's in the page's area, and so is printed.
+spec fn Plan.prints(self, signature: Int, placed: Placement, across: Int, up: Int) -> Bool {
+  0 <= signature < @book.signature_count()
+    and @layout_of(signature).inked(placed, across, up).cut_to(@area(signature, placed)).has_dot()
 }
 
 // The sheet with this dot of the artwork, straight after the pass that prints it.
@@ -88,7 +109,8 @@ spec fn Plan.sight(self, signature: Int, inked: Paper, pass: Turn, which_copy: T
 }
 
 // Rules 1, 4 and 5: in each copy, the reader finds every dot on the page that it belongs to, just
-// where it is in the artwork. So the pages are in order, upright, and lined up after creep.
+// where it is in the artwork. So the pages are in order, upright, and lined up after creep. A dot
+// that's off the page ends up in the trim.
 pub proof fn reads_in_order_and_upright(
   plan: Plan,
   signature: Int,
@@ -101,7 +123,7 @@ pub proof fn reads_in_order_and_upright(
 
   spec placed = plan.place(signature, layer, side)
 
-  require plan.shows(placed, across, up)
+  require plan.is_on_leaf(placed, across, up)
 
   spec layout = plan.layout_of(signature)
   spec inked = layout.inked(placed, across, up)
@@ -119,8 +141,8 @@ pub proof fn reads_in_order_and_upright(
   dot_is_followed(plan, signature, layer, side, across, up)
 }
 
-// Rule 2: once the sheet has been turned over, each dot of a leaf's back page is behind the dot at
-// the same distance from the spine on its front page.
+// Rules 2 and 10: once the sheet has been turned over, each dot of a leaf's back page is behind the
+// dot at the same distance from the spine on its front page. Either both are printed, or neither.
 pub proof fn backs_its_reverse(
   plan: Plan,
   signature: Int,
@@ -135,22 +157,18 @@ pub proof fn backs_its_reverse(
   require recto == plan.place(signature, layer, :front),
     verso == plan.place(signature, layer, :back)
 
-  require plan.shows(recto, across, up)
-
   spec layout = plan.layout_of(signature)
   spec mirrored = plan.job.page.width - 1 - across
   claim recto.page % 2 == 1 and verso.page == recto.page + 1
   claim layout.scheme.press.method != :sheetwise or recto.plate != verso.plate
   claim layout.turned_over(layout.inked(verso, mirrored, up))
     .is_behind(layout.inked(recto, across, up))
+  claim plan.prints(signature, recto, across, up) == plan.prints(signature, verso, mirrored, up)
 
-  dot_is_followed(plan, signature, layer, :front, across, up)
-  dot_is_followed(plan, signature, layer, :back, mirrored, up)
-  paper.folds_keep_dots_apart(
-    folding.unfold(plan.folded(signature, layer, :back), layout.scheme.folds).dot(mirrored, up),
-    folding.unfold(plan.folded(signature, layer, :front), layout.scheme.folds).dot(across, up),
-    layout.scheme.folds,
-  )
+  leaf_is_cut_out(plan, signature, layer, :front)
+  leaf_is_cut_out(plan, signature, layer, :back)
+  boxes_are_mirrored(plan, signature, layer, recto, verso)
+  areas_are_mirrored(plan, signature, recto, verso)
 }
 
 // Which of the first `signatures` has this leaf, if they're laid one after another.
@@ -238,22 +256,53 @@ pub proof fn is_clipped_only_by_creep(
   claim dot.cut_to(placed.clip()).has_dot() == plan.shows(placed, across, up)
 }
 
-// Rule 5: two pages never print on the same spot of a plate.
+// Rule 9: a page's area has all that shows, and all of the bleed that its leaf has room for. It has
+// nothing across the spine, or past the bleed.
+pub proof fn area_is_page_and_bleed(
+  plan: Plan,
+  signature: Int,
+  layer: Int,
+  side: Side,
+  across: Int,
+  up: Int,
+) {
+  require plan.book.has_layer(signature, layer)
+
+  spec placed = plan.place(signature, layer, side)
+  spec is_printed = plan.prints(signature, placed, across, up)
+  spec is_wanted = plan.is_within_bleed(placed, across, up)
+  claim if plan.shows(placed, across, up) { is_printed }
+  claim if is_wanted and plan.is_on_leaf(placed, across, up) { is_printed }
+  claim if is_printed { is_wanted }
+
+  leaf_is_cut_out(plan, signature, layer, side)
+  area_is_in_bounds(plan, signature, placed, across, up)
+}
+
+// Rule 5: two pages never print on the same spot of a plate, even with their bleed.
 pub proof fn never_prints_over_another(plan: Plan, signature: Int, a: PageDot, b: PageDot) {
   require plan.book.has_layer(signature, a.layer), plan.book.has_layer(signature, b.layer)
 
   spec first = plan.place(signature, a.layer, a.side)
   spec second = plan.place(signature, b.layer, b.side)
 
-  require plan.shows(first, a.across, a.up), plan.shows(second, b.across, b.up)
+  require plan.prints(signature, first, a.across, a.up)
+  require plan.prints(signature, second, b.across, b.up)
 
   spec layout = plan.layout_of(signature)
   claim if first.plate == second.plate and first.page != second.page {
     layout.inked(first, a.across, a.up) != layout.inked(second, b.across, b.up)
   }
 
-  reads_in_order_and_upright(plan, signature, a.layer, a.side, a.across, a.up)
-  reads_in_order_and_upright(plan, signature, b.layer, b.side, b.across, b.up)
+  // If they shared a spot, their leaves would share the nearest spot that's cut out.
+  leaf_is_cut_out(plan, signature, a.layer, a.side)
+  leaf_is_cut_out(plan, signature, b.layer, b.side)
+  area_is_in_bounds(plan, signature, first, a.across, a.up)
+  area_is_in_bounds(plan, signature, second, b.across, b.up)
+  spec (a_across, a_up) = plan.nearest_on_leaf(first, a.across, a.up)
+  spec (b_across, b_up) = plan.nearest_on_leaf(second, b.across, b.up)
+  reads_in_order_and_upright(plan, signature, a.layer, a.side, a_across, a_up)
+  reads_in_order_and_upright(plan, signature, b.layer, b.side, b_across, b_up)
 }
 
 // Rule 6: every dot that's printed is on the sheet, and clear of its margins and the gripper. A
@@ -270,7 +319,7 @@ pub proof fn stays_out_of_margins(
 
   spec placed = plan.place(signature, layer, side)
 
-  require plan.shows(placed, across, up)
+  require plan.prints(signature, placed, across, up)
 
   spec layout = plan.layout_of(signature)
   spec dot = layout.inked(placed, across, up)
@@ -278,7 +327,8 @@ pub proof fn stays_out_of_margins(
   claim margin <= dot.x < dot.width - margin and margin <= dot.y < dot.height - margin
   claim dot.y >= layout.scheme.press.gripper
 
-  dot_is_followed(plan, signature, layer, side, across, up)
+  leaf_is_cut_out(plan, signature, layer, side)
+  area_is_in_bounds(plan, signature, placed, across, up)
 }
 
 // Rule 8: each signature is folded and printed as one of the offered sizes, and the book has just
@@ -316,7 +366,7 @@ proof fn dot_is_followed(plan: Plan, signature: Int, layer: Int, side: Side, acr
 
   spec placed = plan.place(signature, layer, side)
 
-  require plan.shows(placed, across, up)
+  require plan.is_on_leaf(placed, across, up)
 
   spec layout = plan.layout_of(signature)
   spec inked = layout.inked(placed, across, up)

@@ -1,0 +1,120 @@
+// The lemmas about a page's area that promises.stet relies on.
+part of plan
+
+// The dot of the page's leaf that's nearest to this dot of its artwork.
+spec fn Plan.nearest_on_leaf(self, placed: Placement, across: Int, up: Int) -> (Int, Int) {
+  last = placed.creep + @job.page.width + @job.trims.face - 1
+  from_spine = max(placed.creep, min(@from_spine(placed, across), last))
+  (
+    if placed.page % 2 == 1 { from_spine } else { @job.page.width - 1 - from_spine },
+    max(-@job.trims.foot, min(up, @job.page.height + @job.trims.head - 1)),
+  )
+}
+
+spec fn nearest_in(area: Rect, dot: Paper) -> Paper {
+  Paper {
+    ..dot,
+    x: max(area.x, min(dot.x, area.x + area.width - 1)),
+    y: max(area.y, min(dot.y, area.y + area.height - 1)),
+  }
+}
+
+// Whether the page is the right size, and its whole leaf is within what's cut out of the sheet.
+spec fn Job.is_cut_out(self, layout: Layout, placed: Placement) -> Bool {
+  outline = layout.scheme.press.outline(layout.form, placed.plate)
+  Extent { width: placed.box.width, height: placed.box.height } == @page.rotated(placed.head)
+    and placed.page >= 1
+    and 0 <= placed.creep < @page.width
+    and placed.box.gap_to(outline, placed.direction_of(:head)) >= @trims.head
+    and placed.box.gap_to(outline, placed.direction_of(:foot)) >= @trims.foot
+    and placed.box.gap_to(outline, placed.direction_of(:face)) >= @trims.face + placed.creep
+    and placed.box.gap_to(outline, placed.spine()) >= -placed.creep
+}
+
+proof fn leaf_is_cut_out(plan: Plan, signature: Int, layer: Int, side: Side) {
+  require plan.book.has_layer(signature, layer)
+
+  spec placed = plan.place(signature, layer, side)
+  claim plan.job.is_cut_out(plan.layout_of(signature), placed)
+
+  // It's enough to follow two opposite corners of the leaf.
+  spec far = 4 * geometry.max_length
+  spec (left, bottom) = plan.nearest_on_leaf(placed, -far, -far)
+  spec (right, top) = plan.nearest_on_leaf(placed, far, far)
+  dot_is_followed(plan, signature, layer, side, left, bottom)
+  dot_is_followed(plan, signature, layer, side, right, top)
+}
+
+// An area leaves its own leaf only for the waste beside it, and only where that can be printed.
+proof fn area_is_in_bounds(plan: Plan, signature: Int, placed: Placement, across: Int, up: Int) {
+  require 0 <= signature < plan.book.signature_count()
+
+  spec layout = plan.layout_of(signature)
+
+  require plan.job.is_cut_out(layout, placed)
+
+  spec dot = layout.inked(placed, across, up)
+  spec is_printed = plan.prints(signature, placed, across, up)
+  spec is_wanted = plan.is_within_bleed(placed, across, up)
+  spec near = plan.nearest_on_leaf(placed, across, up)
+  claim if is_wanted and plan.is_on_leaf(placed, across, up) { is_printed }
+  claim if is_printed { is_wanted }
+  claim if is_printed { dot.cut_to(layout.scheme.press.printable()).has_dot() }
+  claim if is_printed {
+    layout.inked(placed, near.0, near.1)
+      == nearest_in(layout.scheme.press.outline(layout.form, placed.plate), dot)
+  }
+}
+
+// Whether `verso` is just where turning the sheet over puts `recto`.
+spec fn Layout.are_mirrored(self, recto: Placement, verso: Placement) -> Bool {
+  Press { method, sheet, .. } = @scheme.press
+  recto.page % 2 == 1
+    and verso.page == recto.page + 1
+    and verso.creep == recto.creep
+    and verso.head == recto.head.flipped(method.flip)
+    and verso.box == recto.box.flipped(method.flip, sheet)
+    and if method == :sheetwise {
+      recto.plate != verso.plate and recto.plate != :common and verso.plate != :common
+    } else {
+      recto.plate == :common and verso.plate == :common
+    }
+}
+
+proof fn boxes_are_mirrored(
+  plan: Plan,
+  signature: Int,
+  layer: Int,
+  recto: Placement,
+  verso: Placement,
+) {
+  require plan.book.has_layer(signature, layer)
+  require recto == plan.place(signature, layer, :front),
+    verso == plan.place(signature, layer, :back)
+
+  claim plan.layout_of(signature).are_mirrored(recto, verso)
+
+  // On the flat form the two pages point the same way, so it's enough to follow one dot of each.
+  spec folds = plan.layout_of(signature).scheme.folds
+  spec front = folding.unfold(plan.folded(signature, layer, :front), folds)
+  spec back = folding.unfold(plan.folded(signature, layer, :back), folds)
+  spec mirrored = plan.job.page.width - 1 - recto.creep
+  dot_is_followed(plan, signature, layer, :front, recto.creep, 0)
+  dot_is_followed(plan, signature, layer, :back, mirrored, 0)
+  paper.folds_keep_dots_apart(back.dot(mirrored, 0), front.dot(recto.creep, 0), folds)
+  prove back.dot(mirrored, 0).is_behind(front.dot(recto.creep, 0))
+  prove back.face.head == front.face.head and back.face.side != front.face.side
+  prove back.face.box == front.face.box
+}
+
+proof fn areas_are_mirrored(plan: Plan, signature: Int, recto: Placement, verso: Placement) {
+  require 0 <= signature < plan.book.signature_count()
+
+  spec layout = plan.layout_of(signature)
+
+  require layout.are_mirrored(recto, verso)
+  require plan.job.is_cut_out(layout, recto), plan.job.is_cut_out(layout, verso)
+
+  claim plan.area(signature, verso) == plan.area(signature, recto)
+    .flipped(layout.scheme.press.method.flip, layout.scheme.press.sheet)
+}
