@@ -95,3 +95,17 @@ expect_text out 'Book    999,999,999 pages and 1 blank, in 7,633 signatures'
 expect_text out 'Signatures 5-7633: 131072 pages'
 "$PROGRAM" $octavo --sheet 640x450 --pages 999999996 --short left | head -n 5 > out
 expect_text out 'Signatures 1-62499998, 62500002: 16 pages'
+
+# The widest bleed, with every size at once. Each page has an area, within the sheet's margins.
+expect_exit 0 "$PROGRAM" $every_size --pages 262140 --bleed $most
+expect_text err 'warning: the head has room for only 3 mm of bleed'
+awk '
+  /^ *[0-9]+  .*\.[0-9][0-9][0-9]$/ {
+    rows++
+    if (!(NF == 10 && 5 <= $7 && $7 < $9 && $9 <= 999995 && 10 <= $8 && $8 < $10 && $10 <= 999995)) {
+      print "a wrong area: " $0
+      exit 1
+    }
+  }
+  END { if (rows != 262140) exit 1 }
+' out
