@@ -40,6 +40,7 @@ Lengths are in millimeters, to at most three places. The first five options are 
 | `--margin MM` | Kept clear along every edge | 5 |
 | `--head-trim`, `--foot-trim`, `--face-trim` | Cut off each leaf after binding | 3 |
 | `--inner-margin MM` | The blank part of a page beside the spine, which creep may use up | 10 |
+| `--bleed MM` | How far the artwork runs past a page's head, foot and face | 0 |
 
 **Folds.** Hold the paper with its front toward you and the gripped edge down, and don't turn it
 between folds. Each fold takes the half that it names behind the other half. The last fold is the
@@ -58,6 +59,21 @@ Gathered, the largest goes first, the next largest last, and the rest between th
 16, 8, 4, 16. If more than one size is used, the plan has a block of steps for each, under a title
 such as `Signatures 1, 4: 16 pages`, and then the steps for `Binding`.
 
+**Bleed.** With a bleed above 0, each table also gives the edges of the area to print, measured as x
+and y are. That's the page where creep has put it, less the strip that's clipped at its spine, and
+with its bleed. There's none at the spine. With `--bleed 3`, the first example has:
+
+    page        x        y  rotation  depth  creep     left   bottom    right      top
+       1  471.000   13.000         0      0  0.000  471.000   10.000  622.000  226.000
+       4   21.100   13.000         0      1  0.100   18.100   10.000  169.000  226.000
+
+Bleed never moves a page or gets a job refused. One that's no wider than the trims is always whole.
+A wider one runs on into the waste around the layout, but stops at a fold, at the second copy, at a
+margin and at the gripper. The tables give what's left, and the plan is followed by a warning on
+standard error for each edge that's short. With `--bleed 5`, the first is:
+
+    impose: warning: the head has room for only 3 mm of bleed on some pages. A head trim of 5 mm would hold all of it
+
 **Refusals.** A job that doesn't fit exits with 1, and gives the shortfall:
 
     $ tmp/main --sheet 640x445 --page 148x210 --pages 30 --folds left,top,left --thickness 0.1
@@ -73,19 +89,20 @@ A wrong option exits with 2, and a plan that can't be written with 3. If its rea
 **Proved.** The proofs follow one dot of a page through printing, cutting, folding, binding and
 trimming (src/promises.stet and src/paper.stet). They take folds to be sharp, and creep to be one
 thickness for each enclosing leaf. For every job, fold sequence, method and mix of sizes, the
-signatures, positions and rotations that are worked out are proved to keep these rules:
+signatures, positions, rotations and areas that are worked out are proved to keep these rules:
 
 - A book is made of the offered sizes. No other mix of them has fewer blanks, or as few blanks in
   fewer signatures.
 - Every copy reads in order and upright, and its pages line up after creep. The one-plate methods
   give two such copies.
-- Each page is exactly behind its reverse.
+- Each page is exactly behind its reverse, and so is its area.
 - Each page of the book is placed once. Only the pages after the last one count as blank, and there's
   less than the smallest offered signature of them.
 - A page's depth is the number of leaves around it, and its creep is that many thicknesses. Clipping
   takes only the creep, which is never more than the inner margin.
-- Once pages are clipped, nothing prints over another page, off its own sheet, in a margin or under
-  the gripper.
+- A page's area covers all that the reader sees of it, and its bleed as far as its untrimmed leaf
+  goes. It has nothing across the spine, or past the bleed.
+- No area overlaps another, or is off its own sheet, in a margin or under the gripper.
 - A job is refused only if, for a size that it uses, no position on the sheet would keep the layout
   clear of the margins and the gripper without rotating it, or its innermost pages creep by more than
   the inner margin. Trims count as part of the layout, and blanks count as pages. Each size that's
@@ -95,11 +112,13 @@ signatures, positions and rotations that are worked out are proved to keep these
 
 **Only tested.** The proofs start at a job that's been read, and stop before anything is printed. So
 reading the options, the exit codes and all of the printed text are only tested. So is the order of a
-book's sizes, since the proofs hold for whichever order it has:
+book's sizes, since the proofs hold for whichever order it has, and that bleed runs on into the
+waste:
 
 - For generated jobs of up to three folds, with and without short signatures, a simulated folding
   dummy makes the book from the printed steps and tables, and reads every dot of it. It takes all of
-  its steps from the text, including which signatures each block of steps is for.
+  its steps from the text, including which signatures each block of steps is for. It prints
+  each page's area, and checks the bleed on both sides of every leaf.
 - The order of the sizes is compared with the rule for every offer of up to five folds, and every
   book of up to 200 pages.
 - The proofs take it that the leaves come apart. The dummy checks that every fold but the spine is
@@ -109,9 +128,12 @@ book's sizes, since the proofs hold for whichever order it has:
   summary, steps and tables are read back and compared with what was ordered and worked out. So are
   the steps for one size of up to 16 folds.
 - Every diagram in those plans is checked against its table, and so are those of one 16-fold book.
+- In both kinds of generated job, the bleed at each edge of each page, and the warnings, are compared
+  with a separate calculation from the printed tables.
 - Refusals are compared word for word with a separate calculation, down to a micron short.
 - The folio, quarto and octavo are compared with the standard layouts. Centering the layout on the
   sheet is checked by examples.
 
-**Checked at run time.** Overflow and indexes in the code that reads options, clips pages and prints.
-A test runs the command with its numbers at their limits, and with all 16 sizes at once.
+**Checked at run time.** Overflow and indexes in the code that reads options, clips pages, works out
+their areas and prints. A test runs the command with its numbers at their limits, and with all 16
+sizes at once.
