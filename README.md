@@ -86,34 +86,40 @@ A wrong option exits with 2, and a plan that can't be written with 3. If its rea
 `head` does, it exits quietly with 141.
 
 ## What's proved, and what's tested
-**Proved.** The proofs follow one dot of a page through printing, cutting, folding, binding and
-trimming (src/promises.stet and src/paper.stet). They take folds to be sharp, and creep to be one
-thickness for each enclosing leaf. For every job, fold sequence, method and mix of sizes, the
-signatures, positions, rotations and areas that are worked out are proved to keep these rules:
+**Proved.** These rules hold for every job, fold sequence, method and mix of sizes. They're about the
+plan that's worked out, and not the text that's printed from it. The proofs take folds to be sharp,
+and creep to be one thickness for each leaf around a page, at the spine only. They're in
+src/promises.stet and src/plan.stet.
 
 - A book is made of the offered sizes. No other mix of them has fewer blanks, or as few blanks in
   fewer signatures.
-- Every copy reads in order and upright, and its pages line up after creep. The one-plate methods
-  give two such copies.
-- Each page is exactly behind its reverse, and so is its area.
-- Each page of the book is placed once. Only the pages after the last one count as blank, and there's
-  less than the smallest offered signature of them.
+- Every copy reads in order and upright, and its pages line up after creep. Work-and-turn and
+  work-and-tumble give two such copies.
+- Each page is exactly behind its reverse, and so is its area to print.
+- Each page of the book is placed once. Blanks come only after the last page, and are too few to fill
+  the smallest offered signature.
 - A page's depth is the number of leaves around it, and its creep is that many thicknesses. Clipping
   takes only the creep, which is never more than the inner margin.
-- A page's area covers all that the reader sees of it, and its bleed as far as its untrimmed leaf
-  goes. It has nothing across the spine, or past the bleed.
+- A page's area covers all that the reader sees of it, and as much of its bleed as fits on the
+  untrimmed leaf. It never crosses the spine, or goes past the bleed.
 - No area overlaps another, or is off its own sheet, in a margin or under the gripper.
-- A job is refused only if, for a size that it uses, no position on the sheet would keep the layout
-  clear of the margins and the gripper without rotating it, or its innermost pages creep by more than
-  the inner margin. Trims count as part of the layout, and blanks count as pages. Each size that's
-  used and doesn't fit is listed, largest first, with its exact shortfall. The gripper is blamed just
-  when the sheet would be tall enough without it.
-- Checking a job and placing its pages never overflows or crashes.
+- A job is refused only if a size that it uses doesn't fit, or its innermost pages, even blank ones,
+  creep by more than the inner margin. A size fits if its layout, with its trims, can lie clear of
+  the margins and the gripper without being rotated.
+- A refusal's shortfall is exact. Each size that's used and doesn't fit is listed, largest first. The
+  gripper is blamed just when the sheet would be tall enough without it.
+- Deciding whether to refuse a job, and working out each page's position and rotation, never overflow
+  or crash.
 
-**Only tested.** The proofs start at a job that's been read, and stop before anything is printed. So
-reading the options, the exit codes and all of the printed text are only tested. So is the order of a
-book's sizes, since the proofs hold for whichever order it has, and that bleed runs on into the
-waste:
+**Only tested.** These aren't proved:
+
+- Reading the options, the exit codes, and all of the printed text, including the steps.
+- That the book opens, with every fold but the spine trimmed off or slit.
+- That a bleed wider than the trim runs on into the waste, and that you're warned if it's cut short.
+- The order of a book's sizes, such as that short signatures go outside a nested book.
+- That the layout is centered from side to side.
+
+The tests check them like this:
 
 - For generated jobs of up to three folds, with and without short signatures, a simulated folding
   dummy makes the book from the printed steps and tables, and reads every dot of it. It takes all of
@@ -121,9 +127,8 @@ waste:
   each page's area, and checks the bleed on both sides of every leaf.
 - The order of the sizes is compared with the rule for every offer of up to five folds, and every
   book of up to 200 pages.
-- The proofs take it that the leaves come apart. The dummy checks that every fold but the spine is
-  trimmed off or slit, for each sequence of up to four folds and each mix of missing trims, and
-  in every book of mixed sizes that it makes.
+- The dummy checks that the book opens, for each sequence of up to four folds and each mix of missing
+  trims, and in every book of mixed sizes that it makes.
 - For generated jobs of real sizes and up to six folds, with and without short signatures, the
   summary, steps and tables are read back and compared with what was ordered and worked out. So are
   the steps for one size of up to 16 folds.
@@ -134,6 +139,6 @@ waste:
 - The folio, quarto and octavo are compared with the standard layouts. Centering the layout on the
   sheet is checked by examples.
 
-**Checked at run time.** Overflow and indexes in the code that reads options, clips pages, works out
-their areas and prints. A test runs the command with its numbers at their limits, and with all 16
-sizes at once.
+**Checked at run time.** The code that reads options, clips pages, works out their areas and prints
+isn't proved never to crash. An overflow or a bad index there would stop the command, and not give a
+wrong number. A test runs the command with its numbers at their limits, and with all 16 sizes at once.
