@@ -43,3 +43,43 @@ their options to README.md's first example:
 Each rule is backed by its claims. But only the list of tests said that the proofs assume that the
 book opens, or showed that the warning for a short bleed is worked out by unproved code. README.md now
 names both in a list of what's only tested, straight after the proved rules.
+
+## 2027-01-06, at 3800479
+**No bug found.** The last review compared single runs with a model. This one compared runs with each
+other, and tried the command as a process.
+
+### What I tried
+- 6,000 random jobs of a shop's sizes and up to five folds, each run in several ways:
+  - Doing what a refusal says. The sheet that it names always fit, and one a micron smaller didn't. So
+    did the smaller gripper. The wider inner margin was always enough.
+  - Against the builds from before `--bleed` (896a2e9) and `--short` (788a184). Without those
+    options, and with `--bleed 0`, the output and the exit code were the same.
+  - Shuffling the options changed nothing, and ordering the blanks as pages moved no page. A book that
+    uses one size matched that size alone, as did the tables for each signature of a mixed gathered book.
+  - A bleed moved no page, step or diagram, and a wider one shrank no area. Asking for the least bleed
+    that was warned of gave no warning, and a micron more gave one.
+- Every row of a nested book of 4,000,025 pages, in four sizes and all three methods. Each page was
+  there once, with the right depth and creep, and the three blanks came last.
+- Five signals while printing, and a file size limit one byte short. No cut plan exited with 0.
+- A terminal, a non-blocking pipe, a reader that stalls for 130 s, a stop and continue, and other
+  locales. The plan was whole and the same each time.
+- `--help` against README.md, and about 60 more command lines, mostly slips such as `148X210`,
+  `1,020x720`, `--folds left top left` and a missing value. None was misread.
+
+### For the owner to decide
+These follow from NOTES.md or README.md, so none is a bug. Their options go after the same first
+example as above.
+
+7. **The only warning of a short bleed can be lost.** It comes after the whole plan. With
+   `--pages 800 --bleed 3 --head-trim 0 | head -n 20`, the summary says `Bleed   3 mm`, and no warning
+   is ever printed. If standard error can't be written, the exit code is still 0. Should the warning
+   come first? Putting it in the plan, as point 1 asks, would settle this too.
+8. **Bleed is cut short on a sheet with paper to spare.** `--sheet 1000x700 --folds left --bleed 5`
+   gives the foot only 3 mm, with a warning, though 474 mm of the sheet is empty above the layout. The
+   layout starts at the gripper, and the ticket says that pages stay where they are. May it move up?
+9. **Following a bleed warning can cut another edge short.** `--sheet 640x232 --folds left --bleed 4`
+   warns only about the foot. With the `--foot-trim 4` that it advises, the head is short instead, and
+   is warned of. This goes with point 2.
+10. **Repeating `--folds` drops folds without a word.** `--folds left --folds top --folds left` plans
+    eight 4-page signatures, and not two 16s. The summary shows it, but since `--short` adds up when
+    it's repeated, someone may expect this to. Should a repeated option exit with 2?
