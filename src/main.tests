@@ -485,6 +485,22 @@ test "bleed that has no room is cut short, with a warning" with scenarios {
   })
 }
 
+const bleed_short_head_plan: Str = embed "../test/expected/bleed_short_head.txt"
+const bleed_short_all_plan: Str = embed "../test/expected/bleed_short_all.txt"
+const bleed_short_mixed_plan: Str = embed "../test/expected/bleed_short_mixed.txt"
+
+const tight_mix = "--sheet 320x453 --page 148x210 --pages 12 --folds top,left --thickness 0.1 "
+  + "--foot-trim 6 --bleed 4.5 --short left:work-and-turn:616x240"
+
+test "the summary lists each edge whose bleed is cut short" with scenarios {
+  with_tool(() => {
+    expect run_command("{octavo} --pages 16 --head-trim 0 --bleed 3").stdout
+      == bleed_short_head_plan
+    expect run_command("{octavo} --pages 16 --bleed 5").stdout == bleed_short_all_plan
+    expect run_command(tight_mix).stdout == bleed_short_mixed_plan
+  })
+}
+
 test "bleed that runs past the trim into waste is whole, with no warning" with scenarios {
   with_tool(() => {
     result = run_command("{octavo} --pages 4 --folds left --foot-trim 5 --bleed 5")

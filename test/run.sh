@@ -75,6 +75,10 @@ expect_text err 'creep by 249999999000000 mm'
 "$PROGRAM" $octavo --sheet 640x450 --pages 1000000000 | head -n 1 > out
 expect_text out '62,500,000 signatures'
 
+# A reader that stops long before the warnings still learns of a short bleed.
+"$PROGRAM" $octavo --sheet 640x450 --pages 1000000000 --bleed 3 --head-trim 0 | head -n 3 > out
+expect_text out 'Bleed   3 mm, cut short on some pages: head 0 mm'
+
 # Every size at once: one signature of each, from 131,072 pages down to 4, has every page once.
 shorts=
 folds=left
