@@ -6,7 +6,7 @@ import ./geometry { Edge, Extent }
 import ./jobs { LargeJob, Shorts, SmallJob }
 import ./plan { Job, Scheme }
 import ./press { Method, Press }
-import ./reader
+import ./reader { PrintedPlan }
 
 fn with_tool(scene: fn()) { scenarios.run(main, autostart: false, scene) }
 
@@ -43,7 +43,7 @@ fn follow_printed_plan(line: Str, job: Job) {
   with_tool(() => {
     result = run_command(line)
     printed = reader.read_plan(result.stdout)
-    expect_bleeds(job, printed.signatures, result.stderr)
+    expect_bleeds(job, printed, result.stderr)
     dummy.expect_good_books(job, printed.steps, printed.signatures)
   })
 }
@@ -88,14 +88,38 @@ fn press_lines(press: Press) -> List<Text> {
   ["Sheet   {size(press.sheet)}", "Method  {method} per sheet"]
 }
 
-fn summary_for(job: Job) -> List<Text> {
+// The bleed that a table gives a page at its head, foot, face and spine.
+fn bleeds_of(page: Printed) -> List<Int> {
+  jobs.directions(page).map(toward => jobs.reach(page.area, toward) - jobs.reach(page.clip, toward))
+}
+
+// Each edge where the tables give some page less than the job's bleed, and the least that they
+// give.
+fn short_edges(job: Job, signatures: [List<Printed>]) -> List<(Text, Int)> {
+  var edges = List<(Text, Int)>()
+  for at, edge in ["head", "foot", "face"] {
+    given = signatures.flat_map(pages => pages.map(page => bleeds_of(page)[at]))
+    if given.min() is some(least) and least < job.bleed { edges.push((edge, least)) }
+  }
+
+  edges
+}
+
+// What the summary should say of the bleed in these tables.
+fn bleed_lines(job: Job, signatures: [List<Printed>]) -> List<Text> {
+  if job.bleed == 0 { return [] }
+  edges = short_edges(job, signatures).map(((edge, least)) => "{edge} {mm(least)} mm")
+  if edges.is_empty() { return ["Bleed   {mm(job.bleed)} mm"] }
+  ["Bleed   {mm(job.bleed)} mm, cut short on some pages: {edges.join(", ")}"]
+}
+
+fn summary_for(job: Job, signatures: [List<Printed>]) -> List<Text> {
   sizes = jobs.signature_sizes(job)
   blanks = sizes.sum() - job.pages
   padding = if blanks > 0 { " and {blanks.with_noun("blank", "blanks")}" } else { "" }
   book = "Book    {job.pages.with_noun("page", "pages")}{padding}, "
     + "in {sizes.size.with_noun("signature", "signatures")}"
-  var page: List<Text> = ["Page    {size(job.page)}"]
-  if job.bleed > 0 { page.push("Bleed   {mm(job.bleed)} mm") }
+  page = ["Page    {size(job.page)}"] + bleed_lines(job, signatures)
   creep = "Creep   up to {mm(jobs.greatest_creep(job))} mm"
   presses = jobs.used_schemes(job).flat_map(scheme => press_lines(scheme.press))
   if presses.size > 2 { return [book] + page + [creep] + presses }
@@ -107,28 +131,21 @@ fn bleed_warning(edge: Str, least: Str, bleed: Str) -> Text {
     + "A {edge} trim of {bleed} mm would hold all of it\n"
 }
 
-// Each area has all of the bleed that there's room for, and `warnings` tell of the rest.
-fn expect_bleeds(job: Job, signatures: [List<Printed>], warnings: Str) {
-  var least = List.filled(3, Int(job.bleed))
-  for pages in signatures {
+// Each area has all of the bleed that there's room for, and both the summary and `warnings` tell of
+// the rest.
+fn expect_bleeds(job: Job, printed: PrintedPlan, warnings: Str) {
+  for pages in printed.signatures {
     for page in pages {
-      bleeds = jobs.directions(page).map(toward => {
-        jobs.reach(page.area, toward) - jobs.reach(page.clip, toward)
-      })
-
-      expect bleeds == jobs.expected_bleeds(job, pages, page) + [0]
-      for at in 0..3 { least[at] = min(least[at], bleeds[at]) }
+      expect bleeds_of(page) == jobs.expected_bleeds(job, pages, page) + [0]
     }
   }
 
-  var expected = ""
-  for at, edge in ["head", "foot", "face"] {
-    if least[at] < job.bleed {
-      expected.add(bleed_warning(edge, mm(least[at]), mm(job.bleed)))
-    }
-  }
-
-  expect warnings == expected
+  expect printed.summary.filter(line => line.starts_with("Bleed"))
+    == bleed_lines(job, printed.signatures)
+  expect warnings
+    == short_edges(job, printed.signatures)
+      .map(((edge, least)) => bleed_warning(edge, mm(least), mm(job.bleed)))
+      .join("")
 }
 
 // The proofs stop at the Plan, so this checks that the command prints just that.
@@ -138,8 +155,8 @@ fn expect_plan_is_printed(job: Job) {
     result = run_command(jobs.command_line(job))
     expect result.exit_code == 0
     printed = reader.read_plan(result.stdout)
-    expect_bleeds(job, printed.signatures, result.stderr)
-    expect printed.summary == summary_for(job)
+    expect_bleeds(job, printed, result.stderr)
+    expect printed.summary == summary_for(job, printed.signatures)
     expect printed.steps == jobs.expected_steps(planned)
     expect printed.signatures.map(pages => pages.sorted_by(each => each.page))
       == jobs.planned_pages(planned)
@@ -420,7 +437,7 @@ test "any mix is refused for just the sizes that it uses and that don't fit" (
   with_tool(() => {
     result = run_command(jobs.command_line(job))
     if lines.is_empty() {
-      expect_bleeds(job, reader.read_plan(result.stdout).signatures, result.stderr)
+      expect_bleeds(job, reader.read_plan(result.stdout), result.stderr)
     } else {
       expect result.stderr == lines.join("")
     }
