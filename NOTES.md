@@ -1,10 +1,7 @@
 # Notes
 
 ## Open questions about the spec
-- **What should happen when there's no room for the whole bleed?** A bleed that's wider than a trim
-  can reach another page, a margin or the gripper, against rules 5 and 6. Pages may not move, and
-  rule 7 doesn't allow a refusal. So the bleed is cut short at just those edges, with a warning.
-  Would you rather have such a job refused?
+None.
 
 ## Rules that must always hold
 1. Made as the steps say, the book reads in order and upright, whatever the sizes of its signatures,
@@ -21,6 +18,9 @@
 8. No other mix of the offered sizes has fewer blanks, or as few blanks in fewer signatures.
 9. A page's area covers all of the page that the reader sees, and stops at its spine.
 10. The areas for the two sides of a leaf are exactly behind each other.
+11. A bleed with no room is cut short, and the job isn't refused.
+12. The summary alone tells me whether any bleed is cut short, and the least that's left at each such
+    edge.
 
 ## Other rules
 - Books read from left to right, with the spine to the left of page 1.
@@ -32,8 +32,7 @@
   At the outside of the layout it runs on into the waste, as far as the margin or the gripper.
 - For work-and-tumble, bleed keeps clear of both gripped edges on both sides of the sheet.
 - Bleed doesn't count toward the size that has to fit.
-- If any bleed is cut short, the plan is followed by a warning on standard error for each of the head,
-  foot and face where it is, with the least that's left. Blank pages count, and the exit code is 0.
+- Blank pages count toward the least bleed that the summary and the warnings give.
 - A trim of 0 is accepted, and an edge is slit if any size that's used leaves it closed.
 - The layout is centered from side to side, and starts at the gripped margin. For work-and-tumble
   it's centered both ways, so that the two copies meet.

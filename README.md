@@ -69,8 +69,13 @@ with its bleed. There's none at the spine. With `--bleed 3`, the first example h
 
 Bleed never moves a page or gets a job refused. One that's no wider than the trims is always whole.
 A wider one runs on into the waste around the layout, but stops at a fold, at the second copy, at a
-margin and at the gripper. The tables give what's left, and the plan is followed by a warning on
-standard error for each edge that's short. With `--bleed 5`, the first is:
+margin and at the gripper. The tables give what's left, and the summary lists each edge that's short,
+with the least that any page gets there. With `--bleed 5`, it has:
+
+    Bleed   5 mm, cut short on some pages: head 3 mm, foot 3 mm, face 3 mm
+
+The exit code is still 0, and the plan is followed by a warning on standard error for each of those
+edges. The first is:
 
     impose: warning: the head has room for only 3 mm of bleed on some pages. A head trim of 5 mm would hold all of it
 
@@ -133,8 +138,8 @@ The tests check them like this:
   summary, steps and tables are read back and compared with what was ordered and worked out. So are
   the steps for one size of up to 16 folds.
 - Every diagram in those plans is checked against its table, and so are those of one 16-fold book.
-- In both kinds of generated job, the bleed at each edge of each page, and the warnings, are compared
-  with a separate calculation from the printed tables.
+- In both kinds of generated job, the bleed at each edge of each page, the summary's line for it and
+  the warnings are compared with a separate calculation from the printed tables.
 - Refusals are compared word for word with a separate calculation, down to a micron short.
 - The folio, quarto and octavo are compared with the standard layouts. Centering the layout on the
   sheet is checked by examples.

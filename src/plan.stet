@@ -61,6 +61,9 @@ pub type Plan { pub readonly job: Job, pub readonly book: Book, pub readonly lay
 // `box` is the whole page, which has been moved toward the spine by `creep`.
 pub data Placement { page: Int, plate: Plate, box: Rect, head: Edge, depth: Int, creep: Int }
 
+// An edge where some page has no room for the whole bleed, and the least that any page gets there.
+pub data ShortBleed { edge: TrimmedEdge, least: Int }
+
 // The size of a leaf before it's trimmed, held upright.
 fn Job.leaf(self) -> Extent {
   Extent { width: @page.width + @trims.face, height: @trims.foot + @page.height + @trims.head }
@@ -302,16 +305,21 @@ fn Job.bleed_at(self, layout: Layout, placed: Placement, edge: TrimmedEdge) -> I
   min(@bleed, room)
 }
 
-// The least bleed that any page gets at this edge. Creep only adds room at the face, so it's enough
-// to look at the outermost signature of each size.
-pub fn Plan.least_bleed(self, edge: TrimmedEdge) -> Int {
-  var least: Int = @job.bleed
+// In the order head, foot, face. Creep only adds room at the face, so it's enough to look at the
+// outermost signature of each size.
+pub fn Plan.short_bleeds(self) -> List<ShortBleed> {
+  if @job.bleed == 0 { return [] }
+  var edges = TrimmedEdge.all.map(edge => ShortBleed { edge, least: @job.bleed })
   for layout in @layouts {
     (first, _) = @book.ranges_of(layout.scheme.leaf_count())[0]
-    for placed in @placements(first - 1) { least = min(least, @job.bleed_at(layout, placed, edge)) }
+    for placed in @placements(first - 1) {
+      for edit each in edges {
+        each.least = min(each.least, @job.bleed_at(layout, placed, each.edge))
+      }
+    }
   }
 
-  least
+  edges.filter(each => each.least < @job.bleed)
 }
 
 // The area to print for one of a signature's pages: what's left after clipping, with its bleed.

@@ -22,8 +22,15 @@ fn book_line(plan: Plan) -> Text {
   "Book    {pages}{padding}, in {signatures}"
 }
 
-fn page_lines(job: Job) -> Text {
-  bleed = if job.bleed > 0 { "\nBleed   {mm(job.bleed)} mm" } else { "" }
+fn bleed_line(plan: Plan) -> Text {
+  edges = plan.short_bleeds().map(each => "{each.edge.name} {mm(each.least)} mm")
+  cuts = if edges.is_empty() { "" } else { ", cut short on some pages: {edges.join(", ")}" }
+  "Bleed   {mm(plan.job.bleed)} mm{cuts}"
+}
+
+fn page_lines(plan: Plan) -> Text {
+  job = plan.job
+  bleed = if job.bleed > 0 { "\n{bleed_line(plan)}" } else { "" }
   "Page    {size(job.page.width, job.page.height)}{bleed}"
 }
 
@@ -98,7 +105,7 @@ fn numbered(steps: [Text]) -> Text {
 fn one_size_instructions(plan: Plan, layout: Layout) -> Text {
   """
     {book_line(plan)} of {layout.scheme.page_count()} pages
-    {page_lines(plan.job)}
+    {page_lines(plan)}
     {press_lines(layout.scheme.press)}
     {creep_line(plan)}
 
@@ -115,7 +122,7 @@ fn block_title(book: Book, scheme: Scheme) -> Text {
 }
 
 fn mixed_instructions(plan: Plan) -> Text {
-  var text = "{book_line(plan)}\n{page_lines(plan.job)}\n{creep_line(plan)}\n\n"
+  var text = "{book_line(plan)}\n{page_lines(plan)}\n{creep_line(plan)}\n\n"
   for layout in plan.layouts {
     text.add("{block_title(plan.book, layout.scheme)}\n{press_lines(layout.scheme.press)}\n")
     text.add("{numbered(signature_steps(layout))}\n")
@@ -212,18 +219,9 @@ fn positions(plan: Plan, index: Int, placements: [Placement]) -> Text {
 
 // A line for each edge where some page has no room for the whole bleed.
 pub fn bleed_warnings(plan: Plan) -> List<Text> {
-  if plan.job.bleed == 0 { return [] }
-  var warnings = List<Text>()
-  for edge in TrimmedEdge.all {
-    least = plan.least_bleed(edge)
-    if least < plan.job.bleed {
-      warnings.push(
-        "the {edge.name} has room for only {mm(least)} mm of bleed on some pages. A {edge.name} trim of {mm(plan.job.bleed)} mm would hold all of it"
-      )
-    }
-  }
-
-  warnings
+  plan.short_bleeds().map(each => {
+    "the {each.edge.name} has room for only {mm(each.least)} mm of bleed on some pages. A {each.edge.name} trim of {mm(plan.job.bleed)} mm would hold all of it"
+  })
 }
 
 fn sheet_refusal(press: Press, short: Shortfall) -> Text {
