@@ -17,6 +17,8 @@ fn refusal(reason: Str) -> CommandResult {
   CommandResult { exit_code: 1, stderr: "impose: refused: {reason}\n" }
 }
 
+fn as_warnings(lines: [Str]) -> Text { lines.map(line => "impose: warning: {line}\n").join("") }
+
 const sheetwise_plan: Str = embed "../test/expected/sheetwise.txt"
 const turn_plan: Str = embed "../test/expected/turn.txt"
 const tumble_plan: Str = embed "../test/expected/tumble.txt"
@@ -518,12 +520,53 @@ test "the summary lists each edge whose bleed is cut short" with scenarios {
   })
 }
 
-test "bleed that runs past the trim into waste is whole, with no warning" with scenarios {
+const bleed_short_foot_plan: Str = embed "../test/expected/bleed_short_foot.txt"
+const bleed_advised_plan: Str = embed "../test/expected/bleed_advised.txt"
+const bleed_in_waste_plan: Str = embed "../test/expected/bleed_in_waste.txt"
+
+test "the advice names every narrow trim, and the sheet that they take" with scenarios {
+  folio = "--pages 4 --folds left --bleed 4"
   with_tool(() => {
-    result = run_command("{octavo} --pages 4 --folds left --foot-trim 5 --bleed 5")
-    expect result.exit_code == 0 and result.stderr == ""
-    expect result.stdout.contains("0.000  320.000  10.000  473.000  230.000\n")
+    expect run_command("{octavo} {folio} --sheet 640x232") == CommandResult {
+      stdout: bleed_short_foot_plan,
+      stderr: as_warnings([
+        "the foot has room for only 3 mm of bleed on some pages",
+        "--head-trim 4 --foot-trim 4 --face-trim 4 would hold all of the bleed",
+        "with that change, the layout intrudes on the gripped margin by 1 mm. It would fit a sheet of 640 x 233 mm",
+      ]),
+    }
   })
+
+  expect_octavo_plan(
+    "{folio} --sheet 640x233 --head-trim 4 --foot-trim 4 --face-trim 4",
+    bleed_advised_plan,
+  )
+}
+
+test "the advice leaves out a trim that's wide enough, and a sheet that's large enough"
+    with scenarios {
+  with_tool(() => {
+    expect run_command("{octavo} --pages 16 --head-trim 0 --bleed 3").stderr == as_warnings([
+      "the head has room for only 0 mm of bleed on some pages",
+      "--head-trim 3 would hold all of the bleed",
+    ])
+  })
+}
+
+test "the advice names a sheet for each size that would no longer fit" with scenarios {
+  with_tool(() => {
+    expect run_command(tight_mix).stderr == as_warnings([
+      "the head has room for only 3 mm of bleed on some pages",
+      "the face has room for only 3 mm of bleed on some pages",
+      "--head-trim 4.5 --face-trim 4.5 would hold all of the bleed",
+      "with that change, for 8-page signatures, the layout intrudes on the gripped margin by 3 mm. It would fit a sheet of 320 x 456 mm",
+      "with that change, for 4-page signatures, the layout is 4 mm too wide. It would fit a sheet of 620 x 240 mm",
+    ])
+  })
+}
+
+test "bleed that runs past the trim into waste is whole, with no warning" with scenarios {
+  expect_octavo_plan("--pages 4 --folds left --foot-trim 5 --bleed 5", bleed_in_waste_plan)
 }
 
 test "bleed adds nothing to a shortfall" with scenarios {
