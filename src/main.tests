@@ -565,6 +565,39 @@ test "the advice names a sheet for each size that would no longer fit" with scen
   })
 }
 
+// Runs the job again with the trims and sheets that its warnings name, and looks at every page.
+fn expect_advice_works(job: Job) {
+  with_tool(() => {
+    warnings = run_command(jobs.command_line(job)).stderr
+    var advised = job
+    advised.schemes = job.schemes.map(scheme => {
+      sheet = reader.advised_sheet(warnings, 2 << scheme.folds.size) else scheme.press.sheet
+      Scheme { ..scheme, press: Press { ..scheme.press, sheet } }
+    })
+
+    result = run_command("{jobs.command_line(advised)} {reader.advised_options(warnings)}")
+    expect result.exit_code == 0
+    expect short_edges(job, reader.read_plan(result.stdout).signatures) == []
+    expect result.stderr == ""
+  })
+}
+
+test "following the advice for any small job gives all of its bleed" (
+  small: SmallJob,
+  shorts: Shorts,
+) with scenarios {
+  set_time_limit(120s)
+  expect_advice_works(jobs.with_shorts(small.job(), shorts))
+}
+
+test "following the advice for any large job gives all of its bleed" (
+  large: LargeJob,
+  shorts: Shorts,
+) with scenarios {
+  set_time_limit(120s)
+  expect_advice_works(jobs.with_shorts(large.job(), shorts))
+}
+
 test "bleed that runs past the trim into waste is whole, with no warning" with scenarios {
   expect_octavo_plan("--pages 4 --folds left --foot-trim 5 --bleed 5", bleed_in_waste_plan)
 }

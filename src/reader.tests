@@ -258,3 +258,23 @@ pub fn read_plan(output: Str) -> PrintedPlan {
 
   PrintedPlan { summary, steps, signatures }
 }
+
+// The options that the warnings advise, if there are any.
+pub fn advised_options(warnings: Str) -> Text {
+  form = "impose: warning: _ would hold all of the bleed"
+  warnings.lines().filter_map(line => fields(line, form)).map(said => said[0]).join(" ")
+}
+
+// The sheet that the warnings advise for signatures of this many pages. A line that names no size is
+// about the only one.
+pub fn advised_sheet(warnings: Str, pages: Int) -> Extent? {
+  for line in warnings.lines() {
+    said = fields(line, "impose: warning: with that change, _the layout _ a sheet of _ x _ mm")
+      else continue
+    if said[0] == "" or said[0] == "for {pages}-page signatures, " {
+      return Extent { width: microns(said[2]), height: microns(said[3]) }
+    }
+  }
+
+  none
+}
