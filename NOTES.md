@@ -21,6 +21,8 @@ None.
 11. A bleed with no room is cut short, and the job isn't refused.
 12. The summary alone tells me whether any bleed is cut short, and the least that's left at each such
     edge.
+13. With the trims and sheets that the warnings name, the same job is planned with all of its bleed,
+    so long as those sheets are within the limit on lengths.
 
 ## Other rules
 - Books read from left to right, with the spine to the left of page 1.

@@ -74,10 +74,18 @@ with the least that any page gets there. With `--bleed 5`, it has:
 
     Bleed   5 mm, cut short on some pages: head 3 mm, foot 3 mm, face 3 mm
 
-The exit code is still 0, and the plan is followed by a warning on standard error for each of those
-edges. The first is:
+The exit code is still 0, and the plan is followed by warnings on standard error:
 
-    impose: warning: the head has room for only 3 mm of bleed on some pages. A head trim of 5 mm would hold all of it
+    impose: warning: the head has room for only 3 mm of bleed on some pages
+    impose: warning: the foot has room for only 3 mm of bleed on some pages
+    impose: warning: the face has room for only 3 mm of bleed on some pages
+    impose: warning: --head-trim 5 --foot-trim 5 --face-trim 5 would hold all of the bleed
+    impose: warning: with that change, the layout intrudes on the gripped margin by 5 mm. It would fit a sheet of 640 x 455 mm
+
+They name every trim that's narrower than the bleed, whether or not its edge is short. Then each size
+that's used and wouldn't fit with those trims gets a line, largest first, in the words of a refusal.
+With those trims and sheets, the job has all of its bleed. If every bleed is whole, there are no
+warnings.
 
 **Refusals.** A job that doesn't fit exits with 1, and gives the shortfall:
 
@@ -139,7 +147,8 @@ The tests check them like this:
   the steps for one size of up to 16 folds.
 - Every diagram in those plans is checked against its table, and so are those of one 16-fold book.
 - In both kinds of generated job, the bleed at each edge of each page, the summary's line for it and
-  the warnings are compared with a separate calculation from the printed tables.
+  the warnings are compared with a separate calculation from the printed tables. Such jobs are also
+  run again with the trims and sheets that their warnings name, and must then have all their bleed.
 - Refusals are compared word for word with a separate calculation, down to a micron short.
 - The folio, quarto and octavo are compared with the standard layouts. Centering the layout on the
   sheet is checked by examples.

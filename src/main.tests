@@ -17,7 +17,7 @@ fn refusal(reason: Str) -> CommandResult {
   CommandResult { exit_code: 1, stderr: "impose: refused: {reason}\n" }
 }
 
-fn as_warnings(lines: [Str]) -> Text { lines.map(line => "impose: warning: {line}\n").join("") }
+fn as_warnings(lines: [Text]) -> Text { lines.map(line => "impose: warning: {line}\n").join("") }
 
 const sheetwise_plan: Str = embed "../test/expected/sheetwise.txt"
 const turn_plan: Str = embed "../test/expected/turn.txt"
@@ -128,9 +128,41 @@ fn summary_for(job: Job, signatures: [List<Printed>]) -> List<Text> {
   ["{book} of {sizes[0]} pages"] + page + presses + [creep]
 }
 
-fn bleed_warning(edge: Str, least: Str, bleed: Str) -> Text {
-  "impose: warning: the {edge} has room for only {least} mm of bleed on some pages. "
-    + "A {edge} trim of {bleed} mm would hold all of it\n"
+// The warnings that should follow these tables.
+fn warnings_for(job: Job, signatures: [List<Printed>]) -> Text {
+  var lines = short_edges(job, signatures).map(((edge, least)) => {
+    "the {edge} has room for only {mm(least)} mm of bleed on some pages"
+  })
+
+  if lines.is_empty() { return "" }
+  var wider = job, advice = ""
+  if job.trims.head < job.bleed {
+    wider.trims.head = job.bleed
+    advice.add("--head-trim {mm(job.bleed)} ")
+  }
+
+  if job.trims.foot < job.bleed {
+    wider.trims.foot = job.bleed
+    advice.add("--foot-trim {mm(job.bleed)} ")
+  }
+
+  if job.trims.face < job.bleed {
+    wider.trims.face = job.bleed
+    advice.add("--face-trim {mm(job.bleed)} ")
+  }
+
+  lines.push("{advice}would hold all of the bleed")
+  for scheme in jobs.used_schemes(job) {
+    needed = jobs.smallest_sheet(wider, scheme)
+    width = needed.width - scheme.press.sheet.width
+    height = needed.height - scheme.press.sheet.height
+    which = if job.schemes.size > 1 { "for {2 << scheme.folds.size}-page signatures, " } else { "" }
+    if width > 0 or height > 0 {
+      lines.push("with that change, {which}{misfit_reason(wider, scheme, width, height)}")
+    }
+  }
+
+  as_warnings(lines)
 }
 
 // Each area has all of the bleed that there's room for, and both the summary and `warnings` tell of
@@ -144,10 +176,7 @@ fn expect_bleeds(job: Job, printed: PrintedPlan, warnings: Str) {
 
   expect printed.summary.filter(line => line.starts_with("Bleed"))
     == bleed_lines(job, printed.signatures)
-  expect warnings
-    == short_edges(job, printed.signatures)
-      .map(((edge, least)) => bleed_warning(edge, mm(least), mm(job.bleed)))
-      .join("")
+  expect warnings == warnings_for(job, printed.signatures)
 }
 
 // The proofs stop at the Plan, so this checks that the command prints just that.
@@ -499,8 +528,13 @@ test "bleed that has no room is cut short, with a warning" with scenarios {
     result = run_command("{octavo} --pages 16 --bleed 5")
     expect result.exit_code == 0
     expect result.stdout.contains("0.000  471.000   10.000  624.000  226.000\n")
-    expect result.stderr
-      == ["head", "foot", "face"].map(edge => bleed_warning(edge, "3", "5")).join("")
+    expect result.stderr == as_warnings([
+      "the head has room for only 3 mm of bleed on some pages",
+      "the foot has room for only 3 mm of bleed on some pages",
+      "the face has room for only 3 mm of bleed on some pages",
+      "--head-trim 5 --foot-trim 5 --face-trim 5 would hold all of the bleed",
+      "with that change, the layout intrudes on the gripped margin by 5 mm. It would fit a sheet of 640 x 455 mm",
+    ])
   })
 }
 

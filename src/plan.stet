@@ -64,6 +64,17 @@ pub data Placement { page: Int, plate: Plate, box: Rect, head: Edge, depth: Int,
 // An edge where some page has no room for the whole bleed, and the least that any page gets there.
 pub data ShortBleed { edge: TrimmedEdge, least: Int }
 
+// Trims that hold all of the bleed, and each size that's used and would then need a larger sheet.
+pub data BleedAdvice { trims: Trims, misfits: List<Misfit> }
+
+pub fn Trims.at(self, edge: TrimmedEdge) -> Length {
+  match edge {
+    :head => @head
+    :foot => @foot
+    :face => @face
+  }
+}
+
 // The size of a leaf before it's trimmed, held upright.
 fn Job.leaf(self) -> Extent {
   Extent { width: @page.width + @trims.face, height: @trims.foot + @page.height + @trims.head }
@@ -320,6 +331,25 @@ pub fn Plan.short_bleeds(self) -> List<ShortBleed> {
   }
 
   edges.filter(each => each.least < @job.bleed)
+}
+
+// Every narrow trim is widened, even at an edge that's whole, since widening another one can use up
+// the waste that its bleed runs into.
+pub fn Plan.bleed_advice(self) -> BleedAdvice {
+  trims = Trims {
+    head: max(@job.trims.head, @job.bleed),
+    foot: max(@job.trims.foot, @job.bleed),
+    face: max(@job.trims.face, @job.bleed),
+  }
+
+  _ = Plan(Job { ..@job, trims }) catch e {
+    match e {
+      DoesNotFit(refusal) => return BleedAdvice { trims, misfits: refusal.misfits }
+      TooMuchCreep(_) => panic("trims don't change creep")
+    }
+  }
+
+  BleedAdvice { trims, misfits: [] }
 }
 
 // The area to print for one of a signature's pages: what's left after clipping, with its bleed.

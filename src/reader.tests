@@ -265,8 +265,8 @@ pub fn advised_options(warnings: Str) -> Text {
   warnings.lines().filter_map(line => fields(line, form)).map(said => said[0]).join(" ")
 }
 
-// The sheet that the warnings advise for signatures of this many pages. A line that names no size is
-// about the only one.
+// The sheet that the warnings advise for signatures of this many pages. A line that names no size
+// is about the only one.
 pub fn advised_sheet(warnings: Str, pages: Int) -> Extent? {
   for line in warnings.lines() {
     said = fields(line, "impose: warning: with that change, _the layout _ a sheet of _ x _ mm")

@@ -2,7 +2,9 @@
 import unicode
 import ./binding { Book }
 import ./geometry { Edge, Flip, Millimeters, Rect }
-import ./plan { Job, Layout, Misfit, Placement, Plan, Scheme, TooMuchCreep, TrimmedEdge }
+import ./plan {
+  BleedAdvice, Job, Layout, Misfit, Placement, Plan, Scheme, TooMuchCreep, TrimmedEdge,
+}
 import ./press { Plate, Press, Shortfall }
 
 fn mm(microns: Int) -> Text { Millimeters.units(microns).text().without_trailing_zeros() }
@@ -217,11 +219,19 @@ fn positions(plan: Plan, index: Int, placements: [Placement]) -> Text {
   unicode.format_table(rows, List.filled(rows[0].size, unicode.Align.right))
 }
 
-// A line for each edge where some page has no room for the whole bleed.
+// A line for each edge where some page has no room for the whole bleed, and then how to make room.
 pub fn bleed_warnings(plan: Plan) -> List<Text> {
-  plan.short_bleeds().map(each => {
-    "the {each.edge.name} has room for only {mm(each.least)} mm of bleed on some pages. A {each.edge.name} trim of {mm(plan.job.bleed)} mm would hold all of it"
+  edges = plan.short_bleeds().map(each => {
+    "the {each.edge.name} has room for only {mm(each.least)} mm of bleed on some pages"
   })
+
+  if edges.is_empty() { return [] }
+  BleedAdvice { trims, misfits } = plan.bleed_advice()
+  options = TrimmedEdge.all
+    .filter(edge => trims.at(edge) != plan.job.trims.at(edge))
+    .map(edge => "--{edge.name}-trim {mm(trims.at(edge))}")
+  sheets = misfits.map(misfit => "with that change, {misfit_refusal(plan.job, misfit)}")
+  edges + ["{options.join(" ")} would hold all of the bleed"] + sheets
 }
 
 fn sheet_refusal(press: Press, short: Shortfall) -> Text {

@@ -103,6 +103,8 @@ expect_text out 'Signatures 1-62499998, 62500002: 16 pages'
 # The widest bleed, with every size at once. Each page has an area, within the sheet's margins.
 expect_exit 0 "$PROGRAM" $every_size --pages 262140 --bleed $most
 expect_text err 'warning: the head has room for only 3 mm of bleed'
+expect_text err "warning: --head-trim $most --foot-trim $most --face-trim $most would hold all"
+test "$(grep -c 'warning: with that change, for [0-9]*-page signatures' err)" = 16
 awk '
   /^ *[0-9]+  .*\.[0-9][0-9][0-9]$/ {
     rows++
