@@ -248,6 +248,19 @@ test "creep that would hide some of the text is refused with the shortfall" with
   })
 }
 
+test "creep that's as wide as the page is refused as too much for any inner margin" with scenarios {
+  with_tool(() => {
+    expect run_command("{octavo} --binding nested --pages 6400") == refusal(
+      "the innermost pages creep by 159.9 mm, so the inner margin is 149.9 mm too narrow. "
+        + "No inner margin can hold that, since a page is only 148 mm wide"
+    )
+    expect run_command("{octavo} --binding nested --pages 5924 --folds left") == refusal(
+      "the innermost pages creep by 148 mm, so the inner margin is 138 mm too narrow. "
+        + "No inner margin can hold that, since a page is only 148 mm wide"
+    )
+  })
+}
+
 // How much of the sheet's height the job needs only because of the gripper.
 fn height_for_gripper(job: Job, scheme: Scheme) -> Int {
   var ungripped = scheme
