@@ -505,6 +505,25 @@ test "any mix may creep by its inner margin, and no more" (large: LargeJob, shor
   })
 }
 
+test "a refusal for creep says so just when no inner margin gets the job planned" (
+  large: LargeJob,
+  shorts: Shorts,
+) with scenarios {
+  set_time_limit(120s)
+  job = jobs.with_shorts(large.job(), shorts)
+  creep = jobs.greatest_creep(job)
+  if creep == 0 { return }
+  with_tool(() => {
+    for width in [1, max(creep - 1, 1), creep, creep + 1, job.page.width] {
+      line = jobs.command_line(Job { ..job, page: Extent { ..job.page, width }, inner_margin: 0 })
+      has_remedy = run_command("{line} --inner-margin {mm(creep)}").exit_code == 0
+      lack = "the innermost pages creep by {mm(creep)} mm, so the inner margin is {mm(creep)} mm too narrow"
+      dead_end = "No inner margin can hold that, since a page is only {mm(width)} mm wide"
+      expect run_command(line) == refusal(if has_remedy { lack } else { "{lack}. {dead_end}" })
+    }
+  })
+}
+
 const bleed_sheetwise_plan: Str = embed "../test/expected/bleed_sheetwise.txt"
 const bleed_turn_plan: Str = embed "../test/expected/bleed_turn.txt"
 const bleed_tumble_plan: Str = embed "../test/expected/bleed_tumble.txt"
