@@ -53,7 +53,7 @@ None.
 - Creep starts again in each gathered signature, and runs through the whole of a nested book.
 - If a job both doesn't fit and creeps too far, the refusal is about the fit.
 - `--inner-margin` has to be less than the page's width, so a page of 10 mm or less needs it set.
-- A shortfall is given even where no option could make it up, as when creep is wider than the page.
+- A refusal or a warning names the sheet that would fit, even if that's past the limit on lengths.
 - A `--short` that gives a sheet has to give a method too, so `left::640x240` is malformed.
 - If an option is given twice, the last one counts. That goes for `--folds` too, but each `--short`
   adds a size, and their order doesn't matter.

@@ -95,6 +95,11 @@ warnings.
 Only the sizes that are used have to fit. With `--short`, each that doesn't gets a line, largest
 first, such as `impose: refused: for 8-page signatures, the layout is 4 mm too wide. …`
 
+A job that creeps by more than its inner margin is refused too. If the creep is as wide as the page,
+or wider, the refusal says that no margin will do. With `--binding nested --pages 6400`, it's:
+
+    impose: refused: the innermost pages creep by 159.9 mm, so the inner margin is 149.9 mm too narrow. No inner margin can hold that, since a page is only 148 mm wide
+
 A wrong option exits with 2, and a plan that can't be written with 3. If its reader stops early, as
 `head` does, it exits quietly with 141.
 
@@ -149,7 +154,8 @@ The tests check them like this:
 - In both kinds of generated job, the bleed at each edge of each page, the summary's line for it and
   the warnings are compared with a separate calculation from the printed tables. Such jobs are also
   run again with the trims and sheets that their warnings name, and must then have all their bleed.
-- Refusals are compared word for word with a separate calculation, down to a micron short.
+- Refusals are compared word for word with a separate calculation, down to a micron short. A refusal
+  for creep has to say that no inner margin will do just when the one that it asks for doesn't work.
 - The folio, quarto and octavo are compared with the standard layouts. Centering the layout on the
   sheet is checked by examples.
 

@@ -24,7 +24,7 @@ fn main() -> u8 {
   plan = Plan(job) catch e {
     return refuse(match e {
       DoesNotFit(refusal) => refusal.misfits.map(misfit => report.misfit_refusal(job, misfit))
-      TooMuchCreep(creep) => [report.creep_refusal(creep)]
+      TooMuchCreep(creep) => [report.creep_refusal(job, creep)]
     })
   }
 

@@ -255,6 +255,9 @@ pub fn misfit_refusal(job: Job, misfit: Misfit) -> Text {
   "for {misfit.scheme.page_count()}-page signatures, {reason}"
 }
 
-pub fn creep_refusal(refusal: TooMuchCreep) -> Text {
-  "the innermost pages creep by {mm(refusal.creep)} mm, so the inner margin is {mm(refusal.shortfall)} mm too narrow"
+// An inner margin has to be narrower than its page.
+pub fn creep_refusal(job: Job, refusal: TooMuchCreep) -> Text {
+  reason = "the innermost pages creep by {mm(refusal.creep)} mm, so the inner margin is {mm(refusal.shortfall)} mm too narrow"
+  if refusal.creep < job.page.width { return reason }
+  "{reason}. No inner margin can hold that, since a page is only {mm(job.page.width)} mm wide"
 }

@@ -70,6 +70,7 @@ expect_text err 'too wide'
 expect_exit 1 "$PROGRAM" --sheet 640x450 --page 148x210 --pages 1000000000 --folds left \
   --thickness $most --binding nested
 expect_text err 'creep by 249999999000000 mm'
+expect_text err 'No inner margin can hold that'
 
 # The longest book starts printing at once.
 "$PROGRAM" $octavo --sheet 640x450 --pages 1000000000 | head -n 1 > out
