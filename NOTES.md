@@ -55,6 +55,5 @@ None.
 - `--inner-margin` has to be less than the page's width, so a page of 10 mm or less needs it set.
 - A refusal or a warning names the sheet that would fit, even if that's past the limit on lengths.
 - A `--short` that gives a sheet has to give a method too, so `left::640x240` is malformed.
-- If an option is given twice, the last one counts. That goes for `--folds` too, but each `--short`
-  adds a size, and their order doesn't matter.
+- The order of the `--short` options doesn't matter.
 - A length may be up to 1,000,000 mm, a book up to 1,000,000,000 pages, and a signature up to 16 folds.

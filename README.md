@@ -24,7 +24,8 @@ of the sheet to the bottom left of the rotated page, and rotation is in degrees 
 has already been moved toward the spine by its creep, so clip that much off its spine side.
 
 ## Options
-Lengths are in millimeters, to at most three places. The first five options are required.
+Lengths are in millimeters, to at most three places. The first five options are required. If an
+option is repeated, the last one counts, except that each `--short` adds a size.
 
 | Option | Meaning | Default |
 |-|-|-|

@@ -37,6 +37,21 @@ test "every option reaches the job, in microns" {
   }
 }
 
+test "the last of a repeated option counts, but each --short adds a size" {
+  (first, last) = each(
+    ("--sheet 700x500", "--sheet 800x600"),
+    ("--page 100x150", "--page 120x180"),
+    ("--pages 8", "--pages 12"),
+    ("--folds left", "--folds top"),
+    ("--method work-and-turn", "--method work-and-tumble"),
+    ("--binding nested", "--binding gathered"),
+    ("--head-trim 1", "--head-trim 2"),
+  )
+  expect job_for("{first} {last}") == job_for(last)
+  expect job_for("{first} {last}") != job_for(first)
+  expect job_for("--folds left,top,left --short left --short top,left").schemes.size == 3
+}
+
 test "a bad size is refused" {
   size =
     each("640", "640x", "0x450", "640x0", "-1x450", "1x2x3", "1.0001x2", "1000000.001x2", "axb")
