@@ -122,6 +122,9 @@ src/promises.stet and src/plan.stet.
 - A page's area covers all that the reader sees of it, and as much of its bleed as fits on the
   untrimmed leaf. It never crosses the spine, or goes past the bleed.
 - No area overlaps another, or is off its own sheet, in a margin or under the gripper.
+- The advice for a short bleed widens just the trims that are narrower than it, and gives the exact
+  shortfall of each size that's used and would then not fit. With those trims, and those sheets or
+  larger ones, the same job is planned, and every page's area has all of its bleed.
 - A job is refused only if a size that it uses doesn't fit, or its innermost pages, even blank ones,
   creep by more than the inner margin. A size fits if its layout, with its trims, can lie clear of
   the margins and the gripper without being rotated.

@@ -336,6 +336,18 @@ pub fn Plan.short_bleeds(self) -> List<ShortBleed> {
 // Every narrow trim is widened, even at an edge that's whole, since widening another one can use up
 // the waste that its bleed runs into.
 pub fn Plan.bleed_advice(self) -> BleedAdvice {
+  spec wider = Job { ..@job, trims: result.trims }
+  claim never panics
+  claim every edge: TrimmedEdge {
+    result.trims.at(edge) == max(@job.trims.at(edge), @job.bleed)
+  }
+
+  claim result.misfits.map(misfit => misfit.scheme)
+    == wider.used_schemes().filter(scheme => wider.is_misfit(scheme))
+  claim every misfit in result.misfits {
+    press.is_shortfall(misfit.shortfall, misfit.scheme.press, wider.form_extent(misfit.scheme))
+  }
+
   trims = Trims {
     head: max(@job.trims.head, @job.bleed),
     foot: max(@job.trims.foot, @job.bleed),

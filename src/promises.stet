@@ -360,6 +360,76 @@ pub proof fn no_mix_is_better(plan: Plan, mix: [LeafCount]) {
   binding.greedy_is_fewest(mix, plan.job.sizes())
 }
 
+// Whether `taken` is the `offered` size on the sheet that the advice names for it, or on its own if
+// none is named. A larger sheet will do too, as when a short size shares the job's.
+spec fn BleedAdvice.allows(self, offered: Scheme, taken: Scheme) -> Bool {
+  (had, sheet) = (offered.press.sheet, taken.press.sheet)
+  taken == Scheme { ..offered, press: Press { ..offered.press, sheet } }
+    and sheet.width >= had.width
+    and sheet.height >= had.height
+    and every misfit in @misfits {
+      if misfit.scheme == offered {
+        sheet.width >= had.width + misfit.shortfall.width
+          and sheet.height >= had.height + misfit.shortfall.height
+      }
+    }
+}
+
+// Rule 13: with the trims and sheets that are advised, the same job is planned.
+pub proof fn advice_is_never_refused(plan: Plan, schemes: Schemes) {
+  spec advice = plan.bleed_advice()
+
+  require schemes.size == plan.job.schemes.size
+  require every at, offered in plan.job.schemes { advice.allows(offered, schemes[at]) }
+
+  spec advised = Job { ..plan.job, trims: advice.trims, schemes }
+  claim Plan(advised) succeeds
+
+  // It's the same book, so it creeps no further, and uses the same sizes.
+  spec wider = Job { ..plan.job, trims: advice.trims }
+  prove advised.sizes() == plan.job.sizes()
+  prove advised.book() == plan.book and wider.book() == plan.book
+  prove advised.greatest_depth() == plan.job.greatest_depth()
+  prove every at, taken in schemes {
+    if plan.book.uses(taken.leaf_count()) { not advised.is_misfit(taken) }
+  } by {
+    advised_sheet_fits(plan, at, taken)
+  }
+
+  prove every scheme in advised.used_schemes() { not advised.is_misfit(scheme) }
+  prove advised.used_schemes().filter(scheme => advised.is_misfit(scheme)).size == 0
+}
+
+proof fn advised_sheet_fits(plan: Plan, at: Int, taken: Scheme) {
+  require 0 <= at < plan.job.schemes.size
+
+  spec advice = plan.bleed_advice()
+  spec offered = plan.job.schemes[at]
+
+  require advice.allows(offered, taken)
+
+  spec wider = Job { ..plan.job, trims: advice.trims }
+  claim if plan.book.uses(taken.leaf_count()) { not wider.is_misfit(taken) }
+
+  prove wider.book() == plan.book
+  if plan.book.uses(offered.leaf_count()) and wider.is_misfit(offered) {
+    prove wider.used_schemes().has(offered)
+    prove advice.misfits.map(misfit => misfit.scheme).has(offered)
+  }
+}
+
+// Rule 13: and then every page has all of its bleed.
+pub proof fn advice_gives_whole_bleed(plan: Plan, advised: Plan, signature: Int, dot: PageDot) {
+  require advised.job.bleed == plan.job.bleed, advised.job.trims == plan.bleed_advice().trims
+  require advised.book.has_layer(signature, dot.layer)
+
+  spec placed = advised.place(signature, dot.layer, dot.side)
+  claim advised.prints(signature, placed, dot.across, dot.up)
+    == advised.is_within_bleed(placed, dot.across, dot.up)
+
+  area_is_page_and_bleed(advised, signature, dot.layer, dot.side, dot.across, dot.up)
+}
+
 // The stages between a dot on the plate and the reader.
 proof fn dot_is_followed(plan: Plan, signature: Int, layer: Int, side: Side, across: Int, up: Int) {
   require plan.book.has_layer(signature, layer)
