@@ -122,6 +122,8 @@ src/promises.stet and src/plan.stet.
 - A page's area covers all that the reader sees of it, and as much of its bleed as fits on the
   untrimmed leaf. It never crosses the spine, or goes past the bleed.
 - No area overlaps another, or is off its own sheet, in a margin or under the gripper.
+- An edge is listed as short just when some page's area, even a blank's, has less than the whole
+  bleed there. Its amount is the least that any page gets.
 - The advice for a short bleed widens just the trims that are narrower than it, and gives the exact
   shortfall of each size that's used and would then not fit. With those trims, and those sheets or
   larger ones, the same job is planned, and every page's area has all of its bleed.
@@ -135,9 +137,10 @@ src/promises.stet and src/plan.stet.
 
 **Only tested.** These aren't proved:
 
-- Reading the options, the exit codes, and all of the printed text, including the steps.
+- Reading the options, the exit codes, and all of the printed text, including the steps, the summary
+  and the warnings, and whether a refusal says that no inner margin will do.
 - That the book opens, with every fold but the spine trimmed off or slit.
-- That a bleed wider than the trim runs on into the waste, and that you're warned if it's cut short.
+- That a bleed wider than the trim runs on into the waste.
 - The order of a book's sizes, such as that short signatures go outside a nested book.
 - That the layout is centered from side to side.
 
@@ -163,6 +166,7 @@ The tests check them like this:
 - The folio, quarto and octavo are compared with the standard layouts. Centering the layout on the
   sheet is checked by examples.
 
-**Checked at run time.** The code that reads options, clips pages, works out their areas and prints
-isn't proved never to crash. An overflow or a bad index there would stop the command, and not give a
-wrong number. A test runs the command with its numbers at their limits, and with all 16 sizes at once.
+**Checked at run time.** The code that reads options, clips pages, works out their areas and least
+bleed, and prints isn't proved never to crash. An overflow or a bad index there would stop the
+command, and not give a wrong number. A test runs the command with its numbers at their limits, and
+with all 16 sizes at once.

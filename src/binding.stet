@@ -173,10 +173,29 @@ fn Book.find(self, signature: Int) -> Signature {
   panic("the book has no signature {signature}")
 }
 
+// How many signatures come before the first one of this size.
+pub spec fn first_with(runs: [Run], size: Int) -> Int {
+  claim result >= 0
+
+  first = runs.first() else return 0
+  if first.size == size { 0 } else { first.count + first_with(runs[1..], size) }
+}
+
 // The numbers of the first and last signature in each run of this size, counting from 1.
 pub fn Book.ranges_of(self, size: Int) -> List<(Int, Int)> {
+  claim if @uses(size) {
+    result.size > 0 and result[0].0 == first_with(@runs, size) + 1
+  }
+
   var ranges = List<(Int, Int)>(), before = 0
-  for run in @runs {
+  for at, run in @runs {
+    invariant if ranges.size == 0 {
+      before + first_with(@runs[at..], size) == first_with(@runs, size)
+        and every earlier in @runs[..at] { earlier.size != size }
+    } else {
+      ranges[0].0 == first_with(@runs, size) + 1
+    }
+
     if run.size == size { ranges.push((before + 1, before + run.count)) }
     before += run.count
   }

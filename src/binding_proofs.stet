@@ -118,7 +118,21 @@ proof fn run_has_a_signature(runs: [Run], at: Int) {
   if at > 0 { run_has_a_signature(runs[1..], at - 1) }
 }
 
-proof fn later_signatures_start_later(runs: [Run], a: Int, b: Int) {
+// A size that's used has a first signature, and no other comes before it.
+pub proof fn first_with_is_first(runs: [Run], size: Int, signature: Int) {
+  require any run in runs { run.size == size }
+
+  spec first = first_with(runs, size)
+  claim first < signatures_in(runs) and size_in(runs, first) == size
+  claim if 0 <= signature < first { size_in(runs, signature) != size }
+
+  totals_are_in_range(runs[1..])
+  if runs[0].size != size {
+    first_with_is_first(runs[1..], size, signature - runs[0].count)
+  }
+}
+
+pub proof fn later_signatures_start_later(runs: [Run], a: Int, b: Int) {
   require 0 <= a
   claim if a < b {
     leaves_in_first(runs, a) + size_in(runs, a) <= leaves_in_first(runs, b)

@@ -110,3 +110,14 @@ pub proof fn folds_keep_dots_apart(a: Paper, b: Paper, folds: [Edge]) {
     folds_keep_dots_apart(a.folded(folds[0]), b.folded(folds[0]), folds[1..])
   }
 }
+
+// Two dots never end up at the same spot.
+pub proof fn folds_never_merge_dots(a: Paper, b: Paper, folds: [Edge]) {
+  require a.width == b.width, a.height == b.height, a.layers == b.layers
+  require 0 <= a.layer < a.layers, 0 <= b.layer < b.layers
+  claim if after_folds(a, folds) == after_folds(b, folds) { a == b }
+
+  if folds.size > 0 {
+    folds_never_merge_dots(a.folded(folds[0]), b.folded(folds[0]), folds[1..])
+  }
+}

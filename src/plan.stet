@@ -1,5 +1,5 @@
 // Plans a job: checks that it fits, and places each page on a plate.
-part promises, area_proofs
+part promises, area_proofs, bleed_proofs
 
 import ./binding { Binding, Book, LeafCount, PageCount }
 import ./folding { Face, Folds, Packet, Side }
@@ -319,15 +319,35 @@ fn Job.bleed_at(self, layout: Layout, placed: Placement, edge: TrimmedEdge) -> I
 // In the order head, foot, face. Creep only adds room at the face, so it's enough to look at the
 // outermost signature of each size.
 pub fn Plan.short_bleeds(self) -> List<ShortBleed> {
+  claim every short in result {
+    short.least < @job.bleed and @is_given(short) and @is_lower_bound(short, @layouts)
+  }
+
+  claim every edge: TrimmedEdge {
+    @job.bleed == 0
+      or result.any(short => short.edge == edge)
+      or @is_lower_bound(ShortBleed { edge, least: @job.bleed }, @layouts)
+  }
+
   if @job.bleed == 0 { return [] }
   var edges = TrimmedEdge.all.map(edge => ShortBleed { edge, least: @job.bleed })
-  for layout in @layouts {
+  for done, layout in @layouts {
+    invariant @is_tally(edges, @layouts[..done])
+
     (first, _) = @book.ranges_of(layout.scheme.leaf_count())[0]
-    for placed in @placements(first - 1) {
+    proof layout_is_used(self, layout)
+    for at, placed in @placements(first - 1) {
+      invariant @is_tally(edges, @layouts[..done])
+      invariant every each in edges { @all_get(first - 1, at, each) }
+
       for edit each in edges {
+        prove @allowance(nth_slot(first - 1, at), each.edge)
+          == @job.bleed_at(layout, placed, each.edge)
         each.least = min(each.least, @job.bleed_at(layout, placed, each.edge))
       }
     }
+
+    proof one_more_layout(self, edges, done)
   }
 
   edges.filter(each => each.least < @job.bleed)

@@ -360,6 +360,45 @@ pub proof fn no_mix_is_better(plan: Plan, mix: [LeafCount]) {
   binding.greedy_is_fewest(mix, plan.job.sizes())
 }
 
+// How far a page's area reaches past one edge of the page.
+spec fn Plan.bleed_of(self, slot: Slot, edge: TrimmedEdge) -> Int {
+  if not @book.has_layer(slot.signature, slot.layer) { return 0 }
+  placed = @place(slot.signature, slot.layer, slot.side)
+  placed.box.gap_to(@area(slot.signature, placed), placed.direction_of(edge))
+}
+
+// Rule 12: an edge is listed if any page's bleed is short there, and no page gets less than it
+// says.
+pub proof fn every_short_bleed_is_listed(plan: Plan, slot: Slot, edge: TrimmedEdge) {
+  require plan.book.has_layer(slot.signature, slot.layer)
+
+  spec given = plan.bleed_of(slot, edge)
+  claim given == plan.job.bleed or plan.short_bleeds().any(short => short.edge == edge)
+  claim every short in plan.short_bleeds() {
+    if short.edge == edge { short.least <= given }
+  }
+
+  area_has_its_bleed(plan, slot, edge)
+  spec whole = ShortBleed { edge, least: plan.job.bleed }
+  if plan.is_lower_bound(whole, plan.layouts) { bound_holds_throughout(plan, whole, slot) }
+  prove every short in plan.short_bleeds() { plan.allowance(slot, short.edge) >= short.least } by {
+    bound_holds_throughout(plan, short, slot)
+  }
+}
+
+// Rule 12: whatever is listed is short, and is some page's allowance, which is just what its area
+// has.
+pub proof fn every_listed_bleed_is_short(plan: Plan, short: ShortBleed, slot: Slot) {
+  require plan.short_bleeds().has(short)
+
+  claim short.least < plan.job.bleed and plan.is_given(short)
+  claim if plan.book.has_layer(slot.signature, slot.layer) {
+    plan.bleed_of(slot, short.edge) == plan.allowance(slot, short.edge)
+  } by {
+    area_has_its_bleed(plan, slot, short.edge)
+  }
+}
+
 // Whether `taken` is the `offered` size on the sheet that the advice names for it, or on its own if
 // none is named. A larger sheet will do too, as when a short size shares the job's.
 spec fn BleedAdvice.allows(self, offered: Scheme, taken: Scheme) -> Bool {
