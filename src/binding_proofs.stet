@@ -126,7 +126,6 @@ pub proof fn first_with_is_first(runs: [Run], size: Int, signature: Int) {
   claim first < signatures_in(runs) and size_in(runs, first) == size
   claim if 0 <= signature < first { size_in(runs, signature) != size }
 
-  totals_are_in_range(runs[1..])
   if runs[0].size != size {
     first_with_is_first(runs[1..], size, signature - runs[0].count)
   }

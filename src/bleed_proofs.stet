@@ -63,10 +63,7 @@ proof fn spines_fold_alike(plan: Plan, outer: Int, inner: Int, layer: Int, side:
   require plan.layout_of(outer) == plan.layout_of(inner)
 
   claim plan.folded(outer, layer, side).dot(plan.job.at_spine(side, plan.creep_at(outer, layer)), 0)
-      == plan.folded(inner, layer, side)
-        .dot(plan.job.at_spine(side, plan.creep_at(inner, layer)), 0) by {
-    cases plan.layout_of(outer).scheme.folded_head()
-  }
+    == plan.folded(inner, layer, side).dot(plan.job.at_spine(side, plan.creep_at(inner, layer)), 0)
 }
 
 // So it's at the same spot of the same plate too.

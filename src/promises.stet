@@ -428,7 +428,6 @@ pub proof fn advice_is_never_refused(plan: Plan, schemes: Schemes) {
   spec wider = Job { ..plan.job, trims: advice.trims }
   prove advised.sizes() == plan.job.sizes()
   prove advised.book() == plan.book and wider.book() == plan.book
-  prove advised.greatest_depth() == plan.job.greatest_depth()
   prove every at, taken in schemes {
     if plan.book.uses(taken.leaf_count()) { not advised.is_misfit(taken) }
   } by {
