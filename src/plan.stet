@@ -336,6 +336,10 @@ pub fn Plan.short_bleeds(self) -> List<ShortBleed> {
 
     (first, _) = @book.ranges_of(layout.scheme.leaf_count())[0]
     proof layout_is_used(self, layout)
+
+    // Said outright, this spares the prover a long search.
+    prove first - 1 == @outermost(layout)
+      and 2 * @book.size_of(first - 1) == layout.scheme.page_count()
     for at, placed in @placements(first - 1) {
       invariant @is_tally(edges, @layouts[..done])
       invariant every each in edges { @all_get(first - 1, at, each) }
