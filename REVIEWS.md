@@ -83,3 +83,9 @@ example as above.
 10. **Repeating `--folds` drops folds without a word.** `--folds left --folds top --folds left` plans
     eight 4-page signatures, and not two 16s. The summary shows it, but since `--short` adds up when
     it's repeated, someone may expect this to. Should a repeated option exit with 2?
+
+## 2027-01-06: the owner's decisions
+- Points 1 and 7: the summary lists each edge whose bleed is cut short. The job isn't refused.
+- Points 2 and 9: the warnings name every narrow trim, and the sheets that those would take.
+- Point 5: the refusal says when no inner margin can hold the creep.
+- Points 3, 4, 6, 8 and 10 stand as built.
