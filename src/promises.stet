@@ -141,7 +141,7 @@ pub proof fn reads_in_order_and_upright(
   dot_is_followed(plan, signature, layer, side, across, up)
 }
 
-// Rules 2 and 10: once the sheet has been turned over, each dot of a leaf's back page is behind the
+// Rule 2: once the sheet has been turned over, each dot of a leaf's back page is behind the
 // dot at the same distance from the spine on its front page. Either both are printed, or neither.
 pub proof fn backs_its_reverse(
   plan: Plan,
@@ -367,7 +367,7 @@ spec fn Plan.bleed_of(self, slot: Slot, edge: TrimmedEdge) -> Int {
   placed.box.gap_to(@area(slot.signature, placed), placed.direction_of(edge))
 }
 
-// Rule 12: an edge is listed if any page's bleed is short there, and no page gets less than it
+// Rule 10: an edge is listed if any page's bleed is short there, and no page gets less than it
 // says.
 pub proof fn every_short_bleed_is_listed(plan: Plan, slot: Slot, edge: TrimmedEdge) {
   require plan.book.has_layer(slot.signature, slot.layer)
@@ -386,7 +386,7 @@ pub proof fn every_short_bleed_is_listed(plan: Plan, slot: Slot, edge: TrimmedEd
   }
 }
 
-// Rule 12: whatever is listed is short, and is some page's allowance, which is just what its area
+// Rule 10: whatever is listed is short, and is some page's allowance, which is just what its area
 // has.
 pub proof fn every_listed_bleed_is_short(plan: Plan, short: ShortBleed, slot: Slot) {
   require plan.short_bleeds().has(short)
@@ -414,7 +414,7 @@ spec fn BleedAdvice.allows(self, offered: Scheme, taken: Scheme) -> Bool {
     }
 }
 
-// Rule 13: with the trims and sheets that are advised, the same job is planned.
+// Rule 11: with the trims and sheets that are advised, the same job is planned.
 pub proof fn advice_is_never_refused(plan: Plan, schemes: Schemes) {
   spec advice = plan.bleed_advice()
 
@@ -456,7 +456,7 @@ proof fn advised_sheet_fits(plan: Plan, at: Int, taken: Scheme) {
   }
 }
 
-// Rule 13: and then every page has all of its bleed.
+// Rule 11: and then every page has all of its bleed.
 pub proof fn advice_gives_whole_bleed(plan: Plan, advised: Plan, signature: Int, dot: PageDot) {
   require advised.job.bleed == plan.job.bleed, advised.job.trims == plan.bleed_advice().trims
   require advised.book.has_layer(signature, dot.layer)
