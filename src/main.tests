@@ -1,12 +1,15 @@
 // These tests run the real main on a simulated machine.
 import server/scenarios { CommandResult, run_command, start_command }
 import ./binding { Binding }
-import ./dummy { Printed }
 import ./geometry { Edge, Extent }
-import ./jobs { LargeJob, Shorts, SmallJob }
 import ./plan { Job, Scheme }
 import ./press { Method, Press }
-import ./reader { PrintedPlan }
+import ./testing/command_lines { line_for }
+import ./testing/dummy { Printed }
+import ./testing/jobs { LargeJob, Shorts, SmallJob }
+import ./testing/model
+import ./testing/planned
+import ./testing/reader { PrintedPlan }
 
 fn with_tool(scene: fn()) { scenarios.run(main, autostart: false, scene) }
 
@@ -68,7 +71,7 @@ test "following the printed plan for any small job makes a good book" (small: Sm
     with scenarios {
   set_time_limit(120s)
   job = small.job()
-  follow_printed_plan(jobs.command_line(job), job)
+  follow_printed_plan(line_for(job), job)
 }
 
 // A length as the plan's sentences give it.
@@ -92,7 +95,8 @@ fn press_lines(press: Press) -> List<Text> {
 
 // The bleed that a table gives a page at its head, foot, face and spine.
 fn bleeds_of(page: Printed) -> List<Int> {
-  jobs.directions(page).map(toward => jobs.reach(page.area, toward) - jobs.reach(page.clip, toward))
+  model.directions(page)
+    .map(toward => model.reach(page.area, toward) - model.reach(page.clip, toward))
 }
 
 // Each edge where the tables give some page less than the job's bleed, and the least that they
@@ -116,14 +120,14 @@ fn bleed_lines(job: Job, signatures: [List<Printed>]) -> List<Text> {
 }
 
 fn summary_for(job: Job, signatures: [List<Printed>]) -> List<Text> {
-  sizes = jobs.signature_sizes(job)
+  sizes = model.signature_sizes(job)
   blanks = sizes.sum() - job.pages
   padding = if blanks > 0 { " and {blanks.with_noun("blank", "blanks")}" } else { "" }
   book = "Book    {job.pages.with_noun("page", "pages")}{padding}, "
     + "in {sizes.size.with_noun("signature", "signatures")}"
   page = ["Page    {size(job.page)}"] + bleed_lines(job, signatures)
-  creep = "Creep   up to {mm(jobs.greatest_creep(job))} mm"
-  presses = jobs.used_schemes(job).flat_map(scheme => press_lines(scheme.press))
+  creep = "Creep   up to {mm(model.greatest_creep(job))} mm"
+  presses = model.used_schemes(job).flat_map(scheme => press_lines(scheme.press))
   if presses.size > 2 { return [book] + page + [creep] + presses }
   ["{book} of {sizes[0]} pages"] + page + presses + [creep]
 }
@@ -152,8 +156,8 @@ fn warnings_for(job: Job, signatures: [List<Printed>]) -> Text {
   }
 
   lines.push("{advice}would hold all of the bleed")
-  for scheme in jobs.used_schemes(job) {
-    needed = jobs.smallest_sheet(wider, scheme)
+  for scheme in model.used_schemes(job) {
+    needed = model.smallest_sheet(wider, scheme)
     width = needed.width - scheme.press.sheet.width
     height = needed.height - scheme.press.sheet.height
     which = if job.schemes.size > 1 { "for {2 << scheme.folds.size}-page signatures, " } else { "" }
@@ -170,7 +174,7 @@ fn warnings_for(job: Job, signatures: [List<Printed>]) -> Text {
 fn expect_bleeds(job: Job, printed: PrintedPlan, warnings: Str) {
   for pages in printed.signatures {
     for page in pages {
-      expect bleeds_of(page) == jobs.expected_bleeds(job, pages, page) + [0]
+      expect bleeds_of(page) == model.expected_bleeds(job, pages, page) + [0]
     }
   }
 
@@ -181,16 +185,16 @@ fn expect_bleeds(job: Job, printed: PrintedPlan, warnings: Str) {
 
 // The proofs stop at the Plan, so this checks that the command prints just that.
 fn expect_plan_is_printed(job: Job) {
-  planned = Plan(job)
+  plan = Plan(job)
   with_tool(() => {
-    result = run_command(jobs.command_line(job))
+    result = run_command(line_for(job))
     expect result.exit_code == 0
     printed = reader.read_plan(result.stdout)
     expect_bleeds(job, printed, result.stderr)
     expect printed.summary == summary_for(job, printed.signatures)
-    expect printed.steps == jobs.expected_steps(planned)
+    expect printed.steps == planned.steps(plan)
     expect printed.signatures.map(pages => pages.sorted_by(each => each.page))
-      == jobs.planned_pages(planned)
+      == planned.pages(plan)
   })
 }
 
@@ -265,7 +269,7 @@ test "creep that's as wide as the page is refused as too much for any inner marg
 fn height_for_gripper(job: Job, scheme: Scheme) -> Int {
   var ungripped = scheme
   ungripped.press.gripper = 0
-  jobs.smallest_sheet(job, scheme).height - jobs.smallest_sheet(job, ungripped).height
+  model.smallest_sheet(job, scheme).height - model.smallest_sheet(job, ungripped).height
 }
 
 // Why a size is refused on a sheet that's this much too narrow and too short.
@@ -286,10 +290,10 @@ fn misfit_reason(job: Job, scheme: Scheme, width: Int, height: Int) -> Text {
 // Runs a job of one size on such a sheet.
 fn expect_misfit(job: Job, width: Int, height: Int) {
   // A sheet has to have some size.
-  smallest = jobs.smallest_sheet(job, job.schemes[0])
+  smallest = model.smallest_sheet(job, job.schemes[0])
   if width >= smallest.width or height >= smallest.height { return }
 
-  expect run_command(jobs.command_line(jobs.with_spare(job, -width, -height)))
+  expect run_command(line_for(jobs.with_spare(job, -width, -height)))
     == refusal(misfit_reason(job, job.schemes[0], width, height))
 }
 
@@ -299,7 +303,7 @@ test "any job fits its smallest sheet, and is told what a smaller one lacks" (la
   job = jobs.with_spare(large.job(), 0, 0)
   for_gripper = height_for_gripper(job, job.schemes[0])
   with_tool(() => {
-    expect run_command(jobs.command_line(job)).exit_code == 0
+    expect run_command(line_for(job)).exit_code == 0
     for width in [-7, 0, 1, Int(large.spare.0)] {
       for height in [-7, 0, 1, for_gripper, for_gripper + 1, Int(large.spare.1)] {
         if width > 0 or height > 0 { expect_misfit(job, width, height) }
@@ -312,12 +316,12 @@ test "any job is told what its inner margin lacks, unless it doesn't fit" (large
     with scenarios {
   set_time_limit(120s)
   job = large.job()
-  creep = jobs.greatest_depth(job.binding, job.pages, job.schemes[0].folds) * job.thickness
+  creep = model.greatest_depth(job.binding, job.pages, job.schemes[0].folds) * job.thickness
   if creep == 0 { return }
   with_tool(() => {
     for lack in [1, creep] {
       narrow = Job { ..job, inner_margin: creep - lack }
-      expect run_command(jobs.command_line(narrow)) == refusal(
+      expect run_command(line_for(narrow)) == refusal(
         "the innermost pages creep by {mm(creep)} mm, so the inner margin is {mm(lack)} mm too narrow"
       )
       expect_misfit(narrow, 1, 0)
@@ -423,7 +427,7 @@ test "following the printed plan for a mix of sizes makes a good book" (
 ) with scenarios {
   set_time_limit(120s)
   job = jobs.with_shorts(small.job(), shorts)
-  follow_printed_plan(jobs.command_line(job), job)
+  follow_printed_plan(line_for(job), job)
 }
 
 // Generated jobs seldom have three sizes, each with its spine at a different edge.
@@ -451,7 +455,7 @@ test "a book of six sizes is printed just as it was worked out" with scenarios {
     + "--short right,right:work-and-tumble:700x500 --short bottom:work-and-turn "
     + "--short top,left,top,right,top --short left,top,left --short top,top,left,bottom"
   job = cli.parse<Options>("impose", line.words().list()).job()
-  expect jobs.used_schemes(job).size == 6
+  expect model.used_schemes(job).size == 6
   expect_plan_is_printed(job)
 }
 
@@ -466,7 +470,7 @@ test "any mix is refused for just the sizes that it uses and that don't fit" (
   job = Job {
     ..roomy,
     schemes: roomy.schemes.map(scheme => {
-      if is_cramped[scheme.folds.size - 1] and jobs.smallest_sheet(roomy, scheme).width > 1 {
+      if is_cramped[scheme.folds.size - 1] and model.smallest_sheet(roomy, scheme).width > 1 {
         jobs.on_spare_sheet(roomy, scheme, -1, 0)
       } else {
         scheme
@@ -474,12 +478,12 @@ test "any mix is refused for just the sizes that it uses and that don't fit" (
     }),
   }
 
-  lines = jobs.used_schemes(job).filter(scheme => not roomy.schemes.has(scheme)).map(scheme => {
+  lines = model.used_schemes(job).filter(scheme => not roomy.schemes.has(scheme)).map(scheme => {
     "impose: refused: for {2 << scheme.folds.size}-page signatures, {misfit_reason(job, scheme, 1, 0)}\n"
   })
 
   with_tool(() => {
-    result = run_command(jobs.command_line(job))
+    result = run_command(line_for(job))
     if lines.is_empty() {
       expect_bleeds(job, reader.read_plan(result.stdout), result.stderr)
     } else {
@@ -495,11 +499,11 @@ test "any mix may creep by its inner margin, and no more" (large: LargeJob, shor
     with scenarios {
   set_time_limit(120s)
   job = jobs.with_shorts(large.job(), shorts)
-  creep = jobs.greatest_creep(job)
+  creep = model.greatest_creep(job)
   if creep == 0 { return }
   with_tool(() => {
-    expect run_command(jobs.command_line(Job { ..job, inner_margin: creep })).exit_code == 0
-    expect run_command(jobs.command_line(Job { ..job, inner_margin: creep - 1 })) == refusal(
+    expect run_command(line_for(Job { ..job, inner_margin: creep })).exit_code == 0
+    expect run_command(line_for(Job { ..job, inner_margin: creep - 1 })) == refusal(
       "the innermost pages creep by {mm(creep)} mm, so the inner margin is 0.001 mm too narrow"
     )
   })
@@ -511,11 +515,11 @@ test "a refusal for creep says so just when no inner margin gets the job planned
 ) with scenarios {
   set_time_limit(120s)
   job = jobs.with_shorts(large.job(), shorts)
-  creep = jobs.greatest_creep(job)
+  creep = model.greatest_creep(job)
   if creep == 0 { return }
   with_tool(() => {
     for width in [1, max(creep - 1, 1), creep, creep + 1, job.page.width] {
-      line = jobs.command_line(Job { ..job, page: Extent { ..job.page, width }, inner_margin: 0 })
+      line = line_for(Job { ..job, page: Extent { ..job.page, width }, inner_margin: 0 })
       has_remedy = run_command("{line} --inner-margin {mm(creep)}").exit_code == 0
       lack = "the innermost pages creep by {mm(creep)} mm, so the inner margin is {mm(creep)} mm too narrow"
       dead_end = "No inner margin can hold that, since a page is only {mm(width)} mm wide"
@@ -634,14 +638,14 @@ test "the advice names a sheet for each size that would no longer fit" with scen
 // Runs the job again with the trims and sheets that its warnings name, and looks at every page.
 fn expect_advice_works(job: Job) {
   with_tool(() => {
-    warnings = run_command(jobs.command_line(job)).stderr
+    warnings = run_command(line_for(job)).stderr
     var advised = job
     advised.schemes = job.schemes.map(scheme => {
       sheet = reader.advised_sheet(warnings, 2 << scheme.folds.size) else scheme.press.sheet
       Scheme { ..scheme, press: Press { ..scheme.press, sheet } }
     })
 
-    result = run_command("{jobs.command_line(advised)} {reader.advised_options(warnings)}")
+    result = run_command("{line_for(advised)} {reader.advised_options(warnings)}")
     expect result.exit_code == 0
     expect short_edges(job, reader.read_plan(result.stdout).signatures) == []
     expect result.stderr == ""

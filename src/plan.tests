@@ -1,6 +1,7 @@
-import ./dummy
-import ./jobs { Shorts, SmallJob }
 import ./press { Method }
+import ./testing/dummy
+import ./testing/jobs { Shorts, SmallJob }
+import ./testing/planned
 
 const small_press = Press {
   method: :sheetwise,
@@ -133,7 +134,7 @@ test "only the sizes that are used have to fit" {
 
 fn try_on_a_dummy(take job: Job) {
   plan = Plan(job)
-  dummy.expect_good_books(plan.job, jobs.expected_steps(plan), jobs.planned_pages(plan))
+  dummy.expect_good_books(plan.job, planned.steps(plan), planned.pages(plan))
 }
 
 test "every sequence of up to four folds makes a good book, by every method" {

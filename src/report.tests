@@ -1,9 +1,10 @@
 import cli
-import ./dummy
 import ./folding { Folds }
-import ./jobs { Shorts, SmallJob }
 import ./options { Options }
-import ./reader
+import ./testing/dummy
+import ./testing/jobs { Shorts, SmallJob }
+import ./testing/planned
+import ./testing/reader
 
 fn front_diagram(folds: Str, thickness: Str) -> List<Text> {
   line = "--sheet 2000x2000 --page 148x210 --pages 16 --folds {folds} --thickness {thickness}"
@@ -36,7 +37,7 @@ test "any list of folds is printed in full and in order" (small: SmallJob, folds
   job.schemes = [Scheme { ..job.schemes[0], folds }]
   job = jobs.with_spare(job, 0, 0)
   plan = Plan(job)
-  expect reader.read_plan(introduction(plan)).steps == jobs.expected_steps(plan)
+  expect reader.read_plan(introduction(plan)).steps == planned.steps(plan)
 }
 
 test "the steps for any mix of sizes are printed in a block for each" (
@@ -44,7 +45,7 @@ test "the steps for any mix of sizes are printed in a block for each" (
   shorts: Shorts,
 ) {
   plan = Plan(jobs.with_shorts(small.job(), shorts))
-  expect reader.read_plan(introduction(plan)).steps == jobs.expected_steps(plan)
+  expect reader.read_plan(introduction(plan)).steps == planned.steps(plan)
 }
 
 test "a block's title gives consecutive signatures as a range" {

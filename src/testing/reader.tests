@@ -1,9 +1,9 @@
 // Reads a printed plan as the shop would, knowing nothing of the job. A line that it doesn't
 // understand, or that's out of place, fails the test, and so does a diagram that disagrees with
 // its table.
+import ../geometry { Edge, Extent, Flip, Millimeters, Rect }
+import ../press { Plate }
 import ./dummy { Block, Printed, Printing, Steps, Trimming }
-import ./geometry { Edge, Extent, Flip, Millimeters, Rect }
-import ./press { Plate }
 
 // `summary` ends with the sheet and the method of each block, if the sizes are mixed.
 pub data PrintedPlan { summary: List<Text>, steps: Steps, signatures: List<List<Printed>> }

@@ -1,10 +1,10 @@
 // A folding dummy: paper as a grid of square microns, which is printed, turned, cut, folded, bound
 // and trimmed as it would be in the shop. It calls nothing of the planner's. It does only what the
 // steps say, and looks at the job just for its materials and to judge the result.
-import ./binding { Binding }
-import ./geometry { Edge, Flip, Rect }
-import ./plan { Job, Layout }
-import ./press { Plate, Press }
+import ../binding { Binding }
+import ../geometry { Edge, Flip, Rect }
+import ../plan { Job, Layout }
+import ../press { Plate, Press }
 
 // What a plan says of one page. `area` is `clip` with its bleed.
 pub data Printed {
