@@ -4,12 +4,13 @@ import ./binding { Binding }
 import ./geometry { Edge, Extent }
 import ./plan { Job, Scheme }
 import ./press { Method, Press }
-import ./testing/command_lines { line_for }
-import ./testing/dummy { Printed }
+import ./testing/command_lines { job_from, line_for, method_name }
+import ./testing/dummy { Printed, pages_in }
 import ./testing/jobs { LargeJob, Shorts, SmallJob }
 import ./testing/model
 import ./testing/planned
 import ./testing/reader { PrintedPlan }
+import ./testing/wording { mm }
 
 fn with_tool(scene: fn()) { scenarios.run(main, autostart: false, scene) }
 
@@ -63,8 +64,8 @@ test "following the printed plan makes a good book" (
   line = "--sheet 0.181x0.185 --page 0.02x0.003 --pages 13 --thickness 0.002 --gripper 0.004 "
     + "--margin 0.001 --head-trim 0.001 --foot-trim 0.002 --face-trim 0.001 --inner-margin 0.006 "
     + "--folds {first_fold.name},{last_fold.name} --binding {bound.name} "
-    + "--method {method.name.replace("_", "-")}"
-  follow_printed_plan(line, cli.parse<Options>("impose", line.words().list()).job())
+    + "--method {method_name(method)}"
+  follow_printed_plan(line, job_from(line))
 }
 
 test "following the printed plan for any small job makes a good book" (small: SmallJob)
@@ -72,13 +73,6 @@ test "following the printed plan for any small job makes a good book" (small: Sm
   set_time_limit(120s)
   job = small.job()
   follow_printed_plan(line_for(job), job)
-}
-
-// A length as the plan's sentences give it.
-fn mm(microns: Int) -> Text {
-  fraction = "{(microns % 1000).zero_pad(3)}"
-  places = if microns % 10 != 0 { 3 } else if microns % 100 != 0 { 2 } else { 1 }
-  if microns % 1000 == 0 { "{microns / 1000}" } else { "{microns / 1000}.{fraction[..places]}" }
 }
 
 fn size(extent: Extent) -> Text { "{mm(extent.width)} x {mm(extent.height)} mm" }
@@ -160,7 +154,7 @@ fn warnings_for(job: Job, signatures: [List<Printed>]) -> Text {
     needed = model.smallest_sheet(wider, scheme)
     width = needed.width - scheme.press.sheet.width
     height = needed.height - scheme.press.sheet.height
-    which = if job.schemes.size > 1 { "for {2 << scheme.folds.size}-page signatures, " } else { "" }
+    which = if job.schemes.size > 1 { "for {pages_in(scheme.folds)}-page signatures, " } else { "" }
     if width > 0 or height > 0 {
       lines.push("with that change, {which}{misfit_reason(wider, scheme, width, height)}")
     }
@@ -438,7 +432,7 @@ test "following the printed plan for three sizes makes a good book" with scenari
     + "--folds left,top,left --binding {each(Binding.all).name} "
     + "--short right,{each(Edge.all).name}:work-and-tumble:0.09x0.1 "
     + "--short {each(Edge.all).name}:work-and-turn:0.1x0.05 --bleed {each("0", "0.002")}"
-  follow_printed_plan(line, cli.parse<Options>("impose", line.words().list()).job())
+  follow_printed_plan(line, job_from(line))
 }
 
 test "any large mix of sizes is printed just as it was worked out" (large: LargeJob, shorts: Shorts)
@@ -454,7 +448,7 @@ test "a book of six sizes is printed just as it was worked out" with scenarios {
     + "--folds left,top,left,top,left,top --binding {each(Binding.all).name} "
     + "--short right,right:work-and-tumble:700x500 --short bottom:work-and-turn "
     + "--short top,left,top,right,top --short left,top,left --short top,top,left,bottom"
-  job = cli.parse<Options>("impose", line.words().list()).job()
+  job = job_from(line)
   expect model.used_schemes(job).size == 6
   expect_plan_is_printed(job)
 }
@@ -479,7 +473,7 @@ test "any mix is refused for just the sizes that it uses and that don't fit" (
   }
 
   lines = model.used_schemes(job).filter(scheme => not roomy.schemes.has(scheme)).map(scheme => {
-    "impose: refused: for {2 << scheme.folds.size}-page signatures, {misfit_reason(job, scheme, 1, 0)}\n"
+    "impose: refused: for {pages_in(scheme.folds)}-page signatures, {misfit_reason(job, scheme, 1, 0)}\n"
   })
 
   with_tool(() => {
@@ -641,7 +635,7 @@ fn expect_advice_works(job: Job) {
     warnings = run_command(line_for(job)).stderr
     var advised = job
     advised.schemes = job.schemes.map(scheme => {
-      sheet = reader.advised_sheet(warnings, 2 << scheme.folds.size) else scheme.press.sheet
+      sheet = reader.advised_sheet(warnings, pages_in(scheme.folds)) else scheme.press.sheet
       Scheme { ..scheme, press: Press { ..scheme.press, sheet } }
     })
 

@@ -1,17 +1,16 @@
+import ./testing/command_lines { job_from }
+
 const required = "--sheet 640x450.5 --page 148x210 --pages 30 --folds top,left --thickness 0.105"
 
-fn job_for(more: Str) -> Job {
-  line = "{required} {more}"
-  cli.parse<Options>("impose", line.words().list()).job()
-}
+fn job_with(more: Str) -> Job { job_from("{required} {more}") }
 
 fn complaint(more: Str) -> Text {
-  _ = job_for(more) catch e { return "{e}" }
+  _ = job_with(more) catch e { return "{e}" }
   "accepted"
 }
 
 test "every option reaches the job, in microns" {
-  job = job_for(
+  job = job_with(
     "--method work-and-tumble --binding nested --gripper 12 --margin 0 --head-trim 1 "
       + "--foot-trim 2 --face-trim 4 --inner-margin 7.5 --bleed 2.5"
   )
@@ -37,6 +36,10 @@ test "every option reaches the job, in microns" {
   }
 }
 
+test "a length may end in zeros" {
+  expect job_with("--sheet 640.000x450.500 --gripper 10.0 --bleed 0.000") == job_with("")
+}
+
 test "the last of a repeated option counts, but each --short adds a size" {
   (first, last) = each(
     ("--sheet 700x500", "--sheet 800x600"),
@@ -47,9 +50,9 @@ test "the last of a repeated option counts, but each --short adds a size" {
     ("--binding nested", "--binding gathered"),
     ("--head-trim 1", "--head-trim 2"),
   )
-  expect job_for("{first} {last}") == job_for(last)
-  expect job_for("{first} {last}") != job_for(first)
-  expect job_for("--folds left,top,left --short left --short top,left").schemes.size == 3
+  expect job_with("{first} {last}") == job_with(last)
+  expect job_with("{first} {last}") != job_with(first)
+  expect job_with("--folds left,top,left --short left --short top,left").schemes.size == 3
 }
 
 test "a bad size is refused" {
@@ -72,7 +75,7 @@ test "a number that's out of range is refused" {
 }
 
 test "short sizes come largest first, and take what they leave out from the job" {
-  job = job_for(
+  job = job_with(
     "--folds left,top,right,left --method work-and-turn --gripper 12 --short top:work-and-tumble "
       + "--short left,top,left --short bottom,left:sheetwise:320x240.5"
   )

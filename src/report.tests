@@ -1,6 +1,5 @@
-import cli
 import ./folding { Folds }
-import ./options { Options }
+import ./testing/command_lines { fold_list, job_from }
 import ./testing/dummy
 import ./testing/jobs { Shorts, SmallJob }
 import ./testing/planned
@@ -8,7 +7,7 @@ import ./testing/reader
 
 fn front_diagram(folds: Str, thickness: Str) -> List<Text> {
   line = "--sheet 2000x2000 --page 148x210 --pages 16 --folds {folds} --thickness {thickness}"
-  plan = Plan(cli.parse<Options>("impose", line.words().list()).job())
+  plan = Plan(job_from(line))
   front = plan.placements(0).filter(each => each.plate == :front)
   diagram(front).lines().map(row => row.words().list().join(" "))
 }
@@ -25,9 +24,9 @@ test "the leaves come apart, whichever edges have no trim" {
   set_time_limit(120s)
   folds = List.filled_by(each(1..=4), _ => each(Edge.all))
   line = "--sheet 4000x4000 --page 148x210 --pages 1 --thickness 0.1 "
-    + "--folds {folds.map(fold => fold.name).join(",")} --head-trim {each(0, 3)} "
+    + "--folds {fold_list(folds)} --head-trim {each(0, 3)} "
     + "--foot-trim {each(0, 3)} --face-trim {each(0, 3)}"
-  job = cli.parse<Options>("impose", line.words().list()).job()
+  job = job_from(line)
   dummy.expect_leaves_come_apart(job, reader.read_plan(introduction(Plan(job))).steps)
 }
 
@@ -50,7 +49,7 @@ test "the steps for any mix of sizes are printed in a block for each" (
 
 test "a block's title gives consecutive signatures as a range" {
   line = "--sheet 2000x2000 --page 148x210 --pages 60 --folds left,top,left --thickness 0.1"
-  job = cli.parse<Options>("impose", line.words().list()).job()
+  job = job_from(line)
   octavo = job.schemes[0]
   quarto = Scheme { ..octavo, folds: [:top, :left] }
   folio = Scheme { ..octavo, folds: [:left] }

@@ -1,21 +1,29 @@
-// Turns a job into a command line.
-import ../geometry { Millimeters }
+// Turns a command line into a job, and a job into a command line.
+import cli
+import ../geometry { Edge, Extent }
+import ../options { Options }
 import ../plan { Job, Scheme }
+import ../press { Method }
+import ./wording { mm }
 
-fn mm(microns: Int) -> Text { Millimeters.units(microns).text() }
+pub fn job_from(line: Str) -> Job { cli.parse<Options>("impose", line.words().list()).job() }
+
+pub fn fold_list(folds: [Edge]) -> Text { folds.map(fold => fold.name).join(",") }
+
+pub fn method_name(method: Method) -> Text { method.name.replace("_", "-") }
+
+fn dimensions(extent: Extent) -> Text { "{mm(extent.width)}x{mm(extent.height)}" }
 
 fn short_option(scheme: Scheme) -> Text {
   Scheme { folds, press } = scheme
-  " --short {folds.map(fold => fold.name).join(",")}:{press.method.name.replace("_", "-")}"
-    + ":{mm(press.sheet.width)}x{mm(press.sheet.height)}"
+  " --short {fold_list(folds)}:{method_name(press.method)}:{dimensions(press.sheet)}"
 }
 
 pub fn line_for(job: Job) -> Text {
   Scheme { folds, press } = job.schemes[0]
-  "--sheet {mm(press.sheet.width)}x{mm(press.sheet.height)} "
-    + "--page {mm(job.page.width)}x{mm(job.page.height)} --pages {job.pages} "
-    + "--folds {folds.map(fold => fold.name).join(",")} --thickness {mm(job.thickness)} "
-    + "--method {press.method.name.replace("_", "-")} --binding {job.binding.name} "
+  "--sheet {dimensions(press.sheet)} --page {dimensions(job.page)} --pages {job.pages} "
+    + "--folds {fold_list(folds)} --thickness {mm(job.thickness)} "
+    + "--method {method_name(press.method)} --binding {job.binding.name} "
     + "--gripper {mm(press.gripper)} --margin {mm(press.margin)} "
     + "--head-trim {mm(job.trims.head)} --foot-trim {mm(job.trims.foot)} "
     + "--face-trim {mm(job.trims.face)} --inner-margin {mm(job.inner_margin)}"

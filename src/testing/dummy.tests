@@ -38,6 +38,9 @@ pub data Block {
 // hand.
 pub data Steps { blocks: List<Block>, binding: Binding, trimming: Trimming, slit: List<Text> }
 
+// How many pages a signature has. Each fold doubles the leaves, and a leaf has two pages.
+pub fn pages_in(folds: [Edge]) -> Int { 2 << folds.size }
+
 // The book's edges, in the order that they're slit.
 const edge_names: List<Text> = ["head", "foot", "face"]
 
@@ -83,7 +86,7 @@ fn block_for(layout: Layout, sizes: [Int]) -> Block {
 
   var signatures = List<Int>()
   for index, size in sizes {
-    if size == 2 << scheme.folds.size { signatures.push(index + 1) }
+    if size == pages_in(scheme.folds) { signatures.push(index + 1) }
   }
 
   second_copy: Flip? = if scheme.press.method == :sheetwise { none } else { printing.turn }
@@ -272,7 +275,7 @@ fn expect_good_book(job: Job, steps: Steps, signatures: [List<Paper>]) {
 
   // No page is missing, and the blanks wouldn't fill a signature of any size.
   expect job.pages < page
-  for scheme in job.schemes { expect page <= job.pages + (2 << scheme.folds.size) }
+  for scheme in job.schemes { expect page <= job.pages + pages_in(scheme.folds) }
 }
 
 // Whether the paper runs on from one leaf into another at this spot. Each spot has to be marked

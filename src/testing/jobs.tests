@@ -1,6 +1,6 @@
 // Generated jobs. The model works out their sheets and inner margins, and not the planner.
 import ../binding { Binding }
-import ../geometry { Edge, Extent, Length }
+import ../geometry { Edge, Extent }
 import ../plan { Job, Scheme, Trims }
 import ../press { Method, Press }
 import ./model
@@ -15,11 +15,6 @@ pub fn on_spare_sheet(job: Job, take scheme: Scheme, width: Int, height: Int) ->
 // The job with such a sheet for each size.
 pub fn with_spare(job: Job, width: Int, height: Int) -> Job {
   Job { ..job, schemes: job.schemes.map(scheme => on_spare_sheet(job, scheme, width, height)) }
-}
-
-// `with_spare` gives it a sheet.
-fn sheetless_press(method: Method, gripper: Length, margin: Length) -> Press {
-  Press { method, sheet: Extent { width: 1, height: 1 }, gripper, margin }
 }
 
 // The dummy holds every micron, so the sizes are small.
@@ -43,19 +38,20 @@ pub data SmallJob {
 
 // The inner margin is just what creep needs.
 pub fn SmallJob.job(self) -> Job {
-  inner_margin = model.greatest_depth(@binding, @pages, @folds) * @thickness
-  job = Job {
+  LargeJob {
     pages: @pages,
-    page: Extent { width: inner_margin + 1 + @text_area.0, height: 1 + @text_area.1 },
-    inner_margin,
-    trims: Trims { head: @trims.0, foot: @trims.1, face: @trims.2 },
+    text_area: @text_area,
+    spare_inner_margin: 0,
+    trims: @trims,
     bleed: @bleed,
     thickness: @thickness,
+    folds: @folds,
     binding: @binding,
-    schemes: [Scheme { folds: @folds, press: sheetless_press(@method, @gripper, @margin) }],
-  }
-
-  with_spare(job, @spare.0, @spare.1)
+    method: @method,
+    gripper: @gripper,
+    margin: @margin,
+    spare: @spare,
+  }.job()
 }
 
 // Up to two meters, which keeps every sheet within what the options allow.
@@ -82,6 +78,10 @@ pub data LargeJob {
 
 pub fn LargeJob.job(self) -> Job {
   inner_margin = model.greatest_depth(@binding, @pages, @folds) * @thickness + @spare_inner_margin
+
+  // `with_spare` gives it a real sheet.
+  sheet = Extent { width: 1, height: 1 }
+  press = Press { method: @method, sheet, gripper: @gripper, margin: @margin }
   job = Job {
     pages: @pages,
     page: Extent { width: inner_margin + 1 + @text_area.0, height: 1 + @text_area.1 },
@@ -90,7 +90,7 @@ pub fn LargeJob.job(self) -> Job {
     bleed: @bleed,
     thickness: @thickness,
     binding: @binding,
-    schemes: [Scheme { folds: @folds, press: sheetless_press(@method, @gripper, @margin) }],
+    schemes: [Scheme { folds: @folds, press }],
   }
 
   with_spare(job, @spare.0, @spare.1)

@@ -4,7 +4,7 @@ import ../binding { Binding }
 import ../geometry { Edge, Extent, Rect }
 import ../plan { Job, Scheme }
 import ../press { Press }
-import ./dummy { Printed }
+import ./dummy { Printed, pages_in }
 
 // The smallest sheet that carries one size of the job's signatures.
 pub fn smallest_sheet(job: Job, scheme: Scheme) -> Extent {
@@ -28,7 +28,7 @@ pub fn smallest_sheet(job: Job, scheme: Scheme) -> Extent {
 // How many pages each signature has, in the book's order. It starts from the smallest size, and
 // trades signatures for a larger one for as long as it can.
 pub fn signature_sizes(job: Job) -> List<Int> {
-  offered = job.schemes.map(scheme => 2 << scheme.folds.size).reversed()
+  offered = job.schemes.map(scheme => pages_in(scheme.folds)).reversed()
   var rising = List.filled(job.pages.ceil_div(offered[0]), offered[0])
   for at in 1..offered.size {
     trade = offered[at] / offered[at - 1]
@@ -47,12 +47,12 @@ pub fn signature_sizes(job: Job) -> List<Int> {
 // The sizes that the job's book is made of, from the largest down.
 pub fn used_schemes(job: Job) -> List<Scheme> {
   sizes = signature_sizes(job)
-  job.schemes.filter(scheme => sizes.has(2 << scheme.folds.size))
+  job.schemes.filter(scheme => sizes.has(pages_in(scheme.folds)))
 }
 
 // How many leaves are wrapped around the innermost ones.
 pub fn greatest_depth(bound: Binding, pages: Int, folds: [Edge]) -> Int {
-  pages_per_signature = 2 << folds.size
+  pages_per_signature = pages_in(folds)
   signatures = if bound == :nested { pages.ceil_div(pages_per_signature) } else { 1 }
   signatures * pages_per_signature / 4 - 1
 }
@@ -82,7 +82,7 @@ pub fn directions(printed: Printed) -> List<Int> {
 // The bleed that a page should have at its head, foot and face, given its signature's `pages`. It
 // ends with the trim if any page lies beyond that edge, and otherwise at the margin or the gripper.
 pub fn expected_bleeds(job: Job, pages: [Printed], printed: Printed) -> List<Int> {
-  scheme = job.schemes.first_where(each => 2 << each.folds.size == pages.size)
+  scheme = job.schemes.first_where(each => pages_in(each.folds) == pages.size)
   Press { method, sheet, gripper, margin } = (scheme else panic("not offered")).press
   bottom = max(gripper, margin)
   top = sheet.height - if method == :work_and_tumble { bottom } else { margin }

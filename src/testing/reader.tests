@@ -3,7 +3,7 @@
 // its table.
 import ../geometry { Edge, Extent, Flip, Millimeters, Rect }
 import ../press { Plate }
-import ./dummy { Block, Printed, Printing, Steps, Trimming }
+import ./dummy { Block, Printed, Printing, Steps, Trimming, pages_in }
 
 // `summary` ends with the sheet and the method of each block, if the sizes are mixed.
 pub data PrintedPlan { summary: List<Text>, steps: Steps, signatures: List<List<Printed>> }
@@ -126,7 +126,7 @@ fn read_mixed_steps(paragraphs: [Str]) -> Steps {
   blocks = paragraphs[..paragraphs.size - 1].map(paragraph => {
     lines = paragraph.lines()
     block = read_block(read_numbers(lines[0]), without_numbers(lines[3..]))
-    expect lines[0].ends_with(": {2 << block.folds.size} pages")
+    expect lines[0].ends_with(": {pages_in(block.folds)} pages")
     block
   })
 
