@@ -10,18 +10,18 @@ import ./testing/jobs { LargeJob, Shorts, SmallJob }
 import ./testing/model
 import ./testing/planned
 import ./testing/reader { PrintedPlan }
-import ./testing/wording { mm }
+import ./testing/wording { as_warnings, mm }
 
 fn with_tool(scene: fn()) { scenarios.run(main, autostart: false, scene) }
 
 // Its form is 302 x 432 mm.
 const quarto = "--page 148x210 --pages 7 --folds top,left --thickness 0.1"
 
-fn refusal(reason: Str) -> CommandResult {
-  CommandResult { exit_code: 1, stderr: "impose: refused: {reason}\n" }
+fn refusals(reasons: [Text]) -> CommandResult {
+  CommandResult { exit_code: 1, stderr: wording.as_refusals(reasons) }
 }
 
-fn as_warnings(lines: [Text]) -> Text { lines.map(line => "impose: warning: {line}\n").join("") }
+fn refusal(reason: Str) -> CommandResult { refusals([reason]) }
 
 const sheetwise_plan: Str = embed "../test/expected/sheetwise.txt"
 const turn_plan: Str = embed "../test/expected/turn.txt"
@@ -75,106 +75,18 @@ test "following the printed plan for any small job makes a good book" (small: Sm
   follow_printed_plan(line_for(job), job)
 }
 
-fn size(extent: Extent) -> Text { "{mm(extent.width)} x {mm(extent.height)} mm" }
-
-fn press_lines(press: Press) -> List<Text> {
-  method = match press.method {
-    :sheetwise => "sheetwise, 1 copy"
-    :work_and_turn => "work-and-turn, 2 copies"
-    :work_and_tumble => "work-and-tumble, 2 copies"
-  }
-
-  ["Sheet   {size(press.sheet)}", "Method  {method} per sheet"]
-}
-
-// The bleed that a table gives a page at its head, foot, face and spine.
-fn bleeds_of(page: Printed) -> List<Int> {
-  model.directions(page)
-    .map(toward => model.reach(page.area, toward) - model.reach(page.clip, toward))
-}
-
-// Each edge where the tables give some page less than the job's bleed, and the least that they
-// give.
-fn short_edges(job: Job, signatures: [List<Printed>]) -> List<(Text, Int)> {
-  var edges = List<(Text, Int)>()
-  for at, edge in ["head", "foot", "face"] {
-    given = signatures.flat_map(pages => pages.map(page => bleeds_of(page)[at]))
-    if given.min() is some(least) and least < job.bleed { edges.push((edge, least)) }
-  }
-
-  edges
-}
-
-// What the summary should say of the bleed in these tables.
-fn bleed_lines(job: Job, signatures: [List<Printed>]) -> List<Text> {
-  if job.bleed == 0 { return [] }
-  edges = short_edges(job, signatures).map(((edge, least)) => "{edge} {mm(least)} mm")
-  if edges.is_empty() { return ["Bleed   {mm(job.bleed)} mm"] }
-  ["Bleed   {mm(job.bleed)} mm, cut short on some pages: {edges.join(", ")}"]
-}
-
-fn summary_for(job: Job, signatures: [List<Printed>]) -> List<Text> {
-  sizes = model.signature_sizes(job)
-  blanks = sizes.sum() - job.pages
-  padding = if blanks > 0 { " and {blanks.with_noun("blank", "blanks")}" } else { "" }
-  book = "Book    {job.pages.with_noun("page", "pages")}{padding}, "
-    + "in {sizes.size.with_noun("signature", "signatures")}"
-  page = ["Page    {size(job.page)}"] + bleed_lines(job, signatures)
-  creep = "Creep   up to {mm(model.greatest_creep(job))} mm"
-  presses = model.used_schemes(job).flat_map(scheme => press_lines(scheme.press))
-  if presses.size > 2 { return [book] + page + [creep] + presses }
-  ["{book} of {sizes[0]} pages"] + page + presses + [creep]
-}
-
-// The warnings that should follow these tables.
-fn warnings_for(job: Job, signatures: [List<Printed>]) -> Text {
-  var lines = short_edges(job, signatures).map(((edge, least)) => {
-    "the {edge} has room for only {mm(least)} mm of bleed on some pages"
-  })
-
-  if lines.is_empty() { return "" }
-  var wider = job, advice = ""
-  if job.trims.head < job.bleed {
-    wider.trims.head = job.bleed
-    advice.add("--head-trim {mm(job.bleed)} ")
-  }
-
-  if job.trims.foot < job.bleed {
-    wider.trims.foot = job.bleed
-    advice.add("--foot-trim {mm(job.bleed)} ")
-  }
-
-  if job.trims.face < job.bleed {
-    wider.trims.face = job.bleed
-    advice.add("--face-trim {mm(job.bleed)} ")
-  }
-
-  lines.push("{advice}would hold all of the bleed")
-  for scheme in model.used_schemes(job) {
-    needed = model.smallest_sheet(wider, scheme)
-    width = needed.width - scheme.press.sheet.width
-    height = needed.height - scheme.press.sheet.height
-    which = if job.schemes.size > 1 { "for {pages_in(scheme.folds)}-page signatures, " } else { "" }
-    if width > 0 or height > 0 {
-      lines.push("with that change, {which}{misfit_reason(wider, scheme, width, height)}")
-    }
-  }
-
-  as_warnings(lines)
-}
-
 // Each area has all of the bleed that there's room for, and both the summary and `warnings` tell of
 // the rest.
 fn expect_bleeds(job: Job, printed: PrintedPlan, warnings: Str) {
   for pages in printed.signatures {
     for page in pages {
-      expect bleeds_of(page) == model.expected_bleeds(job, pages, page) + [0]
+      expect model.printed_bleeds(page) == model.expected_bleeds(job, pages, page) + [0]
     }
   }
 
   expect printed.summary.filter(line => line.starts_with("Bleed"))
-    == bleed_lines(job, printed.signatures)
-  expect warnings == warnings_for(job, printed.signatures)
+    == wording.bleed_lines(job, printed.signatures)
+  expect warnings == wording.warnings_for(job, printed.signatures)
 }
 
 // The proofs stop at the Plan, so this checks that the command prints just that.
@@ -185,7 +97,7 @@ fn expect_plan_is_printed(job: Job) {
     expect result.exit_code == 0
     printed = reader.read_plan(result.stdout)
     expect_bleeds(job, printed, result.stderr)
-    expect printed.summary == summary_for(job, printed.signatures)
+    expect printed.summary == wording.summary_for(job, printed.signatures)
     expect printed.steps == planned.steps(plan)
     expect printed.signatures.map(pages => pages.sorted_by(each => each.page))
       == planned.pages(plan)
@@ -259,43 +171,21 @@ test "creep that's as wide as the page is refused as too much for any inner marg
   })
 }
 
-// How much of the sheet's height the job needs only because of the gripper.
-fn height_for_gripper(job: Job, scheme: Scheme) -> Int {
-  var ungripped = scheme
-  ungripped.press.gripper = 0
-  model.smallest_sheet(job, scheme).height - model.smallest_sheet(job, ungripped).height
-}
-
-// Why a size is refused on a sheet that's this much too narrow and too short.
-fn misfit_reason(job: Job, scheme: Scheme, width: Int, height: Int) -> Text {
-  var problems = List<Text>()
-  if width > 0 { problems.push("is {mm(width)} mm too wide") }
-  if height > height_for_gripper(job, scheme) {
-    problems.push("is {mm(height)} mm too tall")
-  } else if height > 0 {
-    plural = if scheme.press.method == :work_and_tumble { "s" } else { "" }
-    problems.push("intrudes on the gripped margin{plural} by {mm(height)} mm")
-  }
-
-  enough = jobs.on_spare_sheet(job, scheme, max(-width, 0), max(-height, 0)).press.sheet
-  "the layout {problems.join(" and ")}. It would fit a sheet of {size(enough)}"
-}
-
-// Runs a job of one size on such a sheet.
+// Runs a job of one size on a sheet that's this much too narrow and too short.
 fn expect_misfit(job: Job, width: Int, height: Int) {
   // A sheet has to have some size.
   smallest = model.smallest_sheet(job, job.schemes[0])
   if width >= smallest.width or height >= smallest.height { return }
 
-  expect run_command(line_for(jobs.with_spare(job, -width, -height)))
-    == refusal(misfit_reason(job, job.schemes[0], width, height))
+  cramped = jobs.with_spare(job, -width, -height)
+  expect run_command(line_for(cramped)) == refusals(wording.misfit_reasons(cramped))
 }
 
 test "any job fits its smallest sheet, and is told what a smaller one lacks" (large: LargeJob)
     with scenarios {
   set_time_limit(120s)
   job = jobs.with_spare(large.job(), 0, 0)
-  for_gripper = height_for_gripper(job, job.schemes[0])
+  for_gripper = model.height_for_gripper(job, job.schemes[0])
   with_tool(() => {
     expect run_command(line_for(job)).exit_code == 0
     for width in [-7, 0, 1, Int(large.spare.0)] {
@@ -315,9 +205,7 @@ test "any job is told what its inner margin lacks, unless it doesn't fit" (large
   with_tool(() => {
     for lack in [1, creep] {
       narrow = Job { ..job, inner_margin: creep - lack }
-      expect run_command(line_for(narrow)) == refusal(
-        "the innermost pages creep by {mm(creep)} mm, so the inner margin is {mm(lack)} mm too narrow"
-      )
+      expect run_command(line_for(narrow)) == refusal(wording.creep_reason(creep, lack))
       expect_misfit(narrow, 1, 0)
     }
   })
@@ -472,20 +360,15 @@ test "any mix is refused for just the sizes that it uses and that don't fit" (
     }),
   }
 
-  lines = model.used_schemes(job).filter(scheme => not roomy.schemes.has(scheme)).map(scheme => {
-    "impose: refused: for {pages_in(scheme.folds)}-page signatures, {misfit_reason(job, scheme, 1, 0)}\n"
-  })
-
+  reasons = wording.misfit_reasons(job)
   with_tool(() => {
     result = run_command(line_for(job))
-    if lines.is_empty() {
+    if reasons.is_empty() {
+      expect result.exit_code == 0
       expect_bleeds(job, reader.read_plan(result.stdout), result.stderr)
     } else {
-      expect result.stderr == lines.join("")
+      expect result == refusals(reasons)
     }
-
-    expect (result.exit_code, result.stdout.is_empty())
-      == if lines.is_empty() { (0, false) } else { (1, true) }
   })
 }
 
@@ -497,9 +380,8 @@ test "any mix may creep by its inner margin, and no more" (large: LargeJob, shor
   if creep == 0 { return }
   with_tool(() => {
     expect run_command(line_for(Job { ..job, inner_margin: creep })).exit_code == 0
-    expect run_command(line_for(Job { ..job, inner_margin: creep - 1 })) == refusal(
-      "the innermost pages creep by {mm(creep)} mm, so the inner margin is 0.001 mm too narrow"
-    )
+    expect run_command(line_for(Job { ..job, inner_margin: creep - 1 }))
+      == refusal(wording.creep_reason(creep, 1))
   })
 }
 
@@ -515,7 +397,7 @@ test "a refusal for creep says so just when no inner margin gets the job planned
     for width in [1, max(creep - 1, 1), creep, creep + 1, job.page.width] {
       line = line_for(Job { ..job, page: Extent { ..job.page, width }, inner_margin: 0 })
       has_remedy = run_command("{line} --inner-margin {mm(creep)}").exit_code == 0
-      lack = "the innermost pages creep by {mm(creep)} mm, so the inner margin is {mm(creep)} mm too narrow"
+      lack = wording.creep_reason(creep, creep)
       dead_end = "No inner margin can hold that, since a page is only {mm(width)} mm wide"
       expect run_command(line) == refusal(if has_remedy { lack } else { "{lack}. {dead_end}" })
     }
@@ -641,7 +523,7 @@ fn expect_advice_works(job: Job) {
 
     result = run_command("{line_for(advised)} {reader.advised_options(warnings)}")
     expect result.exit_code == 0
-    expect short_edges(job, reader.read_plan(result.stdout).signatures) == []
+    expect model.reduced_edges(job, reader.read_plan(result.stdout).signatures) == []
     expect result.stderr == ""
   })
 }

@@ -25,6 +25,13 @@ pub fn smallest_sheet(job: Job, scheme: Scheme) -> Extent {
   }
 }
 
+// How much of the sheet's height a size needs only because of the gripper.
+pub fn height_for_gripper(job: Job, scheme: Scheme) -> Int {
+  var ungripped = scheme
+  ungripped.press.gripper = 0
+  smallest_sheet(job, scheme).height - smallest_sheet(job, ungripped).height
+}
+
 // How many pages each signature has, in the book's order. It starts from the smallest size, and
 // trades signatures for a larger one for as long as it can.
 pub fn signature_sizes(job: Job) -> List<Int> {
@@ -64,7 +71,7 @@ pub fn greatest_creep(job: Job) -> Int {
 }
 
 // How far a rectangle reaches in a direction, which is in degrees clockwise from the top.
-pub fn reach(box: Rect, degrees: Int) -> Int {
+fn reach(box: Rect, degrees: Int) -> Int {
   match degrees % 360 {
     0 => box.y + box.height
     90 => box.x + box.width
@@ -74,7 +81,7 @@ pub fn reach(box: Rect, degrees: Int) -> Int {
 }
 
 // The directions of a page's head, foot, face and spine.
-pub fn directions(printed: Printed) -> List<Int> {
+fn directions(printed: Printed) -> List<Int> {
   turns: List<Int> = if printed.page % 2 == 1 { [0, 180, 90, 270] } else { [0, 180, 270, 90] }
   turns.map(turn => (printed.degrees + turn) % 360)
 }
@@ -99,4 +106,21 @@ pub fn expected_bleeds(job: Job, pages: [Printed], printed: Printed) -> List<Int
       pages.any(other => other.plate == printed.plate and -reach(other.clip, toward + 180) >= edge)
     min(job.bleed, if has_neighbor { trims[at] } else { reach(clear, toward) - edge })
   })
+}
+
+// The bleed that a table gives a page at its head, foot, face and spine.
+pub fn printed_bleeds(page: Printed) -> List<Int> {
+  directions(page).map(toward => reach(page.area, toward) - reach(page.clip, toward))
+}
+
+// Each edge where the tables give some page less than the job's bleed, and the least that they
+// give.
+pub fn reduced_edges(job: Job, signatures: [List<Printed>]) -> List<(Text, Int)> {
+  var edges = List<(Text, Int)>()
+  for at, edge in ["head", "foot", "face"] {
+    bleeds = signatures.flat_map(pages => pages.map(page => printed_bleeds(page)[at]))
+    if bleeds.min() is some(least) and least < job.bleed { edges.push((edge, least)) }
+  }
+
+  edges
 }
