@@ -1,27 +1,29 @@
 // These tests run the real main on a simulated machine.
 import server/scenarios { CommandResult, run_command, start_command }
 import ./binding { Binding }
-import ./geometry { Edge, Extent }
+import ./end_to_end/support { expect_bleeds }
+import ./geometry { Edge }
 import ./plan { Job, Scheme }
 import ./press { Method, Press }
 import ./testing/command_lines { job_from, line_for, method_name }
-import ./testing/dummy { Printed, pages_in }
+import ./testing/dummy { pages_in }
 import ./testing/jobs { LargeJob, Shorts, SmallJob }
 import ./testing/model
 import ./testing/planned
-import ./testing/reader { PrintedPlan }
-import ./testing/wording { as_warnings, mm }
+import ./testing/reader
+import ./testing/wording { as_warnings }
 
 fn with_tool(scene: fn()) { scenarios.run(main, autostart: false, scene) }
 
-// Its form is 302 x 432 mm.
-const quarto = "--page 148x210 --pages 7 --folds top,left --thickness 0.1"
-
-fn refusals(reasons: [Text]) -> CommandResult {
-  CommandResult { exit_code: 1, stderr: wording.as_refusals(reasons) }
+// Runs the command with these options.
+pub fn impose(line: Str) -> CommandResult {
+  var result = CommandResult {}
+  with_tool(() => { result = run_command(line) })
+  result
 }
 
-fn refusal(reason: Str) -> CommandResult { refusals([reason]) }
+// Its form is 302 x 432 mm.
+const quarto = "--page 148x210 --pages 7 --folds top,left --thickness 0.1"
 
 const sheetwise_plan: Str = embed "../test/expected/sheetwise.txt"
 const turn_plan: Str = embed "../test/expected/turn.txt"
@@ -75,20 +77,6 @@ test "following the printed plan for any small job makes a good book" (small: Sm
   follow_printed_plan(line_for(job), job)
 }
 
-// Each area has all of the bleed that there's room for, and both the summary and `warnings` tell of
-// the rest.
-fn expect_bleeds(job: Job, printed: PrintedPlan, warnings: Str) {
-  for pages in printed.signatures {
-    for page in pages {
-      expect model.printed_bleeds(page) == model.expected_bleeds(job, pages, page) + [0]
-    }
-  }
-
-  expect printed.summary.filter(line => line.starts_with("Bleed"))
-    == wording.bleed_lines(job, printed.signatures)
-  expect warnings == wording.warnings_for(job, printed.signatures)
-}
-
 // The proofs stop at the Plan, so this checks that the command prints just that.
 fn expect_plan_is_printed(job: Job) {
   plan = Plan(job)
@@ -127,88 +115,6 @@ test "a thick book's plan is printed just as it was worked out" with scenarios {
   }
 
   expect_plan_is_printed(book.job())
-}
-
-test "a layout that doesn't fit is refused with the shortfall" with scenarios {
-  with_tool(() => {
-    expect run_command("{quarto} --sheet 312x447").exit_code == 0
-    expect run_command("{quarto} --sheet 311.999x447")
-      == refusal("the layout is 0.001 mm too wide. It would fit a sheet of 312 x 447 mm")
-    expect run_command("{quarto} --sheet 600x400 --method work-and-turn") == refusal(
-      "the layout is 14 mm too wide and is 47 mm too tall. It would fit a sheet of 614 x 447 mm"
-    )
-  })
-}
-
-test "a layout in a gripped margin is refused with the shortfall" with scenarios {
-  with_tool(() => {
-    expect run_command("{quarto} --sheet 320x445") == refusal(
-      "the layout intrudes on the gripped margin by 2 mm. It would fit a sheet of 320 x 447 mm"
-    )
-    expect run_command("{quarto} --sheet 320x879 --method work-and-tumble") == refusal(
-      "the layout intrudes on the gripped margins by 5 mm. It would fit a sheet of 320 x 884 mm"
-    )
-  })
-}
-
-test "creep that would hide some of the text is refused with the shortfall" with scenarios {
-  with_tool(() => {
-    expect run_command("{quarto} --sheet 320x450 --binding nested --pages 480")
-      == refusal("the innermost pages creep by 11.9 mm, so the inner margin is 1.9 mm too narrow")
-  })
-}
-
-test "creep that's as wide as the page is refused as too much for any inner margin" with scenarios {
-  with_tool(() => {
-    expect run_command("{octavo} --binding nested --pages 6400") == refusal(
-      "the innermost pages creep by 159.9 mm, so the inner margin is 149.9 mm too narrow. "
-        + "No inner margin can hold that, since a page is only 148 mm wide"
-    )
-    expect run_command("{octavo} --binding nested --pages 5924 --folds left") == refusal(
-      "the innermost pages creep by 148 mm, so the inner margin is 138 mm too narrow. "
-        + "No inner margin can hold that, since a page is only 148 mm wide"
-    )
-  })
-}
-
-// Runs a job of one size on a sheet that's this much too narrow and too short.
-fn expect_misfit(job: Job, width: Int, height: Int) {
-  // A sheet has to have some size.
-  smallest = model.smallest_sheet(job, job.schemes[0])
-  if width >= smallest.width or height >= smallest.height { return }
-
-  cramped = jobs.with_spare(job, -width, -height)
-  expect run_command(line_for(cramped)) == refusals(wording.misfit_reasons(cramped))
-}
-
-test "any job fits its smallest sheet, and is told what a smaller one lacks" (large: LargeJob)
-    with scenarios {
-  set_time_limit(120s)
-  job = jobs.with_spare(large.job(), 0, 0)
-  for_gripper = model.height_for_gripper(job, job.schemes[0])
-  with_tool(() => {
-    expect run_command(line_for(job)).exit_code == 0
-    for width in [-7, 0, 1, Int(large.spare.0)] {
-      for height in [-7, 0, 1, for_gripper, for_gripper + 1, Int(large.spare.1)] {
-        if width > 0 or height > 0 { expect_misfit(job, width, height) }
-      }
-    }
-  })
-}
-
-test "any job is told what its inner margin lacks, unless it doesn't fit" (large: LargeJob)
-    with scenarios {
-  set_time_limit(120s)
-  job = large.job()
-  creep = model.greatest_depth(job.binding, job.pages, job.schemes[0].folds) * job.thickness
-  if creep == 0 { return }
-  with_tool(() => {
-    for lack in [1, creep] {
-      narrow = Job { ..job, inner_margin: creep - lack }
-      expect run_command(line_for(narrow)) == refusal(wording.creep_reason(creep, lack))
-      expect_misfit(narrow, 1, 0)
-    }
-  })
 }
 
 test "a wrong command line exits with 2" with scenarios {
@@ -269,29 +175,6 @@ test "a book that uses only a short size is printed as that size alone" with sce
   )
 }
 
-test "each size that doesn't fit is named, if there's a choice of sizes" with scenarios {
-  with_tool(() => {
-    expect run_command(
-      "{octavo} --pages 28 --short left:work-and-tumble:320x450 --short top,left:work-and-turn:610x450"
-    )
-      == refusal(
-        "for 8-page signatures, the layout is 4 mm too wide. It would fit a sheet of 614 x 450 mm\n"
-          + "impose: refused: for 4-page signatures, the layout intrudes on the gripped margins by 2 mm. "
-          + "It would fit a sheet of 320 x 452 mm"
-      )
-    expect run_command("{octavo} --pages 32 --sheet 610x450 --short left") == refusal(
-      "for 16-page signatures, the layout is 4 mm too wide. It would fit a sheet of 614 x 450 mm"
-    )
-  })
-}
-
-test "creep runs through a nested book of mixed sizes" with scenarios {
-  with_tool(() => {
-    expect run_command("{octavo} --pages 36 --binding nested --inner-margin 0.75 --short left")
-      == refusal("the innermost pages creep by 0.8 mm, so the inner margin is 0.05 mm too narrow")
-  })
-}
-
 test "a wrong --short exits with 2, and the help describes it" with scenarios {
   with_tool(() => {
     for wrong in ["left --short top:work-and-turn", "top,left,top", "left:640x240"] {
@@ -339,69 +222,6 @@ test "a book of six sizes is printed just as it was worked out" with scenarios {
   job = job_from(line)
   expect model.used_schemes(job).size == 6
   expect_plan_is_printed(job)
-}
-
-test "any mix is refused for just the sizes that it uses and that don't fit" (
-  large: LargeJob,
-  shorts: Shorts,
-  is_cramped: [Bool; 6],
-) with scenarios {
-  set_time_limit(120s)
-  roomy = jobs.with_shorts(large.job(), shorts)
-  if roomy.schemes.size == 1 { return }
-  job = Job {
-    ..roomy,
-    schemes: roomy.schemes.map(scheme => {
-      if is_cramped[scheme.folds.size - 1] and model.smallest_sheet(roomy, scheme).width > 1 {
-        jobs.on_spare_sheet(roomy, scheme, -1, 0)
-      } else {
-        scheme
-      }
-    }),
-  }
-
-  reasons = wording.misfit_reasons(job)
-  with_tool(() => {
-    result = run_command(line_for(job))
-    if reasons.is_empty() {
-      expect result.exit_code == 0
-      expect_bleeds(job, reader.read_plan(result.stdout), result.stderr)
-    } else {
-      expect result == refusals(reasons)
-    }
-  })
-}
-
-test "any mix may creep by its inner margin, and no more" (large: LargeJob, shorts: Shorts)
-    with scenarios {
-  set_time_limit(120s)
-  job = jobs.with_shorts(large.job(), shorts)
-  creep = model.greatest_creep(job)
-  if creep == 0 { return }
-  with_tool(() => {
-    expect run_command(line_for(Job { ..job, inner_margin: creep })).exit_code == 0
-    expect run_command(line_for(Job { ..job, inner_margin: creep - 1 }))
-      == refusal(wording.creep_reason(creep, 1))
-  })
-}
-
-test "a refusal for creep says so just when no inner margin gets the job planned" (
-  large: LargeJob,
-  shorts: Shorts,
-) with scenarios {
-  set_time_limit(120s)
-  job = jobs.with_shorts(large.job(), shorts)
-  creep = model.greatest_creep(job)
-  if creep == 0 { return }
-  with_tool(() => {
-    for width in [1, max(creep - 1, 1), creep, creep + 1, job.page.width] {
-      line = line_for(Job { ..job, page: Extent { ..job.page, width }, inner_margin: 0 })
-      has_remedy = run_command("{line} --inner-margin {mm(creep)}").exit_code == 0
-      lack = wording.creep_reason(creep, creep)
-      dead_end = "No inner margin can hold that, since a page is only {mm(width)} mm wide"
-      expect run_command(line) == refusal(if has_remedy { lack } else { "{lack}. {dead_end}" })
-    }
-  })
 }
 
 const bleed_sheetwise_plan: Str = embed "../test/expected/bleed_sheetwise.txt"
@@ -546,14 +366,6 @@ test "following the advice for any large job gives all of its bleed" (
 
 test "bleed that runs past the trim into waste is whole, with no warning" with scenarios {
   expect_octavo_plan("--pages 4 --folds left --foot-trim 5 --bleed 5", bleed_in_waste_plan)
-}
-
-test "bleed adds nothing to a shortfall" with scenarios {
-  with_tool(() => {
-    expect run_command("{octavo} --sheet 640x445 --pages 16 --bleed {each(3, 20)}") == refusal(
-      "the layout intrudes on the gripped margin by 2 mm. It would fit a sheet of 640 x 447 mm"
-    )
-  })
 }
 
 test "a wrong --bleed exits with 2, and the help describes it" with scenarios {
