@@ -3,15 +3,15 @@ import server/scenarios { CommandResult, run_command, start_command }
 import ./binding { Binding }
 import ./end_to_end/support { expect_bleeds }
 import ./geometry { Edge }
-import ./plan { Job, Scheme }
-import ./press { Method, Press }
+import ./plan { Job }
+import ./press { Method }
 import ./testing/command_lines { job_from, line_for, method_name }
-import ./testing/dummy { pages_in }
+import ./testing/dummy
 import ./testing/jobs { LargeJob, Shorts, SmallJob }
 import ./testing/model
 import ./testing/planned
 import ./testing/reader
-import ./testing/wording { as_warnings }
+import ./testing/wording
 
 fn with_tool(scene: fn()) { scenarios.run(main, autostart: false, scene) }
 
@@ -222,150 +222,6 @@ test "a book of six sizes is printed just as it was worked out" with scenarios {
   job = job_from(line)
   expect model.used_schemes(job).size == 6
   expect_plan_is_printed(job)
-}
-
-const bleed_sheetwise_plan: Str = embed "../test/expected/bleed_sheetwise.txt"
-const bleed_turn_plan: Str = embed "../test/expected/bleed_turn.txt"
-const bleed_tumble_plan: Str = embed "../test/expected/bleed_tumble.txt"
-const bleed_mixed_plan: Str = embed "../test/expected/bleed_mixed.txt"
-const bleed_zero_plan: Str = embed "../test/expected/bleed_zero.txt"
-
-test "with a bleed, each method's tables give the areas to print" with scenarios {
-  expect_octavo_plan("--pages 16 --bleed 3", bleed_sheetwise_plan)
-  expect_octavo_plan(
-    "--sheet 640x460 --pages 6 --folds top,left --thickness 0.25 --method work-and-turn "
-      + "--head-trim 4 --foot-trim 6 --face-trim 5 --bleed 2.5",
-    bleed_turn_plan,
-  )
-  expect_octavo_plan(
-    "--sheet 240x640 --pages 8 --folds top --method work-and-tumble --binding nested --bleed 2",
-    bleed_tumble_plan,
-  )
-}
-
-test "every size of signature gets the bleed" with scenarios {
-  expect_octavo_plan(
-    "--sheet 320x450 --pages 11 --folds top,left --binding nested --bleed 3 "
-      + "--short left:work-and-turn:640x240",
-    bleed_mixed_plan,
-  )
-}
-
-test "a bleed of 0 changes nothing" with scenarios {
-  expect_octavo_plan("--pages 4 --folds left {each("", "--bleed 0")}", bleed_zero_plan)
-}
-
-test "bleed that has no room is cut short, with a warning" with scenarios {
-  with_tool(() => {
-    result = run_command("{octavo} --pages 16 --bleed 5")
-    expect result.exit_code == 0
-    expect result.stdout.contains("0.000  471.000   10.000  624.000  226.000\n")
-    expect result.stderr == as_warnings([
-      "the head has room for only 3 mm of bleed on some pages",
-      "the foot has room for only 3 mm of bleed on some pages",
-      "the face has room for only 3 mm of bleed on some pages",
-      "--head-trim 5 --foot-trim 5 --face-trim 5 would hold all of the bleed",
-      "with that change, the layout intrudes on the gripped margin by 5 mm. It would fit a sheet of 640 x 455 mm",
-    ])
-  })
-}
-
-const bleed_short_head_plan: Str = embed "../test/expected/bleed_short_head.txt"
-const bleed_short_all_plan: Str = embed "../test/expected/bleed_short_all.txt"
-const bleed_short_mixed_plan: Str = embed "../test/expected/bleed_short_mixed.txt"
-
-const tight_mix = "--sheet 320x453 --page 148x210 --pages 12 --folds top,left --thickness 0.1 "
-  + "--foot-trim 6 --bleed 4.5 --short left:work-and-turn:616x240"
-
-test "the summary lists each edge whose bleed is cut short" with scenarios {
-  with_tool(() => {
-    expect run_command("{octavo} --pages 16 --head-trim 0 --bleed 3").stdout
-      == bleed_short_head_plan
-    expect run_command("{octavo} --pages 16 --bleed 5").stdout == bleed_short_all_plan
-    expect run_command(tight_mix).stdout == bleed_short_mixed_plan
-  })
-}
-
-const bleed_short_foot_plan: Str = embed "../test/expected/bleed_short_foot.txt"
-const bleed_advised_plan: Str = embed "../test/expected/bleed_advised.txt"
-const bleed_in_waste_plan: Str = embed "../test/expected/bleed_in_waste.txt"
-
-test "the advice names every narrow trim, and the sheet that they take" with scenarios {
-  folio = "--pages 4 --folds left --bleed 4"
-  with_tool(() => {
-    expect run_command("{octavo} {folio} --sheet 640x232") == CommandResult {
-      stdout: bleed_short_foot_plan,
-      stderr: as_warnings([
-        "the foot has room for only 3 mm of bleed on some pages",
-        "--head-trim 4 --foot-trim 4 --face-trim 4 would hold all of the bleed",
-        "with that change, the layout intrudes on the gripped margin by 1 mm. It would fit a sheet of 640 x 233 mm",
-      ]),
-    }
-  })
-
-  expect_octavo_plan(
-    "{folio} --sheet 640x233 --head-trim 4 --foot-trim 4 --face-trim 4",
-    bleed_advised_plan,
-  )
-}
-
-test "the advice leaves out a trim that's wide enough, and a sheet that's large enough"
-    with scenarios {
-  with_tool(() => {
-    expect run_command("{octavo} --pages 16 --head-trim 0 --bleed 3").stderr == as_warnings([
-      "the head has room for only 0 mm of bleed on some pages",
-      "--head-trim 3 would hold all of the bleed",
-    ])
-  })
-}
-
-test "the advice names a sheet for each size that would no longer fit" with scenarios {
-  with_tool(() => {
-    expect run_command(tight_mix).stderr == as_warnings([
-      "the head has room for only 3 mm of bleed on some pages",
-      "the face has room for only 3 mm of bleed on some pages",
-      "--head-trim 4.5 --face-trim 4.5 would hold all of the bleed",
-      "with that change, for 8-page signatures, the layout intrudes on the gripped margin by 3 mm. It would fit a sheet of 320 x 456 mm",
-      "with that change, for 4-page signatures, the layout is 4 mm too wide. It would fit a sheet of 620 x 240 mm",
-    ])
-  })
-}
-
-// Runs the job again with the trims and sheets that its warnings name, and looks at every page.
-fn expect_advice_works(job: Job) {
-  with_tool(() => {
-    warnings = run_command(line_for(job)).stderr
-    var advised = job
-    advised.schemes = job.schemes.map(scheme => {
-      sheet = reader.advised_sheet(warnings, pages_in(scheme.folds)) else scheme.press.sheet
-      Scheme { ..scheme, press: Press { ..scheme.press, sheet } }
-    })
-
-    result = run_command("{line_for(advised)} {reader.advised_options(warnings)}")
-    expect result.exit_code == 0
-    expect model.reduced_edges(job, reader.read_plan(result.stdout).signatures) == []
-    expect result.stderr == ""
-  })
-}
-
-test "following the advice for any small job gives all of its bleed" (
-  small: SmallJob,
-  shorts: Shorts,
-) with scenarios {
-  set_time_limit(120s)
-  expect_advice_works(jobs.with_shorts(small.job(), shorts))
-}
-
-test "following the advice for any large job gives all of its bleed" (
-  large: LargeJob,
-  shorts: Shorts,
-) with scenarios {
-  set_time_limit(120s)
-  expect_advice_works(jobs.with_shorts(large.job(), shorts))
-}
-
-test "bleed that runs past the trim into waste is whole, with no warning" with scenarios {
-  expect_octavo_plan("--pages 4 --folds left --foot-trim 5 --bleed 5", bleed_in_waste_plan)
 }
 
 test "a wrong --bleed exits with 2, and the help describes it" with scenarios {

@@ -17,6 +17,14 @@ pub const quarto = "{a5} --folds top,left"
 // 16 pages, on a form of 604 x 432 mm.
 pub const octavo = "{a5} --folds left,top,left"
 
+const expected_plans = embed "../../test/expected/"
+
+// A run that prints the plan in this file of test/expected, and then these warnings.
+pub fn prints(file: Str, warnings: [Text] = []) -> CommandResult {
+  (_, plan) = expected_plans.first_where(((name, _)) => name == file) else panic("no {file}")
+  CommandResult { stdout: plan.utf8_lossy(), stderr: wording.as_warnings(warnings) }
+}
+
 pub fn refusals(reasons: [Text]) -> CommandResult {
   CommandResult { exit_code: 1, stderr: wording.as_refusals(reasons) }
 }
