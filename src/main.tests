@@ -31,6 +31,10 @@ test "a wrong --bleed exits with 2" with scenarios {
   expect_complaint("{octavo} --pages 16 --sheet 640x450 --bleed {wrong}", "--bleed")
 }
 
+test "an inner margin that's as wide as the page exits with 2" with scenarios {
+  expect_complaint("{octavo} --pages 16 --sheet 640x450 --inner-margin 148", "--inner-margin")
+}
+
 test "the help describes the options" with scenarios {
   help = impose("--help").stdout
   expect help.contains(each("usage", "--short FOLDS[:METHOD[:WxH]]", "--bleed MM"))

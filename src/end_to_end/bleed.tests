@@ -84,6 +84,28 @@ test "the advice names a sheet for each size that would no longer fit" with scen
   ])
 }
 
+test "two sizes that share a sheet are each advised their own" with scenarios {
+  result = impose("{quarto} --pages 12 --sheet 614x447 --bleed 4 --short left:work-and-turn")
+  expect result == prints("bleed_shared_sheet.txt", warnings: [
+    "the head has room for only 3 mm of bleed on some pages",
+    "the foot has room for only 3 mm of bleed on some pages",
+    "the face has room for only 3 mm of bleed on some pages",
+    "--head-trim 4 --foot-trim 4 --face-trim 4 would hold all of the bleed",
+    "with that change, for 8-page signatures, the layout intrudes on the gripped margin by 4 mm. It would fit a sheet of 614 x 451 mm",
+    "with that change, for 4-page signatures, the layout is 4 mm too wide. It would fit a sheet of 618 x 447 mm",
+  ])
+}
+
+test "bleed stops at the cut between tumbled copies, though a spare micron parts them"
+    with scenarios {
+  result = impose("{folio} --pages 4 --sheet 320.001x460.001 --method work-and-tumble --bleed 6")
+  expect result == prints("bleed_odd_micron.txt", warnings: [
+    "the head has room for only 3 mm of bleed on some pages",
+    "--head-trim 6 --foot-trim 6 --face-trim 6 would hold all of the bleed",
+    "with that change, the layout intrudes on the gripped margins by 3.999 mm. It would fit a sheet of 320.001 x 464 mm",
+  ])
+}
+
 // Runs the job again with the trims and sheets that its warnings name, and looks at every page.
 fn expect_advice_works(job: Job) {
   warnings = impose(line_for(job)).stderr

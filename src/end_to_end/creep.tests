@@ -1,4 +1,4 @@
-// Jobs that are refused because they creep by more than their inner margin.
+// How far a job may creep, and the refusal of one that creeps by more than its inner margin.
 import server/scenarios
 import ../geometry { Extent }
 import ../main { impose }
@@ -8,7 +8,14 @@ import ../testing/jobs { LargeJob, Shorts }
 import ../testing/model
 import ../testing/wording { creep_reason, mm }
 import ./fit { expect_misfit }
-import ./support { folio, octavo, quarto, refusal }
+import ./support { folio, octavo, prints, quarto, refusal }
+
+test "creep may use up the whole inner margin" with scenarios {
+  expect impose(
+    "--page 148x210 --thickness 0.5 --folds top,left --pages 16 --sheet 640x450 "
+      + "--binding nested --inner-margin 1.5"
+  ) == prints("creep_at_limit.txt")
+}
 
 test "creep that would hide some of the text is refused with the shortfall" with scenarios {
   expect impose("{quarto} --pages 480 --sheet 320x450 --binding nested")
@@ -29,6 +36,12 @@ test "creep that's as wide as the page is refused as too much for any inner marg
   expect impose("{folio} --pages 5924 --sheet 640x450 --binding nested") == refusal(
     "the innermost pages creep by 148 mm, so the inner margin is 138 mm too narrow. "
       + "No inner margin can hold that, since a page is only 148 mm wide"
+  )
+}
+
+test "a job that both creeps too far and doesn't fit is refused for its fit" with scenarios {
+  expect impose("{octavo} --pages 480 --sheet 600x400 --binding nested") == refusal(
+    "the layout is 14 mm too wide and is 47 mm too tall. It would fit a sheet of 614 x 447 mm"
   )
 }
 
