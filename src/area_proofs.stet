@@ -20,8 +20,8 @@ spec fn nearest_in(area: Rect, dot: Paper) -> Paper {
 }
 
 // Whether the page is the right size, and its whole leaf is within what's cut out of the sheet.
-spec fn Job.is_cut_out(self, layout: Layout, placed: Placement) -> Bool {
-  outline = layout.scheme.press.outline(layout.form, placed.plate)
+spec fn Job.is_cut_out(self, setup: Setup, placed: Placement) -> Bool {
+  outline = setup.scheme.press.outline(setup.form, placed.plate)
   Extent { width: placed.box.width, height: placed.box.height } == @page.rotated(placed.head)
     and placed.page >= 1
     and 0 <= placed.creep < @page.width
@@ -35,7 +35,7 @@ proof fn leaf_is_cut_out(plan: Plan, signature: Int, layer: Int, side: Side) {
   require plan.book.has_layer(signature, layer)
 
   spec placed = plan.place(signature, layer, side)
-  claim plan.job.is_cut_out(plan.layout_of(signature), placed)
+  claim plan.job.is_cut_out(plan.setup_of(signature), placed)
 
   // It's enough to follow two opposite corners of the leaf.
   spec far = 4 * geometry.max_length
@@ -49,25 +49,25 @@ proof fn leaf_is_cut_out(plan: Plan, signature: Int, layer: Int, side: Side) {
 proof fn area_is_in_bounds(plan: Plan, signature: Int, placed: Placement, across: Int, up: Int) {
   require 0 <= signature < plan.book.signature_count()
 
-  spec layout = plan.layout_of(signature)
+  spec setup = plan.setup_of(signature)
 
-  require plan.job.is_cut_out(layout, placed)
+  require plan.job.is_cut_out(setup, placed)
 
-  spec dot = layout.inked(placed, across, up)
+  spec dot = setup.inked(placed, across, up)
   spec is_printed = plan.prints(signature, placed, across, up)
   spec is_wanted = plan.is_within_bleed(placed, across, up)
   spec near = plan.nearest_on_leaf(placed, across, up)
   claim if is_wanted and plan.is_on_leaf(placed, across, up) { is_printed }
   claim if is_printed { is_wanted }
-  claim if is_printed { dot.cut_to(layout.scheme.press.printable()).has_dot() }
+  claim if is_printed { dot.cut_to(setup.scheme.press.printable()).has_dot() }
   claim if is_printed {
-    layout.inked(placed, near.0, near.1)
-      == nearest_in(layout.scheme.press.outline(layout.form, placed.plate), dot)
+    setup.inked(placed, near.0, near.1)
+      == nearest_in(setup.scheme.press.outline(setup.form, placed.plate), dot)
   }
 }
 
 // Whether `verso` is just where turning the sheet over puts `recto`.
-spec fn Layout.are_mirrored(self, recto: Placement, verso: Placement) -> Bool {
+spec fn Setup.are_mirrored(self, recto: Placement, verso: Placement) -> Bool {
   Press { method, sheet, .. } = @scheme.press
   recto.page % 2 == 1
     and verso.page == recto.page + 1
@@ -92,10 +92,10 @@ proof fn boxes_are_mirrored(
   require recto == plan.place(signature, layer, :front),
     verso == plan.place(signature, layer, :back)
 
-  claim plan.layout_of(signature).are_mirrored(recto, verso)
+  claim plan.setup_of(signature).are_mirrored(recto, verso)
 
   // On the flat form the two pages point the same way, so it's enough to follow one dot of each.
-  spec folds = plan.layout_of(signature).scheme.folds
+  spec folds = plan.setup_of(signature).scheme.folds
   spec front = folding.unfold(plan.folded(signature, layer, :front), folds)
   spec back = folding.unfold(plan.folded(signature, layer, :back), folds)
   spec mirrored = plan.job.page.width - 1 - recto.creep
@@ -110,11 +110,11 @@ proof fn boxes_are_mirrored(
 proof fn areas_are_mirrored(plan: Plan, signature: Int, recto: Placement, verso: Placement) {
   require 0 <= signature < plan.book.signature_count()
 
-  spec layout = plan.layout_of(signature)
+  spec setup = plan.setup_of(signature)
 
-  require layout.are_mirrored(recto, verso)
-  require plan.job.is_cut_out(layout, recto), plan.job.is_cut_out(layout, verso)
+  require setup.are_mirrored(recto, verso)
+  require plan.job.is_cut_out(setup, recto), plan.job.is_cut_out(setup, verso)
 
-  claim plan.area(signature, verso) == plan.area(signature, recto)
-    .flipped(layout.scheme.press.method.flip, layout.scheme.press.sheet)
+  claim plan.area(signature, verso)
+    == plan.area(signature, recto).flipped(setup.scheme.press.method.flip, setup.scheme.press.sheet)
 }

@@ -60,13 +60,13 @@ pub fn best_mix(pages: PageCount, sizes: [LeafCount]) -> List<Run> {
 // Short signatures are too weak for the ends of a gathered book, so the second largest goes last.
 // `runs` go from the largest size to the smallest.
 fn with_strong_ends(take runs: List<Run>) -> List<Run> {
-  spec given = old runs
+  spec before = old runs
   proved require runs.size >= 1 and leaves_in(runs) <= max_leaves
   claim never panics
-  claim leaves_in(result) == leaves_in(given) and signatures_in(result) == signatures_in(given)
-  claim result.size >= 1 and result[0].size == given[0].size
+  claim leaves_in(result) == leaves_in(before) and signatures_in(result) == signatures_in(before)
+  claim result.size >= 1 and result[0].size == before[0].size
   claim every run in result {
-    any other in given { other.size == run.size }
+    any other in before { other.size == run.size }
   }
 
   at = if runs[0].count > 1 { 0 } else { 1 }
@@ -76,8 +76,8 @@ fn with_strong_ends(take runs: List<Run>) -> List<Run> {
   runs + [Run { size, count: 1 }]
 }
 
-// `runs` go from the first or outermost signature to the last, and neighbors differ in size. A long
-// book has no more of them than a short one.
+// `runs` go from the first or outermost signature to the last, and neighbors differ in size. A
+// thick book has no more of them than a thin one.
 pub type Book { pub readonly binding: Binding, pub readonly runs: List<Run> }
   claim @runs.size >= 1 and signatures_in(@runs) <= leaves_in(@runs) <= max_leaves
   claim @binding == :nested or every run in @runs { run.size <= @runs[0].size }

@@ -1,9 +1,9 @@
-// The lemmas about short bleeds that promises.stet relies on.
+// The lemmas about reduced bleeds that promises.stet relies on.
 part of plan
 
-// The outermost signature with this layout.
-spec fn Plan.outermost(self, layout: Layout) -> Int {
-  binding.first_with(@book.runs, layout.scheme.leaf_count())
+// The outermost signature with this setup.
+spec fn Plan.outermost(self, setup: Setup) -> Int {
+  binding.first_with(@book.runs, setup.scheme.leaf_count())
 }
 
 // Where a signature's page is, counting from 0 in reading order.
@@ -15,39 +15,39 @@ spec fn nth_slot(signature: Int, index: Int) -> Slot {
 spec fn Plan.allowance(self, slot: Slot, edge: TrimmedEdge) -> Int {
   Slot { signature, layer, side } = slot
   if not @book.has_layer(signature, layer) { return 0 }
-  @job.bleed_at(@layout_of(signature), @place(signature, layer, side), edge)
+  @job.bleed_at(@setup_of(signature), @place(signature, layer, side), edge)
 }
 
 // Whether a signature's first few `pages` all get at least this bleed.
-spec fn Plan.all_get(self, signature: Int, pages: Int, bleed: ShortBleed) -> Bool {
+spec fn Plan.all_get(self, signature: Int, pages: Int, bleed: ReducedBleed) -> Bool {
   every index in 0..pages {
     @allowance(nth_slot(signature, index), bleed.edge) >= bleed.least
   }
 }
 
-// Whether every page does, in the outermost signature with each of these layouts.
-spec fn Plan.is_lower_bound(self, bleed: ShortBleed, layouts: [Layout]) -> Bool {
-  every layout in layouts {
-    @all_get(@outermost(layout), layout.scheme.page_count(), bleed)
+// Whether every page does, in the outermost signature with each of these setups.
+spec fn Plan.is_lower_bound(self, bleed: ReducedBleed, setups: [Setup]) -> Bool {
+  every setup in setups {
+    @all_get(@outermost(setup), setup.scheme.page_count(), bleed)
   }
 }
 
 // Whether some page gets just this bleed.
-spec fn Plan.is_given(self, bleed: ShortBleed) -> Bool {
+spec fn Plan.some_page_gets(self, bleed: ReducedBleed) -> Bool {
   any slot: Slot {
     @book.has_layer(slot.signature, slot.layer) and @allowance(slot, bleed.edge) == bleed.least
   }
 }
 
-// Whether `edges` has the least bleed so far at each edge, once the `done` layouts have been seen.
-spec fn Plan.is_tally(self, edges: [ShortBleed], done: [Layout]) -> Bool {
+// Whether `edges` has the least bleed so far at each edge, once the `done` setups have been seen.
+spec fn Plan.is_tally(self, edges: [ReducedBleed], done: [Setup]) -> Bool {
   edges.size == 3
     and edges[0].edge == :head
     and edges[1].edge == :foot
     and edges[2].edge == :face
     and every each in edges {
       each.least <= @job.bleed
-        and (each.least == @job.bleed or @is_given(each))
+        and (each.least == @job.bleed or @some_page_gets(each))
         and @is_lower_bound(each, done)
     }
 }
@@ -60,7 +60,7 @@ spec fn Job.at_spine(self, side: Side, creep: Int) -> Int {
 // However far a page has crept, the foot of its spine is at the same spot of its folded signature.
 proof fn spines_fold_alike(plan: Plan, outer: Int, inner: Int, layer: Int, side: Side) {
   require plan.book.has_layer(outer, layer), plan.book.has_layer(inner, layer)
-  require plan.layout_of(outer) == plan.layout_of(inner)
+  require plan.setup_of(outer) == plan.setup_of(inner)
 
   claim plan.folded(outer, layer, side).dot(plan.job.at_spine(side, plan.creep_at(outer, layer)), 0)
     == plan.folded(inner, layer, side).dot(plan.job.at_spine(side, plan.creep_at(inner, layer)), 0)
@@ -69,17 +69,17 @@ proof fn spines_fold_alike(plan: Plan, outer: Int, inner: Int, layer: Int, side:
 // So it's at the same spot of the same plate too.
 proof fn spines_print_alike(plan: Plan, outer: Int, inner: Int, layer: Int, side: Side) {
   require plan.book.has_layer(outer, layer), plan.book.has_layer(inner, layer)
-  require plan.layout_of(outer) == plan.layout_of(inner)
+  require plan.setup_of(outer) == plan.setup_of(inner)
 
-  spec layout = plan.layout_of(outer)
+  spec setup = plan.setup_of(outer)
   spec a = plan.place(outer, layer, side)
   spec b = plan.place(inner, layer, side)
   spec across_a = plan.job.at_spine(side, a.creep)
   spec across_b = plan.job.at_spine(side, b.creep)
   claim a.plate == b.plate and a.head == b.head
-  claim layout.inked(a, across_a, 0) == layout.inked(b, across_b, 0)
+  claim setup.inked(a, across_a, 0) == setup.inked(b, across_b, 0)
 
-  spec folds = layout.scheme.folds
+  spec folds = setup.scheme.folds
   spec flat_a = folding.unfold(plan.folded(outer, layer, side), folds)
   spec flat_b = folding.unfold(plan.folded(inner, layer, side), folds)
   spines_fold_alike(plan, outer, inner, layer, side)
@@ -93,19 +93,19 @@ proof fn spines_print_alike(plan: Plan, outer: Int, inner: Int, layer: Int, side
 // Of two pages that differ only in their creep, the one that has crept further has no less bleed.
 proof fn creep_only_adds_room(
   job: Job,
-  layout: Layout,
+  setup: Setup,
   side: Side,
   a: Placement,
   b: Placement,
   edge: TrimmedEdge,
 ) {
-  require job.is_cut_out(layout, a), job.is_cut_out(layout, b)
+  require job.is_cut_out(setup, a), job.is_cut_out(setup, b)
   require a.plate == b.plate, a.head == b.head, a.creep <= b.creep
   require a.page % 2 == b.page % 2, (a.page % 2 == 1) == (side == :front)
-  require layout.inked(a, job.at_spine(side, a.creep), 0)
-    == layout.inked(b, job.at_spine(side, b.creep), 0)
+  require setup.inked(a, job.at_spine(side, a.creep), 0)
+    == setup.inked(b, job.at_spine(side, b.creep), 0)
 
-  claim job.bleed_at(layout, a, edge) <= job.bleed_at(layout, b, edge)
+  claim job.bleed_at(setup, a, edge) <= job.bleed_at(setup, b, edge)
 }
 
 proof fn deeper_has_no_less(
@@ -119,21 +119,21 @@ proof fn deeper_has_no_less(
   require plan.book.has_layer(outer, layer), plan.book.has_layer(inner, layer)
   require outer <= inner, plan.book.size_of(outer) == plan.book.size_of(inner)
 
-  spec layout = plan.layout_of(inner)
+  spec setup = plan.setup_of(inner)
   spec a = plan.place(outer, layer, side)
   spec b = plan.place(inner, layer, side)
   claim plan.allowance(Slot { signature: outer, layer, side }, edge)
     <= plan.allowance(Slot { signature: inner, layer, side }, edge)
 
   binding.later_signatures_start_later(plan.book.runs, outer, inner)
-  prove plan.layout_of(outer) == layout
+  prove plan.setup_of(outer) == setup
   prove a.depth <= b.depth
   prove a.creep <= b.creep
   spines_print_alike(plan, outer, inner, layer, side)
   leaf_is_cut_out(plan, outer, layer, side)
   leaf_is_cut_out(plan, inner, layer, side)
-  prove plan.job.is_cut_out(plan.layout_of(outer), a) and plan.job.is_cut_out(layout, b)
-  creep_only_adds_room(plan.job, layout, side, a, b, edge)
+  prove plan.job.is_cut_out(plan.setup_of(outer), a) and plan.job.is_cut_out(setup, b)
+  creep_only_adds_room(plan.job, setup, side, a, b, edge)
 }
 
 // A page's area reaches past it by just its allowance.
@@ -147,40 +147,40 @@ proof fn area_has_its_bleed(plan: Plan, slot: Slot, edge: TrimmedEdge) {
 }
 
 // What holds of the outermost signatures holds of every page.
-proof fn bound_holds_throughout(plan: Plan, bleed: ShortBleed, slot: Slot) {
-  require plan.book.has_layer(slot.signature, slot.layer), plan.is_lower_bound(bleed, plan.layouts)
+proof fn bound_holds_throughout(plan: Plan, bleed: ReducedBleed, slot: Slot) {
+  require plan.book.has_layer(slot.signature, slot.layer), plan.is_lower_bound(bleed, plan.setups)
 
   claim plan.allowance(slot, bleed.edge) >= bleed.least
 
-  spec layout = plan.layout_of(slot.signature)
-  spec first = plan.outermost(layout)
+  spec setup = plan.setup_of(slot.signature)
+  spec first = plan.outermost(setup)
   spec index = 2 * slot.layer + if slot.side == :front { 0 } else { 1 }
-  binding.first_with_is_first(plan.book.runs, layout.scheme.leaf_count(), slot.signature)
+  binding.first_with_is_first(plan.book.runs, setup.scheme.leaf_count(), slot.signature)
   deeper_has_no_less(plan, first, slot.signature, slot.layer, slot.side, bleed.edge)
-  prove plan.all_get(first, layout.scheme.page_count(), bleed)
+  prove plan.all_get(first, setup.scheme.page_count(), bleed)
   prove plan.allowance(nth_slot(first, index), bleed.edge) >= bleed.least
   prove nth_slot(first, index) == Slot { ..slot, signature: first }
 }
 
-proof fn one_more_layout(plan: Plan, edges: [ShortBleed], done: Int) {
-  require 0 <= done < plan.layouts.size, plan.is_tally(edges, plan.layouts[..done])
+proof fn one_more_setup(plan: Plan, edges: [ReducedBleed], done: Int) {
+  require 0 <= done < plan.setups.size, plan.is_tally(edges, plan.setups[..done])
 
-  spec layout = plan.layouts[done]
+  spec setup = plan.setups[done]
 
   require every each in edges {
-    plan.all_get(plan.outermost(layout), layout.scheme.page_count(), each)
+    plan.all_get(plan.outermost(setup), setup.scheme.page_count(), each)
   }
 
-  claim plan.is_tally(edges, plan.layouts[..done + 1])
+  claim plan.is_tally(edges, plan.setups[..done + 1])
 }
 
-// Each layout is the one for the outermost signature of its size.
-proof fn layout_is_used(plan: Plan, layout: Layout) {
-  require plan.layouts.has(layout)
+// Each setup is the one for the outermost signature of its size.
+proof fn setup_is_used(plan: Plan, setup: Setup) {
+  require plan.setups.has(setup)
 
-  spec first = plan.outermost(layout)
-  claim first < plan.book.signature_count() and plan.layout_of(first) == layout
+  spec first = plan.outermost(setup)
+  claim first < plan.book.signature_count() and plan.setup_of(first) == setup
 
-  prove plan.job.used_schemes().has(layout.scheme)
-  binding.first_with_is_first(plan.book.runs, layout.scheme.leaf_count(), 0)
+  prove plan.job.used_schemes().has(setup.scheme)
+  binding.first_with_is_first(plan.book.runs, setup.scheme.leaf_count(), 0)
 }

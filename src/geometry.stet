@@ -13,8 +13,8 @@ pub type Millimeters = Decimal(3)
 pub data Extent { width: Int, height: Int }
 pub data Rect { x: Int, y: Int, width: Int, height: Int }
 
-// The size of a sheet or a page that the user gave.
-pub type GivenExtent = Extent where 0 < it.width <= max_length and 0 < it.height <= max_length
+// The size of a sheet or a page, within the limit on lengths.
+pub type BoundedExtent = Extent where 0 < it.width <= max_length and 0 < it.height <= max_length
 
 // The two ways to turn paper over.
 pub type Flip = sideways | end_over_end

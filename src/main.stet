@@ -7,7 +7,7 @@ import ./options { Options }
 import ./plan { DoesNotFit, Plan, TooMuchCreep }
 import ./report
 
-// Prints one signature at a time, so that a long book takes no more memory than a short one.
+// Prints one signature at a time, so that a thick book takes no more memory than a thin one.
 fn print(plan: Plan) {
   io.write_stdout(report.introduction(plan))
   for index in 0..plan.book.signature_count() { io.write_stdout(report.signature(plan, index)) }

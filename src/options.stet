@@ -45,9 +45,9 @@ pub FoldList is FromText {
 }
 
 // A smaller signature that's on offer. Its method and sheet are the job's unless they're given.
-type Short { folds: FoldList, method: Method?, sheet: Dimensions? }
+type ShortSize { folds: FoldList, method: Method?, sheet: Dimensions? }
 
-pub Short is Shown {
+pub ShortSize is Shown {
   fn text(self) -> Text {
     var text = "{@folds}"
     if @method is some(method) { text.add(":{method.name.replace("_", "-")}") }
@@ -56,20 +56,20 @@ pub Short is Shown {
   }
 }
 
-pub Short is FromText {
+pub ShortSize is FromText {
   misfit = "has to be FOLDS[:METHOD[:WxH]], as for --folds, --method and --sheet, such as left:work-and-turn:640x240"
 
-  fn read(text: Str) -> Short? {
+  fn read(text: Str) -> ShortSize? {
     parts = text.split(':').list()
     if parts.size > 3 { return none }
-    var short = Short { folds: try FoldList.read(parts[0]), method: none, sheet: none }
+    var short = ShortSize { folds: try FoldList.read(parts[0]), method: none, sheet: none }
     if parts.get(1) is some(name) { short.method = try Method.from_name(name.replace("-", "_")) }
     if parts.get(2) is some(size) { short.sheet = try Dimensions.read(size) }
     short
   }
 }
 
-fn Short.fold_count(self) -> Int { @folds.folds.size }
+fn ShortSize.fold_count(self) -> Int { @folds.folds.size }
 
 // Plans where a book's pages go on the press sheet, and which way up. Lengths are in millimeters,
 // to at most three places. Hold the paper with its front toward you and the gripped edge down: each
@@ -81,7 +81,7 @@ pub data Options {
   folds: FoldList,    // left, right, top or bottom for each fold, as in left,top,left
   // a signature with fewer folds, used where it saves blanks. Give it once for each
   // size, as in left:work-and-turn:640x240. A method or sheet that's left out is the job's
-  short: List<Short>,
+  short: List<ShortSize>,
   thickness: Distance,  // of one leaf of the paper
   method: Method = :sheetwise,  // how the second side is printed
   binding: Binding = :gathered,  // whether signatures are stacked, or go inside each other

@@ -3,7 +3,7 @@ part promises, area_proofs, bleed_proofs
 
 import ./binding { Binding, Book, LeafCount, PageCount }
 import ./folding { Face, Folds, Packet, Side }
-import ./geometry { Edge, Extent, GivenExtent, Length, Rect }
+import ./geometry { Edge, Extent, BoundedExtent, Length, Rect }
 import ./paper { Paper }
 import ./press { Plate, Press, Shortfall }
 
@@ -24,7 +24,7 @@ pub type Schemes = List<Scheme>
 // is how far the artwork runs past its head, foot and face.
 pub data Job {
   pages: PageCount,
-  page: GivenExtent,
+  page: BoundedExtent,
   inner_margin: Length,
   trims: Trims,
   bleed: Length,
@@ -42,18 +42,18 @@ pub data DoesNotFit { misfits: List<Misfit> }
 // Creep would move the innermost pages by more than their inner margin.
 pub data TooMuchCreep { creep: Int, shortfall: Int }
 
-// `form` is where a signature of this size lies on its sheet, as seen from its front.
-pub data Layout { scheme: Scheme, form: Rect }
+// One size of signature, set up on its sheet. `form` is where it lies, as seen from its front.
+pub data Setup { scheme: Scheme, form: Rect }
 
-// There's a layout for each size that the book uses, from the largest down.
-pub type Plan { pub readonly job: Job, pub readonly book: Book, pub readonly layouts: List<Layout> }
+// There's a setup for each size that the book uses, from the largest down.
+pub type Plan { pub readonly job: Job, pub readonly book: Book, pub readonly setups: List<Setup> }
   claim @book == @job.book()
-  claim @layouts.map(layout => layout.scheme) == @job.used_schemes()
+  claim @setups.map(setup => setup.scheme) == @job.used_schemes()
   claim every run in @book.runs {
-    any layout in @layouts { layout.scheme.leaf_count() == run.size }
+    any setup in @setups { setup.scheme.leaf_count() == run.size }
   }
-  claim every layout in @layouts {
-    @job.is_form(layout.scheme, layout.form) and press.is_workable(layout.scheme.press, layout.form)
+  claim every setup in @setups {
+    @job.is_form(setup.scheme, setup.form) and press.is_workable(setup.scheme.press, setup.form)
   }
   claim @book.max_depth() == @job.greatest_depth()
   claim @book.max_depth() * @job.thickness <= @job.inner_margin
@@ -62,7 +62,7 @@ pub type Plan { pub readonly job: Job, pub readonly book: Book, pub readonly lay
 pub data Placement { page: Int, plate: Plate, box: Rect, head: Edge, depth: Int, creep: Int }
 
 // An edge where some page has no room for the whole bleed, and the least that any page gets there.
-pub data ShortBleed { edge: TrimmedEdge, least: Int }
+pub data ReducedBleed { edge: TrimmedEdge, least: Int }
 
 // Trims that hold all of the bleed, and each size that's used and would then need a larger sheet.
 pub data BleedAdvice { trims: Trims, misfits: List<Misfit> }
@@ -132,12 +132,12 @@ spec fn Job.is_misfit(self, scheme: Scheme) -> Bool {
 }
 
 pub fn Plan.new(take job: Job) -> Plan {
-  spec given = old job
-  spec too_large = given.used_schemes().filter(scheme => given.is_misfit(scheme))
-  spec greatest_creep = given.greatest_depth() * given.thickness
-  spec excess_creep = greatest_creep - given.inner_margin
+  spec ordered = old job
+  spec too_large = ordered.used_schemes().filter(scheme => ordered.is_misfit(scheme))
+  spec greatest_creep = ordered.greatest_depth() * ordered.thickness
+  spec excess_creep = greatest_creep - ordered.inner_margin
   claim never panics
-  claim if succeeds { result.job == given }
+  claim if succeeds { result.job == ordered }
 
   // Rule 7: these are the only reasons to refuse a job, and each comes with its exact shortfall.
   claim fails == (too_large.size > 0 or excess_creep > 0)
@@ -147,7 +147,7 @@ pub fn Plan.new(take job: Job) -> Plan {
 
   claim if fails DoesNotFit(refusal) {
     every misfit in refusal.misfits {
-      press.is_shortfall(misfit.shortfall, misfit.scheme.press, given.form_extent(misfit.scheme))
+      press.is_shortfall(misfit.shortfall, misfit.scheme.press, ordered.form_extent(misfit.scheme))
     }
   }
 
@@ -158,24 +158,23 @@ pub fn Plan.new(take job: Job) -> Plan {
   // No size is sent away for a larger sheet if there's any place for its form on its own.
   claim if fails DoesNotFit(refusal) {
     every misfit in refusal.misfits, form: Rect {
-      if given.is_form(misfit.scheme, form) { not press.is_workable(misfit.scheme.press, form) }
+      if ordered.is_form(misfit.scheme, form) { not press.is_workable(misfit.scheme.press, form) }
     }
   }
 
   book = job.book()
-  var layouts = List<Layout>(), misfits = List<Misfit>()
+  var setups = List<Setup>(), misfits = List<Misfit>()
   used = job.schemes.filter(scheme => book.uses(scheme.leaf_count()))
   for at, scheme in used {
     invariant misfits.map(misfit => misfit.scheme) == used[..at].filter(each => job.is_misfit(each))
-    invariant misfits.size > 0 or layouts.map(layout => layout.scheme) == used[..at]
+    invariant misfits.size > 0 or setups.map(setup => setup.scheme) == used[..at]
     invariant every misfit in misfits {
       press.is_shortfall(misfit.shortfall, misfit.scheme.press, job.form_extent(misfit.scheme))
         and job.is_misfit(misfit.scheme)
     }
 
-    invariant every layout in layouts {
-      job.is_form(layout.scheme, layout.form)
-        and press.is_workable(layout.scheme.press, layout.form)
+    invariant every setup in setups {
+      job.is_form(setup.scheme, setup.form) and press.is_workable(setup.scheme.press, setup.form)
     }
 
     form = scheme.press.lay(job.form_extent(scheme)) catch shortfall {
@@ -183,7 +182,7 @@ pub fn Plan.new(take job: Job) -> Plan {
       continue
     }
 
-    layouts.push(Layout { scheme, form })
+    setups.push(Setup { scheme, form })
   }
 
   if not misfits.is_empty() { fail DoesNotFit { misfits } }
@@ -192,19 +191,19 @@ pub fn Plan.new(take job: Job) -> Plan {
     fail TooMuchCreep { creep, shortfall: creep - job.inner_margin }
   }
 
-  Plan { job, book, layouts }
+  Plan { job, book, setups: setups }
 }
 
-fn Plan.layout_of(self, signature: Int) -> read Layout {
+fn Plan.setup_of(self, signature: Int) -> read Setup {
   proved require 0 <= signature < @book.signature_count()
   claim never panics
-  claim @layouts.has(result) and 1 << result.scheme.folds.size == @book.size_of(signature)
+  claim @setups.has(result) and 1 << result.scheme.folds.size == @book.size_of(signature)
   claim @job.is_form(result.scheme, result.form)
     and press.is_workable(result.scheme.press, result.form)
 
   size = @book.size_of(signature)
-  @layouts.first_where(layout => layout.scheme.leaf_count() == size)
-    else panic("each size that's used has a layout")
+  @setups.first_where(setup => setup.scheme.leaf_count() == size)
+    else panic("each size that's used has a setup")
 }
 
 fn Plan.creep_at(self, signature: Int, layer: Int) -> Int {
@@ -227,7 +226,7 @@ fn Plan.folded(self, signature: Int, layer: Int, side: Side) -> Packet {
     height: @job.page.height,
   }
 
-  scheme = @layout_of(signature).scheme
+  scheme = @setup_of(signature).scheme
   head = scheme.folded_head()
   Packet {
     extent: @job.folded_extent(scheme),
@@ -251,7 +250,7 @@ pub fn Plan.place(self, signature: Int, layer: Int, side: Side) -> Placement {
   // Creep never costs a page more than its inner margin.
   claim 0 <= result.creep <= @job.inner_margin
 
-  Layout { scheme, form } = @layout_of(signature)
+  Setup { scheme, form } = @setup_of(signature)
   flat = folding.unfold(@folded(signature, layer, side), scheme.folds)
   printed = scheme.press.impression(form, flat.face)
   Placement {
@@ -302,14 +301,14 @@ pub fn Placement.clip(self) -> Rect { @box.without_strip(@spine(), @creep) }
 
 // How much bleed a page gets at one edge. Past its trim there's either another leaf, which it must
 // not print on, or waste, which it may use as far as the margin or the gripper.
-fn Job.bleed_at(self, layout: Layout, placed: Placement, edge: TrimmedEdge) -> Int {
+fn Job.bleed_at(self, setup: Setup, placed: Placement, edge: TrimmedEdge) -> Int {
   trim = match edge {
     :head => @trims.head
     :foot => @trims.foot
     :face => @trims.face + placed.creep
   }
 
-  Layout { scheme, form } = layout
+  Setup { scheme, form } = setup
   direction = placed.direction_of(edge)
   is_by_waste = placed.box.gap_to(scheme.press.outline(form, placed.plate), direction) == trim
   room = if is_by_waste { placed.box.gap_to(scheme.press.printable(), direction) } else { trim }
@@ -318,40 +317,40 @@ fn Job.bleed_at(self, layout: Layout, placed: Placement, edge: TrimmedEdge) -> I
 
 // In the order head, foot, face. Creep only adds room at the face, so it's enough to look at the
 // outermost signature of each size.
-pub fn Plan.short_bleeds(self) -> List<ShortBleed> {
-  claim every short in result {
-    short.least < @job.bleed and @is_given(short) and @is_lower_bound(short, @layouts)
+pub fn Plan.reduced_bleeds(self) -> List<ReducedBleed> {
+  claim every reduced in result {
+    reduced.least < @job.bleed and @some_page_gets(reduced) and @is_lower_bound(reduced, @setups)
   }
 
   claim every edge: TrimmedEdge {
     @job.bleed == 0
-      or result.any(short => short.edge == edge)
-      or @is_lower_bound(ShortBleed { edge, least: @job.bleed }, @layouts)
+      or result.any(reduced => reduced.edge == edge)
+      or @is_lower_bound(ReducedBleed { edge, least: @job.bleed }, @setups)
   }
 
   if @job.bleed == 0 { return [] }
-  var edges = TrimmedEdge.all.map(edge => ShortBleed { edge, least: @job.bleed })
-  for done, layout in @layouts {
-    invariant @is_tally(edges, @layouts[..done])
+  var edges = TrimmedEdge.all.map(edge => ReducedBleed { edge, least: @job.bleed })
+  for done, setup in @setups {
+    invariant @is_tally(edges, @setups[..done])
 
-    (first, _) = @book.ranges_of(layout.scheme.leaf_count())[0]
-    proof layout_is_used(self, layout)
+    (first, _) = @book.ranges_of(setup.scheme.leaf_count())[0]
+    proof setup_is_used(self, setup)
 
     // Said outright, this spares the prover a long search.
-    prove first - 1 == @outermost(layout)
-      and 2 * @book.size_of(first - 1) == layout.scheme.page_count()
+    prove first - 1 == @outermost(setup)
+      and 2 * @book.size_of(first - 1) == setup.scheme.page_count()
     for at, placed in @placements(first - 1) {
-      invariant @is_tally(edges, @layouts[..done])
+      invariant @is_tally(edges, @setups[..done])
       invariant every each in edges { @all_get(first - 1, at, each) }
 
       for edit each in edges {
         prove @allowance(nth_slot(first - 1, at), each.edge)
-          == @job.bleed_at(layout, placed, each.edge)
-        each.least = min(each.least, @job.bleed_at(layout, placed, each.edge))
+          == @job.bleed_at(setup, placed, each.edge)
+        each.least = min(each.least, @job.bleed_at(setup, placed, each.edge))
       }
     }
 
-    proof one_more_layout(self, edges, done)
+    proof one_more_setup(self, edges, done)
   }
 
   edges.filter(each => each.least < @job.bleed)
@@ -392,9 +391,9 @@ pub fn Plan.bleed_advice(self) -> BleedAdvice {
 pub fn Plan.area(self, signature: Int, placed: Placement) -> Rect {
   require 0 <= signature < @book.signature_count()
 
-  layout = @layout_of(signature)
+  setup = @setup_of(signature)
   placed.clip()
-    .with_strip(placed.direction_of(:head), @job.bleed_at(layout, placed, :head))
-    .with_strip(placed.direction_of(:foot), @job.bleed_at(layout, placed, :foot))
-    .with_strip(placed.direction_of(:face), @job.bleed_at(layout, placed, :face))
+    .with_strip(placed.direction_of(:head), @job.bleed_at(setup, placed, :head))
+    .with_strip(placed.direction_of(:foot), @job.bleed_at(setup, placed, :foot))
+    .with_strip(placed.direction_of(:face), @job.bleed_at(setup, placed, :face))
 }

@@ -1,7 +1,7 @@
 // Puts a form on the press sheet and on its plates. A form is the part of the sheet that's cut out
 // and folded into one signature. The press grips the bottom edge, where y is 0.
 import ./folding { Face }
-import ./geometry { Edge, Extent, Flip, GivenExtent, Length, Rect }
+import ./geometry { Edge, Extent, Flip, BoundedExtent, Length, Rect }
 
 // `flip` is how the sheet is turned over between its two passes through the press.
 pub table Method  | flip: Flip    | copies: Int {
@@ -14,7 +14,7 @@ pub table Method  | flip: Flip    | copies: Int {
 pub type Plate = front | back | common
 
 // `margin` is kept clear along every edge, and `gripper` along an edge that's gripped.
-pub data Press { method: Method, sheet: GivenExtent, gripper: Length, margin: Length }
+pub data Press { method: Method, sheet: BoundedExtent, gripper: Length, margin: Length }
 
 // How much larger the sheet would have to be. `is_gripper_only` means that the height would do, if
 // the layout could run into the gripped margin.
@@ -64,28 +64,28 @@ pub fn Press.printable(self) -> Rect {
   }
 }
 
-// What's printed on each side of the sheet, which is two forms if there's a common plate.
-fn Press.layout(self, form: Extent) -> Extent {
+// The layout is all that's printed on a side of the sheet: one form, or two on a common plate.
+fn Press.layout_extent(self, form: Extent) -> Extent {
   if @method == :sheetwise { form } else { form.doubled(@method.flip) }
 }
 
 // The smallest sheet that can carry this form.
 pub fn Press.needed_sheet(self, form: Extent) -> Extent {
-  layout = @layout(form)
+  layout = @layout_extent(form)
   Extent {
     width: layout.width + 2 * @margin,
     height: layout.height + @gripped_margin() + @top_margin(),
   }
 }
 
-// Whether `short` is just what the sheet lacks, and blames the gripper only if the height would do
-// on a press without one.
-pub spec fn is_shortfall(short: Shortfall, press: Press, form: Extent) -> Bool {
+// Whether `shortfall` is just what the sheet lacks, and blames the gripper only if the height would
+// do on a press without one.
+pub spec fn is_shortfall(shortfall: Shortfall, press: Press, form: Extent) -> Bool {
   needs = press.needed_sheet(form)
   without_gripper = Press { ..press, gripper: 0 }.needed_sheet(form)
-  short.width == max(needs.width - press.sheet.width, 0)
-    and short.height == max(needs.height - press.sheet.height, 0)
-    and short.is_gripper_only == (without_gripper.height <= press.sheet.height < needs.height)
+  shortfall.width == max(needs.width - press.sheet.width, 0)
+    and shortfall.height == max(needs.height - press.sheet.height, 0)
+    and shortfall.is_gripper_only == (without_gripper.height <= press.sheet.height < needs.height)
 }
 
 // Chooses where the form lies, as seen from its front. The layout is centered from side to side,
@@ -95,13 +95,13 @@ pub fn Press.lay(self, form: Extent) -> Rect {
 
   spec needs = @needed_sheet(form)
   claim fails == (@sheet.width < needs.width or @sheet.height < needs.height)
-  claim if fails Shortfall(short) { is_shortfall(short, self, form) }
+  claim if fails Shortfall(shortfall) { is_shortfall(shortfall, self, form) }
 
   claim if succeeds {
     result.width == form.width and result.height == form.height and is_workable(self, result)
   }
 
-  layout = @layout(form)
+  layout = @layout_extent(form)
   needed = @needed_sheet(form)
   width = max(needed.width - @sheet.width, 0)
   height = max(needed.height - @sheet.height, 0)

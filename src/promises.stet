@@ -37,16 +37,16 @@ spec fn Plan.is_within_bleed(self, placed: Placement, across: Int, up: Int) -> B
 // Whether it's in the page's area, and so is printed.
 spec fn Plan.prints(self, signature: Int, placed: Placement, across: Int, up: Int) -> Bool {
   0 <= signature < @book.signature_count()
-    and @layout_of(signature).inked(placed, across, up).cut_to(@area(signature, placed)).has_dot()
+    and @setup_of(signature).inked(placed, across, up).cut_to(@area(signature, placed)).has_dot()
 }
 
 // The sheet with this dot of the artwork, straight after the pass that prints it.
-spec fn Layout.inked(self, placed: Placement, across: Int, up: Int) -> Paper {
+spec fn Setup.inked(self, placed: Placement, across: Int, up: Int) -> Paper {
   (x, y) = paper.artwork_dot(placed.box, placed.head, across, up)
   paper.printed(@scheme.press.sheet, x, y)
 }
 
-spec fn Layout.turned_over(self, sheet: Paper) -> Paper {
+spec fn Setup.turned_over(self, sheet: Paper) -> Paper {
   sheet.turned(if @scheme.press.method == :work_and_tumble { :end_over_end } else { :sideways })
 }
 
@@ -98,13 +98,13 @@ spec fn Plan.sight_in(self, signature: Int, folded: Paper) -> Sight {
 // on the paper that's cut out for that copy, or if that folds down to the wrong size.
 spec fn Plan.sight(self, signature: Int, inked: Paper, pass: Turn, which_copy: Turn) -> Sight? {
   if not (0 <= signature < @book.signature_count()) { return none }
-  layout = @layout_of(signature)
-  first_side_up = if pass == :first { inked } else { layout.turned_over(inked) }
-  sheet = if which_copy == :first { first_side_up } else { layout.turned_over(first_side_up) }
-  form = sheet.cut_to(layout.form)
+  setup = @setup_of(signature)
+  first_side_up = if pass == :first { inked } else { setup.turned_over(inked) }
+  sheet = if which_copy == :first { first_side_up } else { setup.turned_over(first_side_up) }
+  form = sheet.cut_to(setup.form)
   if not form.has_dot() { return none }
-  spine = layout.scheme.folds[layout.scheme.folds.size - 1]
-  folded = paper.after_folds(form, layout.scheme.folds).with_on_left(spine)
+  spine = setup.scheme.folds[setup.scheme.folds.size - 1]
+  folded = paper.after_folds(form, setup.scheme.folds).with_on_left(spine)
   if @has_room_to_trim(folded) { @sight_in(signature, folded) } else { none }
 }
 
@@ -125,10 +125,10 @@ pub proof fn reads_in_order_and_upright(
 
   require plan.is_on_leaf(placed, across, up)
 
-  spec layout = plan.layout_of(signature)
-  spec inked = layout.inked(placed, across, up)
+  spec setup = plan.setup_of(signature)
+  spec inked = setup.inked(placed, across, up)
   spec meant = Sight { page: placed.page, across, up }
-  claim (placed.plate == :common) == (layout.scheme.press.method != :sheetwise)
+  claim (placed.plate == :common) == (setup.scheme.press.method != :sheetwise)
   claim match placed.plate {
     :front => plan.sight(signature, inked, :first, :first) == meant
     :back => plan.sight(signature, inked, :second, :first) == meant
@@ -157,12 +157,12 @@ pub proof fn backs_its_reverse(
   require recto == plan.place(signature, layer, :front),
     verso == plan.place(signature, layer, :back)
 
-  spec layout = plan.layout_of(signature)
+  spec setup = plan.setup_of(signature)
   spec mirrored = plan.job.page.width - 1 - across
   claim recto.page % 2 == 1 and verso.page == recto.page + 1
-  claim layout.scheme.press.method != :sheetwise or recto.plate != verso.plate
-  claim layout.turned_over(layout.inked(verso, mirrored, up))
-    .is_behind(layout.inked(recto, across, up))
+  claim setup.scheme.press.method != :sheetwise or recto.plate != verso.plate
+  claim setup.turned_over(setup.inked(verso, mirrored, up))
+    .is_behind(setup.inked(recto, across, up))
   claim plan.prints(signature, recto, across, up) == plan.prints(signature, verso, mirrored, up)
 
   leaf_is_cut_out(plan, signature, layer, :front)
@@ -249,8 +249,8 @@ pub proof fn is_clipped_only_by_creep(
   require plan.book.has_layer(signature, layer)
 
   spec placed = plan.place(signature, layer, side)
-  spec layout = plan.layout_of(signature)
-  spec dot = layout.inked(placed, across, up)
+  spec setup = plan.setup_of(signature)
+  spec dot = setup.inked(placed, across, up)
   claim Extent { width: placed.box.width, height: placed.box.height }
     == plan.job.page.rotated(placed.head)
   claim dot.cut_to(placed.clip()).has_dot() == plan.shows(placed, across, up)
@@ -289,9 +289,9 @@ pub proof fn never_prints_over_another(plan: Plan, signature: Int, a: PageDot, b
   require plan.prints(signature, first, a.across, a.up)
   require plan.prints(signature, second, b.across, b.up)
 
-  spec layout = plan.layout_of(signature)
+  spec setup = plan.setup_of(signature)
   claim if first.plate == second.plate and first.page != second.page {
-    layout.inked(first, a.across, a.up) != layout.inked(second, b.across, b.up)
+    setup.inked(first, a.across, a.up) != setup.inked(second, b.across, b.up)
   }
 
   // If they shared a spot, their leaves would share the nearest spot that's cut out.
@@ -321,11 +321,11 @@ pub proof fn stays_out_of_margins(
 
   require plan.prints(signature, placed, across, up)
 
-  spec layout = plan.layout_of(signature)
-  spec dot = layout.inked(placed, across, up)
-  spec margin = layout.scheme.press.margin
+  spec setup = plan.setup_of(signature)
+  spec dot = setup.inked(placed, across, up)
+  spec margin = setup.scheme.press.margin
   claim margin <= dot.x < dot.width - margin and margin <= dot.y < dot.height - margin
-  claim dot.y >= layout.scheme.press.gripper
+  claim dot.y >= setup.scheme.press.gripper
 
   leaf_is_cut_out(plan, signature, layer, side)
   area_is_in_bounds(plan, signature, placed, across, up)
@@ -336,7 +336,7 @@ pub proof fn stays_out_of_margins(
 pub proof fn is_made_of_offered_sizes(plan: Plan, signature: Int) {
   require 0 <= signature < plan.book.signature_count()
 
-  spec scheme = plan.layout_of(signature).scheme
+  spec scheme = plan.setup_of(signature).scheme
   claim plan.job.schemes.has(scheme)
   claim binding.size_in(plan.book.runs, signature) == 1 << scheme.folds.size
   claim plan.book.page_count()
@@ -367,35 +367,37 @@ spec fn Plan.bleed_of(self, slot: Slot, edge: TrimmedEdge) -> Int {
   placed.box.gap_to(@area(slot.signature, placed), placed.direction_of(edge))
 }
 
-// Rule 10: an edge is listed if any page's bleed is short there, and no page gets less than it
+// Rule 10: an edge is listed if any page's bleed is reduced there, and no page gets less than it
 // says.
-pub proof fn every_short_bleed_is_listed(plan: Plan, slot: Slot, edge: TrimmedEdge) {
+pub proof fn every_reduced_bleed_is_listed(plan: Plan, slot: Slot, edge: TrimmedEdge) {
   require plan.book.has_layer(slot.signature, slot.layer)
 
-  spec given = plan.bleed_of(slot, edge)
-  claim given == plan.job.bleed or plan.short_bleeds().any(short => short.edge == edge)
-  claim every short in plan.short_bleeds() {
-    if short.edge == edge { short.least <= given }
+  spec bleed = plan.bleed_of(slot, edge)
+  claim bleed == plan.job.bleed or plan.reduced_bleeds().any(reduced => reduced.edge == edge)
+  claim every reduced in plan.reduced_bleeds() {
+    if reduced.edge == edge { reduced.least <= bleed }
   }
 
   area_has_its_bleed(plan, slot, edge)
-  spec whole = ShortBleed { edge, least: plan.job.bleed }
-  if plan.is_lower_bound(whole, plan.layouts) { bound_holds_throughout(plan, whole, slot) }
-  prove every short in plan.short_bleeds() { plan.allowance(slot, short.edge) >= short.least } by {
-    bound_holds_throughout(plan, short, slot)
+  spec whole = ReducedBleed { edge, least: plan.job.bleed }
+  if plan.is_lower_bound(whole, plan.setups) { bound_holds_throughout(plan, whole, slot) }
+  prove every reduced in plan.reduced_bleeds() {
+    plan.allowance(slot, reduced.edge) >= reduced.least
+  } by {
+    bound_holds_throughout(plan, reduced, slot)
   }
 }
 
-// Rule 10: whatever is listed is short, and is some page's allowance, which is just what its area
+// Rule 10: whatever is listed is reduced, and is some page's allowance, which is just what its area
 // has.
-pub proof fn every_listed_bleed_is_short(plan: Plan, short: ShortBleed, slot: Slot) {
-  require plan.short_bleeds().has(short)
+pub proof fn every_listed_bleed_is_reduced(plan: Plan, reduced: ReducedBleed, slot: Slot) {
+  require plan.reduced_bleeds().has(reduced)
 
-  claim short.least < plan.job.bleed and plan.is_given(short)
+  claim reduced.least < plan.job.bleed and plan.some_page_gets(reduced)
   claim if plan.book.has_layer(slot.signature, slot.layer) {
-    plan.bleed_of(slot, short.edge) == plan.allowance(slot, short.edge)
+    plan.bleed_of(slot, reduced.edge) == plan.allowance(slot, reduced.edge)
   } by {
-    area_has_its_bleed(plan, slot, short.edge)
+    area_has_its_bleed(plan, slot, reduced.edge)
   }
 }
 
@@ -476,19 +478,18 @@ proof fn dot_is_followed(plan: Plan, signature: Int, layer: Int, side: Side, acr
 
   require plan.is_on_leaf(placed, across, up)
 
-  spec layout = plan.layout_of(signature)
-  spec inked = layout.inked(placed, across, up)
+  spec setup = plan.setup_of(signature)
+  spec inked = setup.inked(placed, across, up)
   spec closed = plan.folded(signature, layer, side).dot(across, up)
   spec flat =
-    folding.unfold(plan.folded(signature, layer, side), layout.scheme.folds).dot(across, up)
-  spec spine = layout.scheme.folds[layout.scheme.folds.size - 1]
+    folding.unfold(plan.folded(signature, layer, side), setup.scheme.folds).dot(across, up)
+  spec spine = setup.scheme.folds[setup.scheme.folds.size - 1]
   claim closed.has_dot() and plan.has_room_to_trim(closed.with_on_left(spine))
-  claim flat.has_dot() and paper.after_folds(flat, layout.scheme.folds) == closed
+  claim flat.has_dot() and paper.after_folds(flat, setup.scheme.folds) == closed
   claim plan.sight_in(signature, closed.with_on_left(spine))
     == Sight { page: placed.page, across, up }
-  claim flat
-    == (if flat.is_on_front { inked } else { layout.turned_over(inked) }).cut_to(layout.form)
-  claim if layout.scheme.press.method == :sheetwise { (placed.plate == :front) == flat.is_on_front }
+  claim flat == (if flat.is_on_front { inked } else { setup.turned_over(inked) }).cut_to(setup.form)
+  claim if setup.scheme.press.method == :sheetwise { (placed.plate == :front) == flat.is_on_front }
 
   binding.signatures_add_up(plan.book)
 }

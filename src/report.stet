@@ -3,7 +3,7 @@ import unicode
 import ./binding { Book }
 import ./geometry { Edge, Flip, Millimeters, Rect }
 import ./plan {
-  BleedAdvice, Job, Layout, Misfit, Placement, Plan, Scheme, TooMuchCreep, TrimmedEdge,
+  BleedAdvice, Job, Setup, Misfit, Placement, Plan, Scheme, TooMuchCreep, TrimmedEdge,
 }
 import ./press { Plate, Press, Shortfall }
 
@@ -25,7 +25,7 @@ fn book_line(plan: Plan) -> Text {
 }
 
 fn bleed_line(plan: Plan) -> Text {
-  edges = plan.short_bleeds().map(each => "{each.edge.name} {mm(each.least)} mm")
+  edges = plan.reduced_bleeds().map(each => "{each.edge.name} {mm(each.least)} mm")
   cuts = if edges.is_empty() { "" } else { ", cut short on some pages: {edges.join(", ")}" }
   "Bleed   {mm(plan.job.bleed)} mm{cuts}"
 }
@@ -59,8 +59,8 @@ fn printing(press: Press) -> Str {
 }
 
 // From the press to the last fold.
-fn signature_steps(layout: Layout) -> List<Text> {
-  Layout { scheme, form } = layout
+fn signature_steps(setup: Setup) -> List<Text> {
+  Setup { scheme, form } = setup
   var steps: List<Text> = [
     printing(scheme.press),
     "With the first side up and its gripped edge at the bottom, cut out {size(form.width, form.height)} at x {mm(form.x)}, y {mm(form.y)}.",
@@ -90,7 +90,7 @@ fn binding_steps(plan: Plan) -> List<Text> {
     "Trim {mm(job.trims.head)} mm off the head and {mm(job.trims.foot)} off the foot, and cut the face {mm(job.page.width)} from the spine."
   )
   for edge in TrimmedEdge.all {
-    if plan.layouts.any(layout => job.is_left_closed(layout.scheme, edge)) {
+    if plan.setups.any(setup => job.is_left_closed(setup.scheme, edge)) {
       steps.push("Slit the folds at the {edge.name}, which the trim leaves closed.")
     }
   }
@@ -104,14 +104,14 @@ fn numbered(steps: [Text]) -> Text {
   text
 }
 
-fn one_size_instructions(plan: Plan, layout: Layout) -> Text {
+fn one_size_instructions(plan: Plan, setup: Setup) -> Text {
   """
-    {book_line(plan)} of {layout.scheme.page_count()} pages
+    {book_line(plan)} of {setup.scheme.page_count()} pages
     {page_lines(plan)}
-    {press_lines(layout.scheme.press)}
+    {press_lines(setup.scheme.press)}
     {creep_line(plan)}
 
-    {numbered(signature_steps(layout) + binding_steps(plan))}
+    {numbered(signature_steps(setup) + binding_steps(plan))}
     """
 }
 
@@ -125,9 +125,9 @@ fn block_title(book: Book, scheme: Scheme) -> Text {
 
 fn mixed_instructions(plan: Plan) -> Text {
   var text = "{book_line(plan)}\n{page_lines(plan)}\n{creep_line(plan)}\n\n"
-  for layout in plan.layouts {
-    text.add("{block_title(plan.book, layout.scheme)}\n{press_lines(layout.scheme.press)}\n")
-    text.add("{numbered(signature_steps(layout))}\n")
+  for setup in plan.setups {
+    text.add("{block_title(plan.book, setup.scheme)}\n{press_lines(setup.scheme.press)}\n")
+    text.add("{numbered(signature_steps(setup))}\n")
   }
 
   text + "Binding\n{numbered(binding_steps(plan))}"
@@ -135,7 +135,7 @@ fn mixed_instructions(plan: Plan) -> Text {
 
 // What comes before the signatures: the job, how to make it, and how to read the tables.
 pub fn introduction(plan: Plan) -> Text {
-  instructions = match plan.layouts {
+  instructions = match plan.setups {
     [only] => one_size_instructions(plan, only)
     else => mixed_instructions(plan)
   }
@@ -221,7 +221,7 @@ fn positions(plan: Plan, index: Int, placements: [Placement]) -> Text {
 
 // A line for each edge where some page has no room for the whole bleed, and then how to make room.
 pub fn bleed_warnings(plan: Plan) -> List<Text> {
-  edges = plan.short_bleeds().map(each => {
+  edges = plan.reduced_bleeds().map(each => {
     "the {each.edge.name} has room for only {mm(each.least)} mm of bleed on some pages"
   })
 
@@ -234,17 +234,17 @@ pub fn bleed_warnings(plan: Plan) -> List<Text> {
   edges + ["{options.join(" ")} would hold all of the bleed"] + sheets
 }
 
-fn sheet_refusal(press: Press, short: Shortfall) -> Text {
+fn sheet_refusal(press: Press, shortfall: Shortfall) -> Text {
   var problems = List<Text>()
-  if short.width > 0 { problems.push("is {mm(short.width)} mm too wide") }
-  if short.is_gripper_only {
+  if shortfall.width > 0 { problems.push("is {mm(shortfall.width)} mm too wide") }
+  if shortfall.is_gripper_only {
     margins = if press.method == :work_and_tumble { "margins" } else { "margin" }
-    problems.push("intrudes on the gripped {margins} by {mm(short.height)} mm")
-  } else if short.height > 0 {
-    problems.push("is {mm(short.height)} mm too tall")
+    problems.push("intrudes on the gripped {margins} by {mm(shortfall.height)} mm")
+  } else if shortfall.height > 0 {
+    problems.push("is {mm(shortfall.height)} mm too tall")
   }
 
-  enough = size(press.sheet.width + short.width, press.sheet.height + short.height)
+  enough = size(press.sheet.width + shortfall.width, press.sheet.height + shortfall.height)
   "the layout {problems.join(" and ")}. It would fit a sheet of {enough}"
 }
 

@@ -76,7 +76,7 @@ expect_text err 'No inner margin can hold that'
 "$PROGRAM" $octavo --sheet 640x450 --pages 1000000000 | head -n 1 > out
 expect_text out '62,500,000 signatures'
 
-# A reader that stops long before the warnings still learns of a short bleed.
+# A reader that stops long before the warnings still learns that a bleed is cut short.
 "$PROGRAM" $octavo --sheet 640x450 --pages 1000000000 --bleed 3 --head-trim 0 | head -n 3 > out
 expect_text out 'Bleed   3 mm, cut short on some pages: head 0 mm'
 

@@ -3,7 +3,7 @@
 // steps say, and looks at the job just for its materials and to judge the result.
 import ../binding { Binding }
 import ../geometry { Edge, Flip, Rect }
-import ../plan { Job, Layout }
+import ../plan { Job, Setup }
 import ../press { Plate, Press }
 
 // What a plan says of one page. `area` is `clip` with its bleed.
@@ -61,8 +61,8 @@ fn edges_to_slit(job: Job, folds: [Edge]) -> List<Text> {
   edges
 }
 
-fn block_for(layout: Layout, sizes: [Int]) -> Block {
-  Layout { scheme, form } = layout
+fn block_for(setup: Setup, sizes: [Int]) -> Block {
+  Setup { scheme, form } = setup
   printing = match scheme.press.method {
     :sheetwise => Printing {
       first: :front,
@@ -94,13 +94,13 @@ fn block_for(layout: Layout, sizes: [Int]) -> Block {
 }
 
 // The steps that a job calls for, going by SPEC.md. `sizes` are the pages in each signature.
-pub fn steps_for(job: Job, layouts: [Layout], sizes: [Int]) -> Steps {
+pub fn steps_for(job: Job, setups: [Setup], sizes: [Int]) -> Steps {
   Steps {
-    blocks: layouts.map(layout => block_for(layout, sizes)),
+    blocks: setups.map(setup => block_for(setup, sizes)),
     binding: job.binding,
     trimming: Trimming { head: job.trims.head, foot: job.trims.foot, face: job.page.width },
     slit: edge_names.filter(edge => {
-      layouts.any(layout => edges_to_slit(job, layout.scheme.folds).has(edge))
+      setups.any(setup => edges_to_slit(job, setup.scheme.folds).has(edge))
     }),
   }
 }

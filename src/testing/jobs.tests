@@ -97,10 +97,10 @@ pub fn LargeJob.job(self) -> Job {
 }
 
 // A short size, which takes as many of these folds as it needs.
-pub data Short { is_offered: Bool, folds: [Edge; 5], method: Method, spare: (Small, Small) }
+pub data ShortSize { is_offered: Bool, folds: [Edge; 5], method: Method, spare: (Small, Small) }
 
 // The sizes with one fold, with two, and so on.
-pub type Shorts = [Short; 5]
+pub type Shorts = [ShortSize; 5]
 
 // The job with those of the sizes that are offered, and smaller than its own. They can only lessen
 // its creep.

@@ -4,7 +4,7 @@ import ./dummy { Printed, Steps }
 import ./model
 
 pub fn steps(plan: Plan) -> Steps {
-  dummy.steps_for(plan.job, plan.layouts, model.signature_sizes(plan.job))
+  dummy.steps_for(plan.job, plan.setups, model.signature_sizes(plan.job))
 }
 
 // Each signature's pages as the planner places them, which is what the proofs are about.
