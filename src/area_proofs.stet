@@ -20,14 +20,14 @@ spec fn nearest_in(area: Rect, dot: Paper) -> Paper {
 }
 
 // Whether the page is the right size, and its whole leaf is within what's cut out of the sheet.
-spec fn Job.is_cut_out(self, setup: Setup, placed: Placement) -> Bool {
+spec fn Plan.is_cut_out(self, setup: Setup, placed: Placement) -> Bool {
   outline = setup.scheme.press.outline(setup.form, placed.plate)
-  Extent { width: placed.box.width, height: placed.box.height } == @page.rotated(placed.head)
+  Extent { width: placed.box.width, height: placed.box.height } == @job.page.rotated(placed.head)
     and placed.page >= 1
-    and 0 <= placed.creep < @page.width
-    and placed.box.gap_to(outline, placed.direction_of(:head)) >= @trims.head
-    and placed.box.gap_to(outline, placed.direction_of(:foot)) >= @trims.foot
-    and placed.box.gap_to(outline, placed.direction_of(:face)) >= @trims.face + placed.creep
+    and 0 <= placed.creep < @job.page.width
+    and placed.box.gap_to(outline, placed.direction_of(:head)) >= @job.trims.head
+    and placed.box.gap_to(outline, placed.direction_of(:foot)) >= @job.trims.foot
+    and placed.box.gap_to(outline, placed.direction_of(:face)) >= @job.trims.face + placed.creep
     and placed.box.gap_to(outline, placed.spine()) >= -placed.creep
 }
 
@@ -35,7 +35,7 @@ proof fn leaf_is_cut_out(plan: Plan, signature: Int, layer: Int, side: Side) {
   require plan.book.has_layer(signature, layer)
 
   spec placed = plan.place(signature, layer, side)
-  claim plan.job.is_cut_out(plan.setup_of(signature), placed)
+  claim plan.is_cut_out(plan.setup_of(signature), placed)
 
   // It's enough to follow two opposite corners of the leaf.
   spec far = 4 * geometry.max_length
@@ -51,7 +51,7 @@ proof fn area_is_in_bounds(plan: Plan, signature: Int, placed: Placement, across
 
   spec setup = plan.setup_of(signature)
 
-  require plan.job.is_cut_out(setup, placed)
+  require plan.is_cut_out(setup, placed)
 
   spec dot = setup.inked(placed, across, up)
   spec is_printed = plan.prints(signature, placed, across, up)
@@ -113,7 +113,7 @@ proof fn areas_are_mirrored(plan: Plan, signature: Int, recto: Placement, verso:
   spec setup = plan.setup_of(signature)
 
   require setup.are_mirrored(recto, verso)
-  require plan.job.is_cut_out(setup, recto), plan.job.is_cut_out(setup, verso)
+  require plan.is_cut_out(setup, recto), plan.is_cut_out(setup, verso)
 
   claim plan.area(signature, verso)
     == plan.area(signature, recto).flipped(setup.scheme.press.method.flip, setup.scheme.press.sheet)

@@ -15,7 +15,7 @@ spec fn nth_slot(signature: Int, index: Int) -> Slot {
 spec fn Plan.allowance(self, slot: Slot, edge: TrimmedEdge) -> Int {
   Slot { signature, layer, side } = slot
   if not @book.has_layer(signature, layer) { return 0 }
-  @job.bleed_at(@setup_of(signature), @place(signature, layer, side), edge)
+  @bleed_at(@setup_of(signature), @place(signature, layer, side), edge)
 }
 
 // Whether a signature's first few `pages` all get at least this bleed.
@@ -53,8 +53,8 @@ spec fn Plan.is_tally(self, edges: [ReducedBleed], done: [Setup]) -> Bool {
 }
 
 // How far across a page's artwork the spine is, once creep has moved the page.
-spec fn Job.at_spine(self, side: Side, creep: Int) -> Int {
-  if side == :front { creep } else { @page.width - 1 - creep }
+spec fn Plan.at_spine(self, side: Side, creep: Int) -> Int {
+  if side == :front { creep } else { @job.page.width - 1 - creep }
 }
 
 // However far a page has crept, the foot of its spine is at the same spot of its folded signature.
@@ -62,8 +62,8 @@ proof fn spines_fold_alike(plan: Plan, outer: Int, inner: Int, layer: Int, side:
   require plan.book.has_layer(outer, layer), plan.book.has_layer(inner, layer)
   require plan.setup_of(outer) == plan.setup_of(inner)
 
-  claim plan.folded(outer, layer, side).dot(plan.job.at_spine(side, plan.creep_at(outer, layer)), 0)
-    == plan.folded(inner, layer, side).dot(plan.job.at_spine(side, plan.creep_at(inner, layer)), 0)
+  claim plan.folded(outer, layer, side).dot(plan.at_spine(side, plan.creep_at(outer, layer)), 0)
+    == plan.folded(inner, layer, side).dot(plan.at_spine(side, plan.creep_at(inner, layer)), 0)
 }
 
 // So it's at the same spot of the same plate too.
@@ -74,8 +74,8 @@ proof fn spines_print_alike(plan: Plan, outer: Int, inner: Int, layer: Int, side
   spec setup = plan.setup_of(outer)
   spec a = plan.place(outer, layer, side)
   spec b = plan.place(inner, layer, side)
-  spec across_a = plan.job.at_spine(side, a.creep)
-  spec across_b = plan.job.at_spine(side, b.creep)
+  spec across_a = plan.at_spine(side, a.creep)
+  spec across_b = plan.at_spine(side, b.creep)
   claim a.plate == b.plate and a.head == b.head
   claim setup.inked(a, across_a, 0) == setup.inked(b, across_b, 0)
 
@@ -92,20 +92,20 @@ proof fn spines_print_alike(plan: Plan, outer: Int, inner: Int, layer: Int, side
 
 // Of two pages that differ only in their creep, the one that has crept further has no less bleed.
 proof fn creep_only_adds_room(
-  job: Job,
+  plan: Plan,
   setup: Setup,
   side: Side,
   a: Placement,
   b: Placement,
   edge: TrimmedEdge,
 ) {
-  require job.is_cut_out(setup, a), job.is_cut_out(setup, b)
+  require plan.is_cut_out(setup, a), plan.is_cut_out(setup, b)
   require a.plate == b.plate, a.head == b.head, a.creep <= b.creep
   require a.page % 2 == b.page % 2, (a.page % 2 == 1) == (side == :front)
-  require setup.inked(a, job.at_spine(side, a.creep), 0)
-    == setup.inked(b, job.at_spine(side, b.creep), 0)
+  require setup.inked(a, plan.at_spine(side, a.creep), 0)
+    == setup.inked(b, plan.at_spine(side, b.creep), 0)
 
-  claim job.bleed_at(setup, a, edge) <= job.bleed_at(setup, b, edge)
+  claim plan.bleed_at(setup, a, edge) <= plan.bleed_at(setup, b, edge)
 }
 
 proof fn deeper_has_no_less(
@@ -132,8 +132,8 @@ proof fn deeper_has_no_less(
   spines_print_alike(plan, outer, inner, layer, side)
   leaf_is_cut_out(plan, outer, layer, side)
   leaf_is_cut_out(plan, inner, layer, side)
-  prove plan.job.is_cut_out(plan.setup_of(outer), a) and plan.job.is_cut_out(setup, b)
-  creep_only_adds_room(plan.job, setup, side, a, b, edge)
+  prove plan.is_cut_out(plan.setup_of(outer), a) and plan.is_cut_out(setup, b)
+  creep_only_adds_room(plan, setup, side, a, b, edge)
 }
 
 // A page's area reaches past it by just its allowance.

@@ -3,7 +3,7 @@ import cli
 import ./binding { Binding, PageCount }
 import ./folding { Folds }
 import ./geometry { Edge, Extent, Length, Millimeters }
-import ./plan { Job, Scheme, Trims }
+import ./job { Job, Scheme, Trims }
 import ./press { Method, Press }
 
 type Distance = Millimeters

@@ -1,37 +1,12 @@
 // Plans a job: checks that it fits, and places each page on a plate.
 part promises, area_proofs, bleed_proofs
 
-import ./binding { Binding, Book, LeafCount, PageCount }
-import ./folding { Face, Folds, Packet, Side }
-import ./geometry { Edge, Extent, BoundedExtent, Length, Rect }
+import ./binding { Book, LeafCount }
+import ./folding { Face, Packet, Side }
+import ./geometry { Edge, Extent, Rect }
+import ./job { Job, Scheme, Schemes, TrimmedEdge, Trims }
 import ./paper { Paper }
 import ./press { Plate, Press, Shortfall }
-
-// The paper that's cut off each edge of a leaf after binding. The face is opposite the spine.
-pub data Trims { head: Length, foot: Length, face: Length }
-
-pub type TrimmedEdge = head | foot | face
-
-// One size of signature: how it's folded, and how it's printed.
-pub data Scheme { folds: Folds, press: Press }
-
-// The sizes that a book may use: the full one, and then any short ones from the largest down.
-pub type Schemes = List<Scheme>
-  where it.size >= 1
-    and every a in 0..it.size, b in a + 1..it.size { it[b].folds.size < it[a].folds.size }
-
-// `page` is the trimmed size, and `inner_margin` is the blank part of it beside the spine. `bleed`
-// is how far the artwork runs past its head, foot and face.
-pub data Job {
-  pages: PageCount,
-  page: BoundedExtent,
-  inner_margin: Length,
-  trims: Trims,
-  bleed: Length,
-  thickness: Length,
-  binding: Binding,
-  schemes: Schemes,
-} where inner_margin < page.width
 
 // A size that the book uses, and what its sheet lacks.
 pub data Misfit { scheme: Scheme, shortfall: Shortfall }
@@ -55,7 +30,7 @@ pub type Plan { pub readonly job: Job, pub readonly book: Book, pub readonly set
   claim every setup in @setups {
     @job.is_form(setup.scheme, setup.form) and press.is_workable(setup.scheme.press, setup.form)
   }
-  claim @book.max_depth() == @job.greatest_depth()
+  claim @book.max_depth() == greatest_depth(@job)
   claim @book.max_depth() * @job.thickness <= @job.inner_margin
 
 // `box` is the whole page, which has been moved toward the spine by `creep`.
@@ -67,74 +42,15 @@ pub data ReducedBleed { edge: TrimmedEdge, least: Int }
 // Trims that hold all of the bleed, and each size that's used and would then need a larger sheet.
 pub data BleedAdvice { trims: Trims, misfits: List<Misfit> }
 
-pub fn Trims.at(self, edge: TrimmedEdge) -> Length {
-  match edge {
-    :head => @head
-    :foot => @foot
-    :face => @face
-  }
-}
-
-// The size of a leaf before it's trimmed, held upright.
-fn Job.leaf(self) -> Extent {
-  Extent { width: @page.width + @trims.face, height: @trims.foot + @page.height + @trims.head }
-}
-
-pub fn Scheme.leaf_count(self) -> LeafCount { folding.leaf_count(@folds) }
-
-pub fn Scheme.page_count(self) -> Int { 2 * @leaf_count() }
-
-fn Job.sizes(self) -> List<LeafCount> {
-  claim never panics
-  claim binding.are_sizes(result)
-
-  @schemes.map(scheme => scheme.leaf_count())
-}
-
-fn Job.book(self) -> Book { Book(@binding, @pages, @sizes()) }
-
-// Where the heads of the pages are when the last fold has been made, given that it's the spine, and
-// that the spine is to the left of the first page.
-fn Scheme.folded_head(self) -> Edge { @folds[@folds.size - 1].clockwise() }
-
-fn Job.folded_extent(self, scheme: Scheme) -> Extent { @leaf().rotated(scheme.folded_head()) }
-
-// Whether paper of this size folds down to one untrimmed leaf.
-spec fn Job.is_form(self, scheme: Scheme, area: Rect) -> Bool {
-  flat = Extent { width: area.width, height: area.height }
-  folding.folds_down_to(flat, scheme.folds, @folded_extent(scheme))
-}
-
-pub fn Job.form_extent(self, scheme: Scheme) -> Extent {
-  folding.flat_extent(@folded_extent(scheme), scheme.folds)
-}
-
-// Whether leaves are still joined along this edge after trimming, so that they have to be slit
-// apart.
-pub fn Job.is_left_closed(self, scheme: Scheme, edge: TrimmedEdge) -> Bool {
-  head = scheme.folded_head()
-  (trim, folded_edge) = match edge {
-    :head => (@trims.head, head)
-    :foot => (@trims.foot, head.opposite())
-    :face => (@trims.face, head.clockwise())
-  }
-
-  trim == 0 and folding.has_crease_at(scheme.folds, folded_edge)
-}
-
-spec fn Job.used_schemes(self) -> [Scheme] {
-  @schemes.filter(scheme => @book().uses(scheme.leaf_count()))
-}
-
-spec fn Job.is_misfit(self, scheme: Scheme) -> Bool {
-  needs = scheme.press.needed_sheet(@form_extent(scheme))
+spec fn is_misfit(job: Job, scheme: Scheme) -> Bool {
+  needs = scheme.press.needed_sheet(job.form_extent(scheme))
   scheme.press.sheet.width < needs.width or scheme.press.sheet.height < needs.height
 }
 
 pub fn Plan.new(take job: Job) -> Plan {
   spec ordered = old job
-  spec too_large = ordered.used_schemes().filter(scheme => ordered.is_misfit(scheme))
-  spec greatest_creep = ordered.greatest_depth() * ordered.thickness
+  spec too_large = ordered.used_schemes().filter(scheme => is_misfit(ordered, scheme))
+  spec greatest_creep = greatest_depth(ordered) * ordered.thickness
   spec excess_creep = greatest_creep - ordered.inner_margin
   claim never panics
   claim if succeeds { result.job == ordered }
@@ -166,11 +82,12 @@ pub fn Plan.new(take job: Job) -> Plan {
   var setups = List<Setup>(), misfits = List<Misfit>()
   used = job.schemes.filter(scheme => book.uses(scheme.leaf_count()))
   for at, scheme in used {
-    invariant misfits.map(misfit => misfit.scheme) == used[..at].filter(each => job.is_misfit(each))
+    invariant misfits.map(misfit => misfit.scheme)
+      == used[..at].filter(each => is_misfit(job, each))
     invariant misfits.size > 0 or setups.map(setup => setup.scheme) == used[..at]
     invariant every misfit in misfits {
       press.is_shortfall(misfit.shortfall, misfit.scheme.press, job.form_extent(misfit.scheme))
-        and job.is_misfit(misfit.scheme)
+        and is_misfit(job, misfit.scheme)
     }
 
     invariant every setup in setups {
@@ -301,18 +218,13 @@ pub fn Placement.clip(self) -> Rect { @box.without_strip(@spine(), @creep) }
 
 // How much bleed a page gets at one edge. Past its trim there's either another leaf, which it must
 // not print on, or waste, which it may use as far as the margin or the gripper.
-fn Job.bleed_at(self, setup: Setup, placed: Placement, edge: TrimmedEdge) -> Int {
-  trim = match edge {
-    :head => @trims.head
-    :foot => @trims.foot
-    :face => @trims.face + placed.creep
-  }
-
+fn Plan.bleed_at(self, setup: Setup, placed: Placement, edge: TrimmedEdge) -> Int {
+  trim = @job.trims.at(edge) + if edge == :face { placed.creep } else { 0 }
   Setup { scheme, form } = setup
   direction = placed.direction_of(edge)
   is_by_waste = placed.box.gap_to(scheme.press.outline(form, placed.plate), direction) == trim
   room = if is_by_waste { placed.box.gap_to(scheme.press.printable(), direction) } else { trim }
-  min(@bleed, room)
+  min(@job.bleed, room)
 }
 
 // In the order head, foot, face. Creep only adds room at the face, so it's enough to look at the
@@ -344,9 +256,8 @@ pub fn Plan.reduced_bleeds(self) -> List<ReducedBleed> {
       invariant every each in edges { @all_get(first - 1, at, each) }
 
       for edit each in edges {
-        prove @allowance(nth_slot(first - 1, at), each.edge)
-          == @job.bleed_at(setup, placed, each.edge)
-        each.least = min(each.least, @job.bleed_at(setup, placed, each.edge))
+        prove @allowance(nth_slot(first - 1, at), each.edge) == @bleed_at(setup, placed, each.edge)
+        each.least = min(each.least, @bleed_at(setup, placed, each.edge))
       }
     }
 
@@ -366,7 +277,7 @@ pub fn Plan.bleed_advice(self) -> BleedAdvice {
   }
 
   claim result.misfits.map(misfit => misfit.scheme)
-    == wider.used_schemes().filter(scheme => wider.is_misfit(scheme))
+    == wider.used_schemes().filter(scheme => is_misfit(wider, scheme))
   claim every misfit in result.misfits {
     press.is_shortfall(misfit.shortfall, misfit.scheme.press, wider.form_extent(misfit.scheme))
   }
@@ -393,7 +304,7 @@ pub fn Plan.area(self, signature: Int, placed: Placement) -> Rect {
 
   setup = @setup_of(signature)
   placed.clip()
-    .with_strip(placed.direction_of(:head), @job.bleed_at(setup, placed, :head))
-    .with_strip(placed.direction_of(:foot), @job.bleed_at(setup, placed, :foot))
-    .with_strip(placed.direction_of(:face), @job.bleed_at(setup, placed, :face))
+    .with_strip(placed.direction_of(:head), @bleed_at(setup, placed, :head))
+    .with_strip(placed.direction_of(:foot), @bleed_at(setup, placed, :foot))
+    .with_strip(placed.direction_of(:face), @bleed_at(setup, placed, :face))
 }

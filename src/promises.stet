@@ -65,9 +65,9 @@ spec fn leaves_around(book: Book, signature: Int, layers: Int, layer: Int) -> In
 
 // How many leaves are wrapped around the middle of a nested book, or of a gathered book's first
 // signature. `binding.no_leaf_is_deeper` shows that no leaf has more.
-spec fn Job.greatest_depth(self) -> Int {
-  book = @book()
-  signature = if @binding == :nested { book.signature_count() - 1 } else { 0 }
+spec fn greatest_depth(job: Job) -> Int {
+  book = job.book()
+  signature = if job.binding == :nested { book.signature_count() - 1 } else { 0 }
   layers = binding.size_in(book.runs, signature)
   leaves_around(book, signature, layers, layers / 2)
 }
@@ -431,13 +431,13 @@ pub proof fn advice_is_never_refused(plan: Plan, schemes: Schemes) {
   prove advised.sizes() == plan.job.sizes()
   prove advised.book() == plan.book and wider.book() == plan.book
   prove every at, taken in schemes {
-    if plan.book.uses(taken.leaf_count()) { not advised.is_misfit(taken) }
+    if plan.book.uses(taken.leaf_count()) { not is_misfit(advised, taken) }
   } by {
     advised_sheet_fits(plan, at, taken)
   }
 
-  prove every scheme in advised.used_schemes() { not advised.is_misfit(scheme) }
-  prove advised.used_schemes().filter(scheme => advised.is_misfit(scheme)).size == 0
+  prove every scheme in advised.used_schemes() { not is_misfit(advised, scheme) }
+  prove advised.used_schemes().filter(scheme => is_misfit(advised, scheme)).size == 0
 }
 
 proof fn advised_sheet_fits(plan: Plan, at: Int, taken: Scheme) {
@@ -449,10 +449,10 @@ proof fn advised_sheet_fits(plan: Plan, at: Int, taken: Scheme) {
   require advice.allows(offered, taken)
 
   spec wider = Job { ..plan.job, trims: advice.trims }
-  claim if plan.book.uses(taken.leaf_count()) { not wider.is_misfit(taken) }
+  claim if plan.book.uses(taken.leaf_count()) { not is_misfit(wider, taken) }
 
   prove wider.book() == plan.book
-  if plan.book.uses(offered.leaf_count()) and wider.is_misfit(offered) {
+  if plan.book.uses(offered.leaf_count()) and is_misfit(wider, offered) {
     prove wider.used_schemes().has(offered)
     prove advice.misfits.map(misfit => misfit.scheme).has(offered)
   }

@@ -2,9 +2,8 @@
 import unicode
 import ./binding { Book }
 import ./geometry { Edge, Flip, Millimeters, Rect }
-import ./plan {
-  BleedAdvice, Job, Setup, Misfit, Placement, Plan, Scheme, TooMuchCreep, TrimmedEdge,
-}
+import ./job { Job, Scheme, TrimmedEdge }
+import ./plan { BleedAdvice, Setup, Misfit, Placement, Plan, TooMuchCreep }
 import ./press { Plate, Press, Shortfall }
 
 fn mm(microns: Int) -> Text { Millimeters.units(microns).text().without_trailing_zeros() }

@@ -1,7 +1,7 @@
 // The areas to print, and what the summary and the warnings say of a bleed that has no room.
 import server/scenarios
+import ../job { Job, Scheme }
 import ../main { impose }
-import ../plan { Job, Scheme }
 import ../press { Press }
 import ../testing/command_lines { line_for }
 import ../testing/dummy { pages_in }

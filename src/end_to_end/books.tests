@@ -2,8 +2,8 @@
 import server/scenarios
 import ../binding { Binding }
 import ../geometry { Edge }
+import ../job { Job }
 import ../main { impose }
-import ../plan { Job }
 import ../press { Method }
 import ../testing/command_lines { job_from, line_for, method_name }
 import ../testing/dummy

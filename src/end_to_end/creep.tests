@@ -1,8 +1,8 @@
 // How far a job may creep, and the refusal of one that creeps by more than its inner margin.
 import server/scenarios
 import ../geometry { Extent }
+import ../job { Job }
 import ../main { impose }
-import ../plan { Job }
 import ../testing/command_lines { line_for }
 import ../testing/jobs { LargeJob, Shorts }
 import ../testing/model

@@ -1,7 +1,7 @@
 // Jobs that are refused because a size doesn't fit its sheet.
 import server/scenarios
+import ../job { Job }
 import ../main { impose }
-import ../plan { Job }
 import ../testing/command_lines { line_for }
 import ../testing/jobs { LargeJob, Shorts }
 import ../testing/model

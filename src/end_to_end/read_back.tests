@@ -3,8 +3,9 @@
 import server/scenarios
 import ../binding { Binding }
 import ../geometry { Edge }
+import ../job { Job }
 import ../main { impose }
-import ../plan { Job, Plan }
+import ../plan { Plan }
 import ../press { Method }
 import ../testing/command_lines { job_from, line_for }
 import ../testing/jobs { LargeJob, Shorts }

@@ -1,6 +1,6 @@
 // What the tests in this folder share. They run the whole command, with a file for each subject.
 import server/scenarios { CommandResult }
-import ../plan { Job }
+import ../job { Job }
 import ../testing/model
 import ../testing/reader { PrintedPlan }
 import ../testing/wording

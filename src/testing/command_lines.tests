@@ -1,8 +1,8 @@
 // Turns a command line into a job, and a job into a command line.
 import cli
 import ../geometry { Edge, Extent }
+import ../job { Job, Scheme }
 import ../options { Options }
-import ../plan { Job, Scheme }
 import ../press { Method }
 import ./wording { mm }
 

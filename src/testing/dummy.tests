@@ -3,7 +3,8 @@
 // steps say, and looks at the job just for its materials and to judge the result.
 import ../binding { Binding }
 import ../geometry { Edge, Flip, Rect }
-import ../plan { Job, Setup }
+import ../job { Job }
+import ../plan { Setup }
 import ../press { Plate, Press }
 
 // What a plan says of one page. `area` is `clip` with its bleed.

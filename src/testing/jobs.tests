@@ -1,7 +1,7 @@
 // Generated jobs. The model works out their sheets and inner margins, and not the planner.
 import ../binding { Binding }
 import ../geometry { Edge, Extent }
-import ../plan { Job, Scheme, Trims }
+import ../job { Job, Scheme, Trims }
 import ../press { Method, Press }
 import ./model
 

@@ -2,7 +2,7 @@
 // bleed. It calls nothing of the planner's, so that one slip can't change them both.
 import ../binding { Binding }
 import ../geometry { Edge, Extent, Rect }
-import ../plan { Job, Scheme }
+import ../job { Job, Scheme }
 import ../press { Press }
 import ./dummy { Printed, pages_in }
 

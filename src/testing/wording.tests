@@ -1,7 +1,7 @@
 // A model of the printed text: what the summary, the refusals and the warnings should say. It calls
 // nothing of the program's.
 import ../geometry { Extent }
-import ../plan { Job, Scheme }
+import ../job { Job, Scheme }
 import ../press { Press }
 import ./dummy { Printed, pages_in }
 import ./model
