@@ -53,7 +53,7 @@ proof fn area_is_in_bounds(plan: Plan, signature: Int, placed: Placement, across
 
   require plan.is_cut_out(setup, placed)
 
-  spec dot = setup.inked(placed, across, up)
+  spec dot = on_sheet(setup, placed, across, up)
   spec is_printed = plan.prints(signature, placed, across, up)
   spec is_wanted = plan.is_within_bleed(placed, across, up)
   spec near = plan.nearest_on_leaf(placed, across, up)
@@ -61,14 +61,14 @@ proof fn area_is_in_bounds(plan: Plan, signature: Int, placed: Placement, across
   claim if is_printed { is_wanted }
   claim if is_printed { dot.cut_to(setup.scheme.press.printable()).has_dot() }
   claim if is_printed {
-    setup.inked(placed, near.0, near.1)
+    on_sheet(setup, placed, near.0, near.1)
       == nearest_in(setup.scheme.press.outline(setup.form, placed.plate), dot)
   }
 }
 
 // Whether `verso` is just where turning the sheet over puts `recto`.
-spec fn Setup.are_mirrored(self, recto: Placement, verso: Placement) -> Bool {
-  Press { method, sheet, .. } = @scheme.press
+spec fn are_mirrored(setup: Setup, recto: Placement, verso: Placement) -> Bool {
+  Press { method, sheet, .. } = setup.scheme.press
   recto.page % 2 == 1
     and verso.page == recto.page + 1
     and verso.creep == recto.creep
@@ -92,7 +92,7 @@ proof fn boxes_are_mirrored(
   require recto == plan.place(signature, layer, :front),
     verso == plan.place(signature, layer, :back)
 
-  claim plan.setup_of(signature).are_mirrored(recto, verso)
+  claim are_mirrored(plan.setup_of(signature), recto, verso)
 
   // On the flat form the two pages point the same way, so it's enough to follow one dot of each.
   spec folds = plan.setup_of(signature).scheme.folds
@@ -112,7 +112,7 @@ proof fn areas_are_mirrored(plan: Plan, signature: Int, recto: Placement, verso:
 
   spec setup = plan.setup_of(signature)
 
-  require setup.are_mirrored(recto, verso)
+  require are_mirrored(setup, recto, verso)
   require plan.is_cut_out(setup, recto), plan.is_cut_out(setup, verso)
 
   claim plan.area(signature, verso)

@@ -77,7 +77,7 @@ proof fn spines_print_alike(plan: Plan, outer: Int, inner: Int, layer: Int, side
   spec across_a = plan.at_spine(side, a.creep)
   spec across_b = plan.at_spine(side, b.creep)
   claim a.plate == b.plate and a.head == b.head
-  claim setup.inked(a, across_a, 0) == setup.inked(b, across_b, 0)
+  claim on_sheet(setup, a, across_a, 0) == on_sheet(setup, b, across_b, 0)
 
   spec folds = setup.scheme.folds
   spec flat_a = folding.unfold(plan.folded(outer, layer, side), folds)
@@ -102,8 +102,8 @@ proof fn creep_only_adds_room(
   require plan.is_cut_out(setup, a), plan.is_cut_out(setup, b)
   require a.plate == b.plate, a.head == b.head, a.creep <= b.creep
   require a.page % 2 == b.page % 2, (a.page % 2 == 1) == (side == :front)
-  require setup.inked(a, plan.at_spine(side, a.creep), 0)
-    == setup.inked(b, plan.at_spine(side, b.creep), 0)
+  require on_sheet(setup, a, plan.at_spine(side, a.creep), 0)
+    == on_sheet(setup, b, plan.at_spine(side, b.creep), 0)
 
   claim plan.bleed_at(setup, a, edge) <= plan.bleed_at(setup, b, edge)
 }

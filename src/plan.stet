@@ -2,23 +2,18 @@
 part promises, area_proofs, bleed_proofs
 
 import ./binding { Book, LeafCount }
+import ./fit { Fit, Misfit, Setup, is_misfit }
 import ./folding { Face, Packet, Side }
 import ./geometry { Edge, Extent, Rect }
 import ./job { Job, Scheme, Schemes, TrimmedEdge, Trims }
 import ./paper { Paper }
-import ./press { Plate, Press, Shortfall }
-
-// A size that the book uses, and what its sheet lacks.
-pub data Misfit { scheme: Scheme, shortfall: Shortfall }
+import ./press { Plate, Press }
 
 // Every size that's used and doesn't fit, from the largest down.
 pub data DoesNotFit { misfits: List<Misfit> }
 
 // Creep would move the innermost pages by more than their inner margin.
 pub data TooMuchCreep { creep: Int, shortfall: Int }
-
-// One size of signature, set up on its sheet. `form` is where it lies, as seen from its front.
-pub data Setup { scheme: Scheme, form: Rect }
 
 // There's a setup for each size that the book uses, from the largest down.
 pub type Plan { pub readonly job: Job, pub readonly book: Book, pub readonly setups: List<Setup> }
@@ -41,11 +36,6 @@ pub data ReducedBleed { edge: TrimmedEdge, least: Int }
 
 // Trims that hold all of the bleed, and each size that's used and would then need a larger sheet.
 pub data BleedAdvice { trims: Trims, misfits: List<Misfit> }
-
-spec fn is_misfit(job: Job, scheme: Scheme) -> Bool {
-  needs = scheme.press.needed_sheet(job.form_extent(scheme))
-  scheme.press.sheet.width < needs.width or scheme.press.sheet.height < needs.height
-}
 
 pub fn Plan.new(take job: Job) -> Plan {
   spec ordered = old job
@@ -78,37 +68,15 @@ pub fn Plan.new(take job: Job) -> Plan {
     }
   }
 
-  book = job.book()
-  var setups = List<Setup>(), misfits = List<Misfit>()
-  used = job.schemes.filter(scheme => book.uses(scheme.leaf_count()))
-  for at, scheme in used {
-    invariant misfits.map(misfit => misfit.scheme)
-      == used[..at].filter(each => is_misfit(job, each))
-    invariant misfits.size > 0 or setups.map(setup => setup.scheme) == used[..at]
-    invariant every misfit in misfits {
-      press.is_shortfall(misfit.shortfall, misfit.scheme.press, job.form_extent(misfit.scheme))
-        and is_misfit(job, misfit.scheme)
-    }
-
-    invariant every setup in setups {
-      job.is_form(setup.scheme, setup.form) and press.is_workable(setup.scheme.press, setup.form)
-    }
-
-    form = scheme.press.lay(job.form_extent(scheme)) catch shortfall {
-      misfits.push(Misfit { scheme, shortfall })
-      continue
-    }
-
-    setups.push(Setup { scheme, form })
-  }
-
+  Fit { setups, misfits } = Fit(job)
   if not misfits.is_empty() { fail DoesNotFit { misfits } }
+  book = job.book()
   creep = book.max_depth() * job.thickness
   if creep > job.inner_margin {
     fail TooMuchCreep { creep, shortfall: creep - job.inner_margin }
   }
 
-  Plan { job, book, setups: setups }
+  Plan { job, book, setups }
 }
 
 fn Plan.setup_of(self, signature: Int) -> read Setup {
@@ -288,14 +256,7 @@ pub fn Plan.bleed_advice(self) -> BleedAdvice {
     face: max(@job.trims.face, @job.bleed),
   }
 
-  _ = Plan(Job { ..@job, trims }) catch e {
-    match e {
-      DoesNotFit(refusal) => return BleedAdvice { trims, misfits: refusal.misfits }
-      TooMuchCreep(_) => panic("trims don't change creep")
-    }
-  }
-
-  BleedAdvice { trims, misfits: [] }
+  BleedAdvice { trims, misfits: Fit(Job { ..@job, trims }).misfits }
 }
 
 // The area to print for one of a signature's pages: what's left after clipping, with its bleed.

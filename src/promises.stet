@@ -37,17 +37,21 @@ spec fn Plan.is_within_bleed(self, placed: Placement, across: Int, up: Int) -> B
 // Whether it's in the page's area, and so is printed.
 spec fn Plan.prints(self, signature: Int, placed: Placement, across: Int, up: Int) -> Bool {
   0 <= signature < @book.signature_count()
-    and @setup_of(signature).inked(placed, across, up).cut_to(@area(signature, placed)).has_dot()
+    and on_sheet(@setup_of(signature), placed, across, up)
+      .cut_to(@area(signature, placed))
+      .has_dot()
 }
 
 // The sheet with this dot of the artwork, straight after the pass that prints it.
-spec fn Setup.inked(self, placed: Placement, across: Int, up: Int) -> Paper {
+spec fn on_sheet(setup: Setup, placed: Placement, across: Int, up: Int) -> Paper {
   (x, y) = paper.artwork_dot(placed.box, placed.head, across, up)
-  paper.printed(@scheme.press.sheet, x, y)
+  paper.printed(setup.scheme.press.sheet, x, y)
 }
 
-spec fn Setup.turned_over(self, sheet: Paper) -> Paper {
-  sheet.turned(if @scheme.press.method == :work_and_tumble { :end_over_end } else { :sideways })
+spec fn turned_over(setup: Setup, sheet: Paper) -> Paper {
+  sheet.turned(
+    if setup.scheme.press.method == :work_and_tumble { :end_over_end } else { :sideways }
+  )
 }
 
 spec fn Plan.has_room_to_trim(self, folded: Paper) -> Bool {
@@ -99,8 +103,8 @@ spec fn Plan.sight_in(self, signature: Int, folded: Paper) -> Sight {
 spec fn Plan.sight(self, signature: Int, inked: Paper, pass: Turn, which_copy: Turn) -> Sight? {
   if not (0 <= signature < @book.signature_count()) { return none }
   setup = @setup_of(signature)
-  first_side_up = if pass == :first { inked } else { setup.turned_over(inked) }
-  sheet = if which_copy == :first { first_side_up } else { setup.turned_over(first_side_up) }
+  first_side_up = if pass == :first { inked } else { turned_over(setup, inked) }
+  sheet = if which_copy == :first { first_side_up } else { turned_over(setup, first_side_up) }
   form = sheet.cut_to(setup.form)
   if not form.has_dot() { return none }
   spine = setup.scheme.folds[setup.scheme.folds.size - 1]
@@ -126,7 +130,7 @@ pub proof fn reads_in_order_and_upright(
   require plan.is_on_leaf(placed, across, up)
 
   spec setup = plan.setup_of(signature)
-  spec inked = setup.inked(placed, across, up)
+  spec inked = on_sheet(setup, placed, across, up)
   spec meant = Sight { page: placed.page, across, up }
   claim (placed.plate == :common) == (setup.scheme.press.method != :sheetwise)
   claim match placed.plate {
@@ -161,8 +165,8 @@ pub proof fn backs_its_reverse(
   spec mirrored = plan.job.page.width - 1 - across
   claim recto.page % 2 == 1 and verso.page == recto.page + 1
   claim setup.scheme.press.method != :sheetwise or recto.plate != verso.plate
-  claim setup.turned_over(setup.inked(verso, mirrored, up))
-    .is_behind(setup.inked(recto, across, up))
+  claim turned_over(setup, on_sheet(setup, verso, mirrored, up))
+    .is_behind(on_sheet(setup, recto, across, up))
   claim plan.prints(signature, recto, across, up) == plan.prints(signature, verso, mirrored, up)
 
   leaf_is_cut_out(plan, signature, layer, :front)
@@ -250,7 +254,7 @@ pub proof fn is_clipped_only_by_creep(
 
   spec placed = plan.place(signature, layer, side)
   spec setup = plan.setup_of(signature)
-  spec dot = setup.inked(placed, across, up)
+  spec dot = on_sheet(setup, placed, across, up)
   claim Extent { width: placed.box.width, height: placed.box.height }
     == plan.job.page.rotated(placed.head)
   claim dot.cut_to(placed.clip()).has_dot() == plan.shows(placed, across, up)
@@ -291,7 +295,7 @@ pub proof fn never_prints_over_another(plan: Plan, signature: Int, a: PageDot, b
 
   spec setup = plan.setup_of(signature)
   claim if first.plate == second.plate and first.page != second.page {
-    setup.inked(first, a.across, a.up) != setup.inked(second, b.across, b.up)
+    on_sheet(setup, first, a.across, a.up) != on_sheet(setup, second, b.across, b.up)
   }
 
   // If they shared a spot, their leaves would share the nearest spot that's cut out.
@@ -322,7 +326,7 @@ pub proof fn stays_out_of_margins(
   require plan.prints(signature, placed, across, up)
 
   spec setup = plan.setup_of(signature)
-  spec dot = setup.inked(placed, across, up)
+  spec dot = on_sheet(setup, placed, across, up)
   spec margin = setup.scheme.press.margin
   claim margin <= dot.x < dot.width - margin and margin <= dot.y < dot.height - margin
   claim dot.y >= setup.scheme.press.gripper
@@ -479,7 +483,7 @@ proof fn dot_is_followed(plan: Plan, signature: Int, layer: Int, side: Side, acr
   require plan.is_on_leaf(placed, across, up)
 
   spec setup = plan.setup_of(signature)
-  spec inked = setup.inked(placed, across, up)
+  spec inked = on_sheet(setup, placed, across, up)
   spec closed = plan.folded(signature, layer, side).dot(across, up)
   spec flat =
     folding.unfold(plan.folded(signature, layer, side), setup.scheme.folds).dot(across, up)
@@ -488,7 +492,8 @@ proof fn dot_is_followed(plan: Plan, signature: Int, layer: Int, side: Side, acr
   claim flat.has_dot() and paper.after_folds(flat, setup.scheme.folds) == closed
   claim plan.sight_in(signature, closed.with_on_left(spine))
     == Sight { page: placed.page, across, up }
-  claim flat == (if flat.is_on_front { inked } else { setup.turned_over(inked) }).cut_to(setup.form)
+  claim flat
+    == (if flat.is_on_front { inked } else { turned_over(setup, inked) }).cut_to(setup.form)
   claim if setup.scheme.press.method == :sheetwise { (placed.plate == :front) == flat.is_on_front }
 
   binding.signatures_add_up(plan.book)

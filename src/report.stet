@@ -1,9 +1,10 @@
 // The plan and the refusals, in words for the people in the shop.
 import unicode
 import ./binding { Book }
+import ./fit { Misfit, Setup }
 import ./geometry { Edge, Flip, Millimeters, Rect }
 import ./job { Job, Scheme, TrimmedEdge }
-import ./plan { BleedAdvice, Setup, Misfit, Placement, Plan, TooMuchCreep }
+import ./plan { BleedAdvice, Placement, Plan, TooMuchCreep }
 import ./press { Plate, Press, Shortfall }
 
 fn mm(microns: Int) -> Text { Millimeters.units(microns).text().without_trailing_zeros() }

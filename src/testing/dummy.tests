@@ -2,9 +2,9 @@
 // and trimmed as it would be in the shop. It calls nothing of the planner's. It does only what the
 // steps say, and looks at the job just for its materials and to judge the result.
 import ../binding { Binding }
+import ../fit { Setup }
 import ../geometry { Edge, Flip, Rect }
 import ../job { Job }
-import ../plan { Setup }
 import ../press { Plate, Press }
 
 // What a plan says of one page. `area` is `clip` with its bleed.
