@@ -181,6 +181,21 @@ pub spec fn first_with(runs: [Run], size: Int) -> Int {
   if first.size == size { 0 } else { first.count + first_with(runs[1..], size) }
 }
 
+// The first or outermost signature of a size that the book uses, counting from 0.
+pub fn Book.first_of_size(self, size: Int) -> Int {
+  claim result == first_with(@runs, size)
+
+  var before = 0
+  for at, run in @runs {
+    invariant before + first_with(@runs[at..], size) == first_with(@runs, size)
+
+    if run.size == size { break }
+    before += run.count
+  }
+
+  before
+}
+
 // The numbers of the first and last signature in each run of this size, counting from 1.
 pub fn Book.ranges_of(self, size: Int) -> List<(Int, Int)> {
   claim if @uses(size) {

@@ -82,6 +82,12 @@ test "short signatures go outside a nested book, and inside a gathered one" {
   expect Book(:gathered, 52, [16, 4, 2]).page_counts() == [32, 8, 4, 8]
 }
 
+test "a size's first signature is found, even if it's used again later" {
+  book = Book(:gathered, 60, [8, 4, 2])
+  expect book.page_counts() == [16, 16, 8, 4, 16]
+  expect [8, 4, 2].map(size => book.first_of_size(size)) == [0, 2, 3]
+}
+
 test "any mix is put in order, in as few runs as can be" {
   sizes = each_offer()
   for pages in 1..=200 {

@@ -38,44 +38,80 @@ pub fn Plan.area(self, signature: Int, placed: Placement) -> Rect {
     .with_strip(placed.direction_of(:face), @bleed_at(setup, placed, :face))
 }
 
-// In the order head, foot, face. Creep only adds room at the face, so it's enough to look at the
-// outermost signature of each size.
-pub fn Plan.reduced_bleeds(self) -> List<ReducedBleed> {
-  claim every reduced in result {
-    reduced.least < @job.bleed and @some_page_gets(reduced) and @is_lower_bound(reduced, @setups)
+// An amount of bleed for each edge.
+data Bleeds { head: Int, foot: Int, face: Int }
+
+fn Bleeds.at(self, edge: TrimmedEdge) -> Int {
+  match edge {
+    :head => @head
+    :foot => @foot
+    :face => @face
+  }
+}
+
+fn least_of(a: Bleeds, b: Bleeds) -> Bleeds {
+  Bleeds { head: min(a.head, b.head), foot: min(a.foot, b.foot), face: min(a.face, b.face) }
+}
+
+fn Plan.whole_bleeds(self) -> Bleeds {
+  Bleeds { head: @job.bleed, foot: @job.bleed, face: @job.bleed }
+}
+
+fn Plan.bleeds_of(self, setup: Setup, placed: Placement) -> Bleeds {
+  Bleeds {
+    head: @bleed_at(setup, placed, :head),
+    foot: @bleed_at(setup, placed, :foot),
+    face: @bleed_at(setup, placed, :face),
+  }
+}
+
+// The least that any page of one signature gets at each edge.
+fn Plan.least_bleeds_in(self, signature: Int) -> Bleeds {
+  proved require 0 <= signature < @book.signature_count()
+  claim @is_reached(result) and @all_get(result, signature, @book.size_of(signature))
+
+  setup = @setup_of(signature)
+  var least = @whole_bleeds()
+  for layer in 0..@book.size_of(signature) {
+    invariant @is_reached(least) and @all_get(least, signature, layer)
+
+    front = @bleeds_of(setup, @place(signature, layer, :front))
+    back = @bleeds_of(setup, @place(signature, layer, :back))
+    proof one_more_leaf(self, least, signature, layer, front, back)
+    least = least_of(least, least_of(front, back))
   }
 
-  claim every edge: TrimmedEdge {
-    @job.bleed == 0
-      or result.any(reduced => reduced.edge == edge)
-      or @is_lower_bound(ReducedBleed { edge, least: @job.bleed }, @setups)
+  least
+}
+
+// The same for the whole book. Creep only adds room at the face, so it's enough to look at the
+// outermost signature of each size.
+fn Plan.least_bleeds(self) -> Bleeds {
+  claim @is_reached(result) and @is_lower_bound(result, @setups)
+
+  var least = @whole_bleeds()
+  for done, setup in @setups {
+    invariant @is_reached(least) and @is_lower_bound(least, @setups[..done])
+
+    proof setup_is_used(self, setup)
+    outermost = @book.first_of_size(setup.scheme.leaf_count())
+    least = least_of(least, @least_bleeds_in(outermost))
+  }
+
+  least
+}
+
+// In the order head, foot, face.
+pub fn Plan.reduced_bleeds(self) -> List<ReducedBleed> {
+  claim every reduced in result {
+    reduced.least < @job.bleed and @some_page_gets(reduced.edge, reduced.least)
   }
 
   if @job.bleed == 0 { return [] }
-  var edges = TrimmedEdge.all.map(edge => ReducedBleed { edge, least: @job.bleed })
-  for done, setup in @setups {
-    invariant @is_tally(edges, @setups[..done])
-
-    (first, _) = @book.ranges_of(setup.scheme.leaf_count())[0]
-    proof setup_is_used(self, setup)
-
-    // Said outright, this spares the prover a long search.
-    prove first - 1 == @outermost(setup)
-      and 2 * @book.size_of(first - 1) == setup.scheme.page_count()
-    for at, placed in @placements(first - 1) {
-      invariant @is_tally(edges, @setups[..done])
-      invariant every each in edges { @all_get(first - 1, at, each) }
-
-      for edit each in edges {
-        prove @allowance(nth_slot(first - 1, at), each.edge) == @bleed_at(setup, placed, each.edge)
-        each.least = min(each.least, @bleed_at(setup, placed, each.edge))
-      }
-    }
-
-    proof one_more_setup(self, edges, done)
-  }
-
-  edges.filter(each => each.least < @job.bleed)
+  least = @least_bleeds()
+  TrimmedEdge.all
+    .filter(edge => least.at(edge) < @job.bleed)
+    .map(edge => ReducedBleed { edge, least: least.at(edge) })
 }
 
 // Every narrow trim is widened, even at an edge that's whole, since widening another one can use up

@@ -6,11 +6,6 @@ spec fn Plan.outermost(self, setup: Setup) -> Int {
   binding.first_with(@book.runs, setup.scheme.leaf_count())
 }
 
-// Where a signature's page is, counting from 0 in reading order.
-spec fn nth_slot(signature: Int, index: Int) -> Slot {
-  Slot { signature, layer: index / 2, side: if index % 2 == 0 { :front } else { :back } }
-}
-
 // What `bleed_at` allows the page in this slot.
 spec fn Plan.allowance(self, slot: Slot, edge: TrimmedEdge) -> Int {
   Slot { signature, layer, side } = slot
@@ -18,38 +13,59 @@ spec fn Plan.allowance(self, slot: Slot, edge: TrimmedEdge) -> Int {
   @bleed_at(@setup_of(signature), @place(signature, layer, side), edge)
 }
 
-// Whether a signature's first few `pages` all get at least this bleed.
-spec fn Plan.all_get(self, signature: Int, pages: Int, bleed: ReducedBleed) -> Bool {
-  every index in 0..pages {
-    @allowance(nth_slot(signature, index), bleed.edge) >= bleed.least
-  }
-}
-
-// Whether every page does, in the outermost signature with each of these setups.
-spec fn Plan.is_lower_bound(self, bleed: ReducedBleed, setups: [Setup]) -> Bool {
-  every setup in setups {
-    @all_get(@outermost(setup), setup.scheme.page_count(), bleed)
-  }
-}
-
-// Whether some page gets just this bleed.
-spec fn Plan.some_page_gets(self, bleed: ReducedBleed) -> Bool {
+spec fn Plan.some_page_gets(self, edge: TrimmedEdge, bleed: Int) -> Bool {
   any slot: Slot {
-    @book.has_layer(slot.signature, slot.layer) and @allowance(slot, bleed.edge) == bleed.least
+    @book.has_layer(slot.signature, slot.layer)
+      and @place(slot.signature, slot.layer, slot.side) returns _
+      and @allowance(slot, edge) == bleed
   }
 }
 
-// Whether `edges` has the least bleed so far at each edge, once the `done` setups have been seen.
-spec fn Plan.is_tally(self, edges: [ReducedBleed], done: [Setup]) -> Bool {
-  edges.size == 3
-    and edges[0].edge == :head
-    and edges[1].edge == :foot
-    and edges[2].edge == :face
-    and every each in edges {
-      each.least <= @job.bleed
-        and (each.least == @job.bleed or @some_page_gets(each))
-        and @is_lower_bound(each, done)
+// Whether each amount is the whole bleed, or less and just what some page gets there.
+spec fn Plan.is_reached(self, least: Bleeds) -> Bool {
+  every edge: TrimmedEdge {
+    least.at(edge) == @job.bleed
+      or (least.at(edge) < @job.bleed and @some_page_gets(edge, least.at(edge)))
+  }
+}
+
+// Whether the pages on a signature's first few `layers` are all allowed at least these amounts.
+spec fn Plan.all_get(self, least: Bleeds, signature: Int, layers: Int) -> Bool {
+  every slot: Slot, edge: TrimmedEdge {
+    if slot.signature == signature and 0 <= slot.layer < layers {
+      @allowance(slot, edge) >= least.at(edge)
     }
+  }
+}
+
+// Whether every page is, in the outermost signature with each of these setups.
+spec fn Plan.is_lower_bound(self, least: Bleeds, setups: [Setup]) -> Bool {
+  every setup in setups {
+    @all_get(least, @outermost(setup), setup.scheme.leaf_count())
+  }
+}
+
+proof fn one_more_leaf(
+  plan: Plan,
+  least: Bleeds,
+  signature: Int,
+  layer: Int,
+  front: Bleeds,
+  back: Bleeds,
+) {
+  require plan.book.has_layer(signature, layer)
+  require front == plan.bleeds_of(plan.setup_of(signature), plan.place(signature, layer, :front))
+  require back == plan.bleeds_of(plan.setup_of(signature), plan.place(signature, layer, :back))
+  require plan.is_reached(least), plan.all_get(least, signature, layer)
+
+  spec less = least_of(least, least_of(front, back))
+  claim plan.is_reached(less) and plan.all_get(less, signature, layer + 1)
+
+  spec recto = Slot { signature, layer, side: :front }
+  spec verso = Slot { signature, layer, side: :back }
+  prove every edge: TrimmedEdge {
+    plan.allowance(recto, edge) == front.at(edge) and plan.allowance(verso, edge) == back.at(edge)
+  }
 }
 
 // How far across a page's artwork the spine is, once creep has moved the page.
@@ -147,31 +163,17 @@ proof fn area_has_its_bleed(plan: Plan, slot: Slot, edge: TrimmedEdge) {
 }
 
 // What holds of the outermost signatures holds of every page.
-proof fn bound_holds_throughout(plan: Plan, bleed: ReducedBleed, slot: Slot) {
-  require plan.book.has_layer(slot.signature, slot.layer), plan.is_lower_bound(bleed, plan.setups)
+proof fn bound_holds_throughout(plan: Plan, least: Bleeds, slot: Slot, edge: TrimmedEdge) {
+  require plan.book.has_layer(slot.signature, slot.layer), plan.is_lower_bound(least, plan.setups)
 
-  claim plan.allowance(slot, bleed.edge) >= bleed.least
+  claim plan.allowance(slot, edge) >= least.at(edge)
 
   spec setup = plan.setup_of(slot.signature)
   spec first = plan.outermost(setup)
-  spec index = 2 * slot.layer + if slot.side == :front { 0 } else { 1 }
   binding.first_with_is_first(plan.book.runs, setup.scheme.leaf_count(), slot.signature)
-  deeper_has_no_less(plan, first, slot.signature, slot.layer, slot.side, bleed.edge)
-  prove plan.all_get(first, setup.scheme.page_count(), bleed)
-  prove plan.allowance(nth_slot(first, index), bleed.edge) >= bleed.least
-  prove nth_slot(first, index) == Slot { ..slot, signature: first }
-}
-
-proof fn one_more_setup(plan: Plan, edges: [ReducedBleed], done: Int) {
-  require 0 <= done < plan.setups.size, plan.is_tally(edges, plan.setups[..done])
-
-  spec setup = plan.setups[done]
-
-  require every each in edges {
-    plan.all_get(plan.outermost(setup), setup.scheme.page_count(), each)
-  }
-
-  claim plan.is_tally(edges, plan.setups[..done + 1])
+  deeper_has_no_less(plan, first, slot.signature, slot.layer, slot.side, edge)
+  prove plan.all_get(least, first, setup.scheme.leaf_count())
+  prove plan.allowance(Slot { ..slot, signature: first }, edge) >= least.at(edge)
 }
 
 // Each setup is the one for the outermost signature of its size.
@@ -183,4 +185,45 @@ proof fn setup_is_used(plan: Plan, setup: Setup) {
 
   prove plan.job.used_schemes().has(setup.scheme)
   binding.first_with_is_first(plan.book.runs, setup.scheme.leaf_count(), 0)
+}
+
+// Working out a page's area, and measuring it, never overflow.
+proof fn area_can_be_measured(plan: Plan, signature: Int, placed: Placement, edge: TrimmedEdge) {
+  require 0 <= signature < plan.book.signature_count()
+  require plan.is_cut_out(plan.setup_of(signature), placed)
+
+  claim plan.area(signature, placed) returns _
+  claim placed.box.gap_to(plan.area(signature, placed), placed.direction_of(edge)) returns _
+}
+
+// The page that's allowed this bleed has it in its area.
+proof fn some_area_has(plan: Plan, edge: TrimmedEdge, bleed: Int) {
+  require plan.some_page_gets(edge, bleed)
+
+  claim any slot: Slot {
+    plan.book.has_layer(slot.signature, slot.layer) and plan.bleed_of(slot, edge) == bleed
+  }
+
+  // An `any` can only be proved of calls that are known to return.
+  prove every slot: Slot {
+    if plan.book.has_layer(slot.signature, slot.layer)
+        and plan.place(slot.signature, slot.layer, slot.side) returns placed
+        and plan.allowance(slot, edge) == bleed {
+      plan.area(slot.signature, placed) returns _
+        and placed.box.gap_to(
+          plan.area(slot.signature, placed),
+          placed.direction_of(edge),
+        ) returns _
+        and plan.bleed_of(slot, edge) == bleed
+    }
+  } by {
+    area_has_its_bleed(plan, slot, edge)
+    leaf_is_cut_out(plan, slot.signature, slot.layer, slot.side)
+    area_can_be_measured(
+      plan,
+      slot.signature,
+      plan.place(slot.signature, slot.layer, slot.side),
+      edge,
+    )
+  }
 }

@@ -383,26 +383,20 @@ pub proof fn every_reduced_bleed_is_listed(plan: Plan, slot: Slot, edge: Trimmed
   }
 
   area_has_its_bleed(plan, slot, edge)
-  spec whole = ReducedBleed { edge, least: plan.job.bleed }
-  if plan.is_lower_bound(whole, plan.setups) { bound_holds_throughout(plan, whole, slot) }
-  prove every reduced in plan.reduced_bleeds() {
-    plan.allowance(slot, reduced.edge) >= reduced.least
-  } by {
-    bound_holds_throughout(plan, reduced, slot)
-  }
+  bound_holds_throughout(plan, plan.least_bleeds(), slot, edge)
 }
 
-// Rule 10: whatever is listed is reduced, and is some page's allowance, which is just what its area
-// has.
-pub proof fn every_listed_bleed_is_reduced(plan: Plan, reduced: ReducedBleed, slot: Slot) {
+// Rule 10: whatever is listed is less than the whole bleed, and is just what some page's area has.
+pub proof fn every_listed_bleed_is_reduced(plan: Plan, reduced: ReducedBleed) {
   require plan.reduced_bleeds().has(reduced)
 
-  claim reduced.least < plan.job.bleed and plan.some_page_gets(reduced)
-  claim if plan.book.has_layer(slot.signature, slot.layer) {
-    plan.bleed_of(slot, reduced.edge) == plan.allowance(slot, reduced.edge)
-  } by {
-    area_has_its_bleed(plan, slot, reduced.edge)
+  claim reduced.least < plan.job.bleed
+  claim any slot: Slot {
+    plan.book.has_layer(slot.signature, slot.layer)
+      and plan.bleed_of(slot, reduced.edge) == reduced.least
   }
+
+  some_area_has(plan, reduced.edge, reduced.least)
 }
 
 // Whether `taken` is the `offered` size on the sheet that the advice names for it, or on its own if
