@@ -31,18 +31,18 @@ spec fn Plan.is_cut_out(self, setup: Setup, placed: Placement) -> Bool {
     and placed.box.gap_to(outline, placed.spine()) >= -placed.creep
 }
 
-proof fn leaf_is_cut_out(plan: Plan, signature: Int, layer: Int, side: Side) {
-  require plan.book.has_layer(signature, layer)
+proof fn leaf_is_cut_out(plan: Plan, slot: Slot) {
+  require plan.has(slot)
 
-  spec placed = plan.place(signature, layer, side)
-  claim plan.is_cut_out(plan.setup_of(signature), placed)
+  spec placed = plan.place(slot)
+  claim plan.is_cut_out(plan.setup_of(slot.signature), placed)
 
   // It's enough to follow two opposite corners of the leaf.
   spec far = 4 * geometry.max_length
   spec (left, bottom) = plan.nearest_on_leaf(placed, -far, -far)
   spec (right, top) = plan.nearest_on_leaf(placed, far, far)
-  dot_is_followed(plan, signature, layer, side, left, bottom)
-  dot_is_followed(plan, signature, layer, side, right, top)
+  dot_is_followed(plan, slot, left, bottom)
+  dot_is_followed(plan, slot, right, top)
 }
 
 // An area leaves its own leaf only for the waste beside it, and only where that can be printed.
@@ -81,30 +81,24 @@ spec fn are_mirrored(setup: Setup, recto: Placement, verso: Placement) -> Bool {
     }
 }
 
-proof fn boxes_are_mirrored(
-  plan: Plan,
-  signature: Int,
-  layer: Int,
-  recto: Placement,
-  verso: Placement,
-) {
-  require plan.book.has_layer(signature, layer)
-  require recto == plan.place(signature, layer, :front),
-    verso == plan.place(signature, layer, :back)
+proof fn boxes_are_mirrored(plan: Plan, front: Slot, back: Slot) {
+  require plan.has(front), front.side == :front, back == Slot { ..front, side: :back }
 
-  claim are_mirrored(plan.setup_of(signature), recto, verso)
+  spec setup = plan.setup_of(front.signature)
+  spec recto = plan.place(front)
+  claim are_mirrored(setup, recto, plan.place(back))
 
   // On the flat form the two pages point the same way, so it's enough to follow one dot of each.
-  spec folds = plan.setup_of(signature).scheme.folds
-  spec front = folding.unfold(plan.folded(signature, layer, :front), folds)
-  spec back = folding.unfold(plan.folded(signature, layer, :back), folds)
+  spec folds = setup.scheme.folds
+  spec flat_front = folding.unfold(plan.folded(front), folds)
+  spec flat_back = folding.unfold(plan.folded(back), folds)
   spec mirrored = plan.job.page.width - 1 - recto.creep
-  dot_is_followed(plan, signature, layer, :front, recto.creep, 0)
-  dot_is_followed(plan, signature, layer, :back, mirrored, 0)
-  paper.folds_keep_dots_apart(back.dot(mirrored, 0), front.dot(recto.creep, 0), folds)
-  prove back.dot(mirrored, 0).is_behind(front.dot(recto.creep, 0))
-  prove back.face.head == front.face.head and back.face.side != front.face.side
-  prove back.face.box == front.face.box
+  dot_is_followed(plan, front, recto.creep, 0)
+  dot_is_followed(plan, back, mirrored, 0)
+  paper.folds_keep_dots_apart(flat_back.dot(mirrored, 0), flat_front.dot(recto.creep, 0), folds)
+  prove flat_back.dot(mirrored, 0).is_behind(flat_front.dot(recto.creep, 0))
+  prove flat_back.face.head == flat_front.face.head and flat_back.face.side != flat_front.face.side
+  prove flat_back.face.box == flat_front.face.box
 }
 
 proof fn areas_are_mirrored(plan: Plan, signature: Int, recto: Placement, verso: Placement) {

@@ -75,10 +75,11 @@ fn Plan.least_bleeds_in(self, signature: Int) -> Bleeds {
   for layer in 0..@book.size_of(signature) {
     invariant @is_reached(least) and @all_get(least, signature, layer)
 
-    front = @bleeds_of(setup, @place(signature, layer, :front))
-    back = @bleeds_of(setup, @place(signature, layer, :back))
-    proof one_more_leaf(self, least, signature, layer, front, back)
-    least = least_of(least, least_of(front, back))
+    front = Slot { signature, layer, side: :front }
+    recto = @bleeds_of(setup, @place(front))
+    verso = @bleeds_of(setup, @place(Slot { ..front, side: :back }))
+    proof one_more_leaf(self, least, front, recto, verso)
+    least = least_of(least, least_of(recto, verso))
   }
 
   least

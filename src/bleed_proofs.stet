@@ -8,16 +8,13 @@ spec fn Plan.outermost(self, setup: Setup) -> Int {
 
 // What `bleed_at` allows the page in this slot.
 spec fn Plan.allowance(self, slot: Slot, edge: TrimmedEdge) -> Int {
-  Slot { signature, layer, side } = slot
-  if not @book.has_layer(signature, layer) { return 0 }
-  @bleed_at(@setup_of(signature), @place(signature, layer, side), edge)
+  if not @has(slot) { return 0 }
+  @bleed_at(@setup_of(slot.signature), @place(slot), edge)
 }
 
 spec fn Plan.some_page_gets(self, edge: TrimmedEdge, bleed: Int) -> Bool {
   any slot: Slot {
-    @book.has_layer(slot.signature, slot.layer)
-      and @place(slot.signature, slot.layer, slot.side) returns _
-      and @allowance(slot, edge) == bleed
+    @has(slot) and @place(slot) returns _ and @allowance(slot, edge) == bleed
   }
 }
 
@@ -45,26 +42,20 @@ spec fn Plan.is_lower_bound(self, least: Bleeds, setups: [Setup]) -> Bool {
   }
 }
 
-proof fn one_more_leaf(
-  plan: Plan,
-  least: Bleeds,
-  signature: Int,
-  layer: Int,
-  front: Bleeds,
-  back: Bleeds,
-) {
-  require plan.book.has_layer(signature, layer)
-  require front == plan.bleeds_of(plan.setup_of(signature), plan.place(signature, layer, :front))
-  require back == plan.bleeds_of(plan.setup_of(signature), plan.place(signature, layer, :back))
-  require plan.is_reached(least), plan.all_get(least, signature, layer)
+proof fn one_more_leaf(plan: Plan, least: Bleeds, front: Slot, recto: Bleeds, verso: Bleeds) {
+  require plan.has(front), front.side == :front
 
-  spec less = least_of(least, least_of(front, back))
-  claim plan.is_reached(less) and plan.all_get(less, signature, layer + 1)
+  spec back = Slot { ..front, side: :back }
 
-  spec recto = Slot { signature, layer, side: :front }
-  spec verso = Slot { signature, layer, side: :back }
+  require recto == plan.bleeds_of(plan.setup_of(front.signature), plan.place(front))
+  require verso == plan.bleeds_of(plan.setup_of(front.signature), plan.place(back))
+  require plan.is_reached(least), plan.all_get(least, front.signature, front.layer)
+
+  spec less = least_of(least, least_of(recto, verso))
+  claim plan.is_reached(less) and plan.all_get(less, front.signature, front.layer + 1)
+
   prove every edge: TrimmedEdge {
-    plan.allowance(recto, edge) == front.at(edge) and plan.allowance(verso, edge) == back.at(edge)
+    plan.allowance(front, edge) == recto.at(edge) and plan.allowance(back, edge) == verso.at(edge)
   }
 }
 
@@ -74,33 +65,33 @@ spec fn Plan.at_spine(self, side: Side, creep: Int) -> Int {
 }
 
 // However far a page has crept, the foot of its spine is at the same spot of its folded signature.
-proof fn spines_fold_alike(plan: Plan, outer: Int, inner: Int, layer: Int, side: Side) {
-  require plan.book.has_layer(outer, layer), plan.book.has_layer(inner, layer)
-  require plan.setup_of(outer) == plan.setup_of(inner)
+proof fn spines_fold_alike(plan: Plan, outer: Slot, inner: Slot) {
+  require plan.has(outer), plan.has(inner), outer.layer == inner.layer, outer.side == inner.side
+  require plan.setup_of(outer.signature) == plan.setup_of(inner.signature)
 
-  claim plan.folded(outer, layer, side).dot(plan.at_spine(side, plan.creep_at(outer, layer)), 0)
-    == plan.folded(inner, layer, side).dot(plan.at_spine(side, plan.creep_at(inner, layer)), 0)
+  claim plan.folded(outer).dot(plan.at_spine(outer.side, plan.creep_at(outer)), 0)
+    == plan.folded(inner).dot(plan.at_spine(inner.side, plan.creep_at(inner)), 0)
 }
 
 // So it's at the same spot of the same plate too.
-proof fn spines_print_alike(plan: Plan, outer: Int, inner: Int, layer: Int, side: Side) {
-  require plan.book.has_layer(outer, layer), plan.book.has_layer(inner, layer)
-  require plan.setup_of(outer) == plan.setup_of(inner)
+proof fn spines_print_alike(plan: Plan, outer: Slot, inner: Slot) {
+  require plan.has(outer), plan.has(inner), outer.layer == inner.layer, outer.side == inner.side
+  require plan.setup_of(outer.signature) == plan.setup_of(inner.signature)
 
-  spec setup = plan.setup_of(outer)
-  spec a = plan.place(outer, layer, side)
-  spec b = plan.place(inner, layer, side)
-  spec across_a = plan.at_spine(side, a.creep)
-  spec across_b = plan.at_spine(side, b.creep)
+  spec setup = plan.setup_of(outer.signature)
+  spec a = plan.place(outer)
+  spec b = plan.place(inner)
+  spec across_a = plan.at_spine(outer.side, a.creep)
+  spec across_b = plan.at_spine(inner.side, b.creep)
   claim a.plate == b.plate and a.head == b.head
   claim on_sheet(setup, a, across_a, 0) == on_sheet(setup, b, across_b, 0)
 
   spec folds = setup.scheme.folds
-  spec flat_a = folding.unfold(plan.folded(outer, layer, side), folds)
-  spec flat_b = folding.unfold(plan.folded(inner, layer, side), folds)
-  spines_fold_alike(plan, outer, inner, layer, side)
-  dot_is_followed(plan, outer, layer, side, across_a, 0)
-  dot_is_followed(plan, inner, layer, side, across_b, 0)
+  spec flat_a = folding.unfold(plan.folded(outer), folds)
+  spec flat_b = folding.unfold(plan.folded(inner), folds)
+  spines_fold_alike(plan, outer, inner)
+  dot_is_followed(plan, outer, across_a, 0)
+  dot_is_followed(plan, inner, across_b, 0)
   paper.folds_never_merge_dots(flat_a.dot(across_a, 0), flat_b.dot(across_b, 0), folds)
   prove flat_a.dot(across_a, 0) == flat_b.dot(across_b, 0)
   prove flat_a.face.head == flat_b.face.head and flat_a.face.side == flat_b.face.side
@@ -124,54 +115,47 @@ proof fn creep_only_adds_room(
   claim plan.bleed_at(setup, a, edge) <= plan.bleed_at(setup, b, edge)
 }
 
-proof fn deeper_has_no_less(
-  plan: Plan,
-  outer: Int,
-  inner: Int,
-  layer: Int,
-  side: Side,
-  edge: TrimmedEdge,
-) {
-  require plan.book.has_layer(outer, layer), plan.book.has_layer(inner, layer)
-  require outer <= inner, plan.book.size_of(outer) == plan.book.size_of(inner)
+proof fn deeper_has_no_less(plan: Plan, outer: Slot, inner: Slot, edge: TrimmedEdge) {
+  require plan.has(outer), plan.has(inner), outer.layer == inner.layer, outer.side == inner.side
+  require outer.signature <= inner.signature
+  require plan.book.size_of(outer.signature) == plan.book.size_of(inner.signature)
 
-  spec setup = plan.setup_of(inner)
-  spec a = plan.place(outer, layer, side)
-  spec b = plan.place(inner, layer, side)
-  claim plan.allowance(Slot { signature: outer, layer, side }, edge)
-    <= plan.allowance(Slot { signature: inner, layer, side }, edge)
+  spec setup = plan.setup_of(inner.signature)
+  spec a = plan.place(outer)
+  spec b = plan.place(inner)
+  claim plan.allowance(outer, edge) <= plan.allowance(inner, edge)
 
-  binding.later_signatures_start_later(plan.book.runs, outer, inner)
-  prove plan.setup_of(outer) == setup
+  binding.later_signatures_start_later(plan.book.runs, outer.signature, inner.signature)
+  prove plan.setup_of(outer.signature) == setup
   prove a.depth <= b.depth
   prove a.creep <= b.creep
-  spines_print_alike(plan, outer, inner, layer, side)
-  leaf_is_cut_out(plan, outer, layer, side)
-  leaf_is_cut_out(plan, inner, layer, side)
-  prove plan.is_cut_out(plan.setup_of(outer), a) and plan.is_cut_out(setup, b)
-  creep_only_adds_room(plan, setup, side, a, b, edge)
+  spines_print_alike(plan, outer, inner)
+  leaf_is_cut_out(plan, outer)
+  leaf_is_cut_out(plan, inner)
+  prove plan.is_cut_out(plan.setup_of(outer.signature), a) and plan.is_cut_out(setup, b)
+  creep_only_adds_room(plan, setup, outer.side, a, b, edge)
 }
 
 // A page's area reaches past it by just its allowance.
 proof fn area_has_its_bleed(plan: Plan, slot: Slot, edge: TrimmedEdge) {
-  require plan.book.has_layer(slot.signature, slot.layer)
+  require plan.has(slot)
 
   claim plan.bleed_of(slot, edge) == plan.allowance(slot, edge)
   claim 0 <= plan.allowance(slot, edge) <= plan.job.bleed
 
-  leaf_is_cut_out(plan, slot.signature, slot.layer, slot.side)
+  leaf_is_cut_out(plan, slot)
 }
 
 // What holds of the outermost signatures holds of every page.
 proof fn bound_holds_throughout(plan: Plan, least: Bleeds, slot: Slot, edge: TrimmedEdge) {
-  require plan.book.has_layer(slot.signature, slot.layer), plan.is_lower_bound(least, plan.setups)
+  require plan.has(slot), plan.is_lower_bound(least, plan.setups)
 
   claim plan.allowance(slot, edge) >= least.at(edge)
 
   spec setup = plan.setup_of(slot.signature)
   spec first = plan.outermost(setup)
   binding.first_with_is_first(plan.book.runs, setup.scheme.leaf_count(), slot.signature)
-  deeper_has_no_less(plan, first, slot.signature, slot.layer, slot.side, edge)
+  deeper_has_no_less(plan, Slot { ..slot, signature: first }, slot, edge)
   prove plan.all_get(least, first, setup.scheme.leaf_count())
   prove plan.allowance(Slot { ..slot, signature: first }, edge) >= least.at(edge)
 }
@@ -200,15 +184,11 @@ proof fn area_can_be_measured(plan: Plan, signature: Int, placed: Placement, edg
 proof fn some_area_has(plan: Plan, edge: TrimmedEdge, bleed: Int) {
   require plan.some_page_gets(edge, bleed)
 
-  claim any slot: Slot {
-    plan.book.has_layer(slot.signature, slot.layer) and plan.bleed_of(slot, edge) == bleed
-  }
+  claim any slot: Slot { plan.has(slot) and plan.bleed_of(slot, edge) == bleed }
 
   // An `any` can only be proved of calls that are known to return.
   prove every slot: Slot {
-    if plan.book.has_layer(slot.signature, slot.layer)
-        and plan.place(slot.signature, slot.layer, slot.side) returns placed
-        and plan.allowance(slot, edge) == bleed {
+    if plan.has(slot) and plan.place(slot) returns placed and plan.allowance(slot, edge) == bleed {
       plan.area(slot.signature, placed) returns _
         and placed.box.gap_to(
           plan.area(slot.signature, placed),
@@ -218,12 +198,7 @@ proof fn some_area_has(plan: Plan, edge: TrimmedEdge, bleed: Int) {
     }
   } by {
     area_has_its_bleed(plan, slot, edge)
-    leaf_is_cut_out(plan, slot.signature, slot.layer, slot.side)
-    area_can_be_measured(
-      plan,
-      slot.signature,
-      plan.place(slot.signature, slot.layer, slot.side),
-      edge,
-    )
+    leaf_is_cut_out(plan, slot)
+    area_can_be_measured(plan, slot.signature, plan.place(slot), edge)
   }
 }

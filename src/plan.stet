@@ -28,6 +28,10 @@ pub type Plan { pub readonly job: Job, pub readonly book: Book, pub readonly set
   claim @book.max_depth() == greatest_depth(@job)
   claim @book.max_depth() * @job.thickness <= @job.inner_margin
 
+// A place for one page in the book: one side of a layer of a folded signature. Signature 0 is the
+// first or the outermost, and layer 0 is in front.
+pub data Slot { signature: Int, layer: Int, side: Side }
+
 // `box` is the whole page, which has been moved toward the spine by `creep`.
 pub data Placement { page: Int, plate: Plate, box: Rect, head: Edge, depth: Int, creep: Int }
 
@@ -73,6 +77,9 @@ pub fn Plan.new(take job: Job) -> Plan {
   Plan { job, book, setups }
 }
 
+// Whether the book has this slot.
+pub spec fn Plan.has(self, slot: Slot) -> Bool { @book.has_layer(slot.signature, slot.layer) }
+
 fn Plan.setup_of(self, signature: Int) -> read Setup {
   proved require 0 <= signature < @book.signature_count()
   claim never panics
@@ -85,60 +92,62 @@ fn Plan.setup_of(self, signature: Int) -> read Setup {
     else panic("each size that's used has a setup")
 }
 
-fn Plan.creep_at(self, signature: Int, layer: Int) -> Int {
-  proved require @book.has_layer(signature, layer)
+fn Plan.creep_at(self, slot: Slot) -> Int {
+  proved require @has(slot)
   claim 0 <= result <= @job.inner_margin
 
-  proof binding.no_leaf_is_deeper(@book, signature, layer)
-  @book.depth_at(signature, layer) * @job.thickness
+  proof binding.no_leaf_is_deeper(@book, slot.signature, slot.layer)
+  @book.depth_at(slot.signature, slot.layer) * @job.thickness
 }
 
 // Where a page has to be in its folded signature. Both sides of a leaf have the same box, so they
 // stay behind each other whatever creep does to it.
-fn Plan.folded(self, signature: Int, layer: Int, side: Side) -> Packet {
-  proved require @book.has_layer(signature, layer)
+fn Plan.folded(self, slot: Slot) -> Packet {
+  proved require @has(slot)
 
   upright = Rect {
-    x: -@creep_at(signature, layer),
+    x: -@creep_at(slot),
     y: @job.trims.foot,
     width: @job.page.width,
     height: @job.page.height,
   }
 
-  scheme = @setup_of(signature).scheme
+  scheme = @setup_of(slot.signature).scheme
   head = scheme.folded_head()
   Packet {
     extent: @job.folded_extent(scheme),
     layers: scheme.leaf_count(),
-    layer,
-    face: Face { box: upright.rotated(head, @job.leaf()), head, side },
+    layer: slot.layer,
+    face: Face { box: upright.rotated(head, @job.leaf()), head, side: slot.side },
   }
 }
 
-// Places the page that's on one side of a layer of a folded signature.
-pub fn Plan.place(self, signature: Int, layer: Int, side: Side) -> Placement {
-  proved require @book.has_layer(signature, layer)
+// Where the page in this slot goes on its plate.
+pub fn Plan.place(self, slot: Slot) -> Placement {
+  proved require @has(slot)
   claim never panics
   claim terminates
-  claim result.page == 2 * @book.leaf_at(signature, layer) + if side == :front { 1 } else { 2 }
+  claim result.page
+    == 2 * @book.leaf_at(slot.signature, slot.layer) + if slot.side == :front { 1 } else { 2 }
 
   // Rule 5: the creep that's clipped is one thickness for each leaf around this one.
-  claim result.depth == leaves_around(@book, signature, @book.size_of(signature), layer)
+  claim result.depth
+    == leaves_around(@book, slot.signature, @book.size_of(slot.signature), slot.layer)
   claim result.creep == result.depth * @job.thickness
 
   // Creep never costs a page more than its inner margin.
   claim 0 <= result.creep <= @job.inner_margin
 
-  Setup { scheme, form } = @setup_of(signature)
-  flat = folding.unfold(@folded(signature, layer, side), scheme.folds)
+  Setup { scheme, form } = @setup_of(slot.signature)
+  flat = folding.unfold(@folded(slot), scheme.folds)
   printed = scheme.press.impression(form, flat.face)
   Placement {
-    page: 2 * @book.leaf_at(signature, layer) + if side == :front { 1 } else { 2 },
+    page: 2 * @book.leaf_at(slot.signature, slot.layer) + if slot.side == :front { 1 } else { 2 },
     plate: printed.plate,
     box: printed.box,
     head: printed.head,
-    depth: @book.depth_at(signature, layer),
-    creep: @creep_at(signature, layer),
+    depth: @book.depth_at(slot.signature, slot.layer),
+    creep: @creep_at(slot),
   }
 }
 
@@ -148,13 +157,18 @@ pub fn Plan.placements(self, signature: Int) -> List<Placement> {
   claim never panics
   claim result.size == 2 * @book.size_of(signature)
   claim every index, placed in result {
-    placed == @place(signature, index / 2, if index % 2 == 0 { :front } else { :back })
+    placed == @place(Slot {
+      signature,
+      layer: index / 2,
+      side: if index % 2 == 0 { :front } else { :back },
+    })
   }
 
-  List.filled_by(
-    2 * @book.size_of(signature),
-    index => @place(signature, index / 2, if index % 2 == 0 { :front } else { :back }),
-  )
+  List.filled_by(2 * @book.size_of(signature), index => @place(Slot {
+    signature,
+    layer: index / 2,
+    side: if index % 2 == 0 { :front } else { :back },
+  }))
 }
 
 pub fn Plan.is_blank(self, page: Int) -> Bool { page > @job.pages }

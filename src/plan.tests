@@ -94,7 +94,8 @@ test "a spine along the gripped edge puts the pages on their sides" {
 }
 
 test "creep may use up the inner margin, but no more" {
-  expect Plan(Job { ..quarto(), binding: :nested, pages: 16 }).place(1, 1, :front).creep == 21
+  innermost = Slot { signature: 1, layer: 1, side: :front }
+  expect Plan(Job { ..quarto(), binding: :nested, pages: 16 }).place(innermost).creep == 21
   expect Plan(Job { ..quarto(), binding: :nested, pages: 17 }) fails TooMuchCreep {
     creep: 35,
     shortfall: 14,

@@ -4,12 +4,6 @@ part of plan
 // What the reader of the finished book sees: a dot, counted from the bottom left of its page.
 spec data Sight { page: Int, across: Int, up: Int }
 
-// A dot on one of a signature's pages.
-pub data PageDot { layer: Int, side: Side, across: Int, up: Int }
-
-// A place for one page in the book.
-pub spec data Slot { signature: Int, layer: Int, side: Side }
-
 // The two passes through the press, or the two copies on a sheet.
 type Turn = first | second
 
@@ -115,64 +109,50 @@ spec fn Plan.sight(self, signature: Int, inked: Paper, pass: Turn, which_copy: T
 // Rules 1, 4 and 5: in each copy, the reader finds every dot on the page that it belongs to, just
 // where it is in the artwork. So the pages are in order, upright, and lined up after creep. A dot
 // that's off the page ends up in the trim.
-pub proof fn reads_in_order_and_upright(
-  plan: Plan,
-  signature: Int,
-  layer: Int,
-  side: Side,
-  across: Int,
-  up: Int,
-) {
-  require plan.book.has_layer(signature, layer)
+pub proof fn reads_in_order_and_upright(plan: Plan, slot: Slot, across: Int, up: Int) {
+  require plan.has(slot)
 
-  spec placed = plan.place(signature, layer, side)
+  spec placed = plan.place(slot)
 
   require plan.is_on_leaf(placed, across, up)
 
-  spec setup = plan.setup_of(signature)
+  spec setup = plan.setup_of(slot.signature)
   spec inked = on_sheet(setup, placed, across, up)
   spec meant = Sight { page: placed.page, across, up }
   claim (placed.plate == :common) == (setup.scheme.press.method != :sheetwise)
   claim match placed.plate {
-    :front => plan.sight(signature, inked, :first, :first) == meant
-    :back => plan.sight(signature, inked, :second, :first) == meant
-    :common => (plan.sight(signature, inked, :first, :first) == meant
-        and plan.sight(signature, inked, :second, :second) == meant)
-      or (plan.sight(signature, inked, :second, :first) == meant
-        and plan.sight(signature, inked, :first, :second) == meant)
+    :front => plan.sight(slot.signature, inked, :first, :first) == meant
+    :back => plan.sight(slot.signature, inked, :second, :first) == meant
+    :common => (plan.sight(slot.signature, inked, :first, :first) == meant
+        and plan.sight(slot.signature, inked, :second, :second) == meant)
+      or (plan.sight(slot.signature, inked, :second, :first) == meant
+        and plan.sight(slot.signature, inked, :first, :second) == meant)
   }
 
-  dot_is_followed(plan, signature, layer, side, across, up)
+  dot_is_followed(plan, slot, across, up)
 }
 
 // Rule 2: once the sheet has been turned over, each dot of a leaf's back page is behind the
 // dot at the same distance from the spine on its front page. Either both are printed, or neither.
-pub proof fn backs_its_reverse(
-  plan: Plan,
-  signature: Int,
-  layer: Int,
-  recto: Placement,
-  verso: Placement,
-  across: Int,
-  up: Int,
-) {
-  require plan.book.has_layer(signature, layer)
+pub proof fn backs_its_reverse(plan: Plan, front: Slot, across: Int, up: Int) {
+  require plan.has(front), front.side == :front
 
-  require recto == plan.place(signature, layer, :front),
-    verso == plan.place(signature, layer, :back)
-
-  spec setup = plan.setup_of(signature)
+  spec back = Slot { ..front, side: :back }
+  spec recto = plan.place(front)
+  spec verso = plan.place(back)
+  spec setup = plan.setup_of(front.signature)
   spec mirrored = plan.job.page.width - 1 - across
   claim recto.page % 2 == 1 and verso.page == recto.page + 1
   claim setup.scheme.press.method != :sheetwise or recto.plate != verso.plate
   claim turned_over(setup, on_sheet(setup, verso, mirrored, up))
     .is_behind(on_sheet(setup, recto, across, up))
-  claim plan.prints(signature, recto, across, up) == plan.prints(signature, verso, mirrored, up)
+  claim plan.prints(front.signature, recto, across, up)
+    == plan.prints(back.signature, verso, mirrored, up)
 
-  leaf_is_cut_out(plan, signature, layer, :front)
-  leaf_is_cut_out(plan, signature, layer, :back)
-  boxes_are_mirrored(plan, signature, layer, recto, verso)
-  areas_are_mirrored(plan, signature, recto, verso)
+  leaf_is_cut_out(plan, front)
+  leaf_is_cut_out(plan, back)
+  boxes_are_mirrored(plan, front, back)
+  areas_are_mirrored(plan, front.signature, recto, verso)
 }
 
 // Which of the first `signatures` has this leaf, if they're laid one after another.
@@ -211,8 +191,8 @@ pub proof fn every_page_is_placed(plan: Plan, page: Int) {
   require 1 <= page <= plan.job.pages
 
   spec slot = plan.slot_of(page)
-  claim plan.book.has_layer(slot.signature, slot.layer)
-  claim plan.place(slot.signature, slot.layer, slot.side).page == page
+  claim plan.has(slot)
+  claim plan.place(slot).page == page
   claim not plan.is_blank(page)
 
   binding.signatures_add_up(plan.book)
@@ -221,10 +201,10 @@ pub proof fn every_page_is_placed(plan: Plan, page: Int) {
 
 // Rule 3: whatever else is placed is marked as blank, and follows the last page by less than the
 // smallest signature on offer.
-pub proof fn the_rest_is_blank(plan: Plan, signature: Int, layer: Int, side: Side) {
-  require plan.book.has_layer(signature, layer)
+pub proof fn the_rest_is_blank(plan: Plan, slot: Slot) {
+  require plan.has(slot)
 
-  spec page = plan.place(signature, layer, side).page
+  spec page = plan.place(slot).page
   spec smallest = plan.job.schemes[plan.job.schemes.size - 1]
   claim 1 <= page < plan.job.pages + (2 << smallest.folds.size)
   claim page <= plan.job.pages or plan.is_blank(page)
@@ -232,28 +212,21 @@ pub proof fn the_rest_is_blank(plan: Plan, signature: Int, layer: Int, side: Sid
 
 // Rule 3: no page is placed twice.
 pub proof fn no_page_is_repeated(plan: Plan, a: Slot, b: Slot) {
-  require plan.book.has_layer(a.signature, a.layer), plan.book.has_layer(b.signature, b.layer)
+  require plan.has(a), plan.has(b)
 
-  spec first = plan.place(a.signature, a.layer, a.side)
-  spec second = plan.place(b.signature, b.layer, b.side)
+  spec first = plan.place(a)
+  spec second = plan.place(b)
   claim if first.page == second.page { a == b }
 
   binding.each_leaf_is_there_once(plan.book, a.signature, a.layer, b.signature, b.layer)
 }
 
 // Rule 5: a page keeps its size, and clipping takes only the strip that creep hides.
-pub proof fn is_clipped_only_by_creep(
-  plan: Plan,
-  signature: Int,
-  layer: Int,
-  side: Side,
-  across: Int,
-  up: Int,
-) {
-  require plan.book.has_layer(signature, layer)
+pub proof fn is_clipped_only_by_creep(plan: Plan, slot: Slot, across: Int, up: Int) {
+  require plan.has(slot)
 
-  spec placed = plan.place(signature, layer, side)
-  spec setup = plan.setup_of(signature)
+  spec placed = plan.place(slot)
+  spec setup = plan.setup_of(slot.signature)
   spec dot = on_sheet(setup, placed, across, up)
   claim Extent { width: placed.box.width, height: placed.box.height }
     == plan.job.page.rotated(placed.head)
@@ -262,77 +235,71 @@ pub proof fn is_clipped_only_by_creep(
 
 // Rule 9: a page's area has all that shows, and all of the bleed that its leaf has room for. It has
 // nothing across the spine, or past the bleed.
-pub proof fn area_is_page_and_bleed(
-  plan: Plan,
-  signature: Int,
-  layer: Int,
-  side: Side,
-  across: Int,
-  up: Int,
-) {
-  require plan.book.has_layer(signature, layer)
+pub proof fn area_is_page_and_bleed(plan: Plan, slot: Slot, across: Int, up: Int) {
+  require plan.has(slot)
 
-  spec placed = plan.place(signature, layer, side)
-  spec is_printed = plan.prints(signature, placed, across, up)
+  spec placed = plan.place(slot)
+  spec is_printed = plan.prints(slot.signature, placed, across, up)
   spec is_wanted = plan.is_within_bleed(placed, across, up)
   claim if plan.shows(placed, across, up) { is_printed }
   claim if is_wanted and plan.is_on_leaf(placed, across, up) { is_printed }
   claim if is_printed { is_wanted }
 
-  leaf_is_cut_out(plan, signature, layer, side)
-  area_is_in_bounds(plan, signature, placed, across, up)
+  leaf_is_cut_out(plan, slot)
+  area_is_in_bounds(plan, slot.signature, placed, across, up)
 }
 
 // Rule 5: two pages never print on the same spot of a plate, even with their bleed.
-pub proof fn never_prints_over_another(plan: Plan, signature: Int, a: PageDot, b: PageDot) {
-  require plan.book.has_layer(signature, a.layer), plan.book.has_layer(signature, b.layer)
+pub proof fn never_prints_over_another(
+  plan: Plan,
+  a: Slot,
+  a_across: Int,
+  a_up: Int,
+  b: Slot,
+  b_across: Int,
+  b_up: Int,
+) {
+  require plan.has(a), plan.has(b), a.signature == b.signature
 
-  spec first = plan.place(signature, a.layer, a.side)
-  spec second = plan.place(signature, b.layer, b.side)
+  spec first = plan.place(a)
+  spec second = plan.place(b)
 
-  require plan.prints(signature, first, a.across, a.up)
-  require plan.prints(signature, second, b.across, b.up)
+  require plan.prints(a.signature, first, a_across, a_up)
+  require plan.prints(b.signature, second, b_across, b_up)
 
-  spec setup = plan.setup_of(signature)
+  spec setup = plan.setup_of(a.signature)
   claim if first.plate == second.plate and first.page != second.page {
-    on_sheet(setup, first, a.across, a.up) != on_sheet(setup, second, b.across, b.up)
+    on_sheet(setup, first, a_across, a_up) != on_sheet(setup, second, b_across, b_up)
   }
 
   // If they shared a spot, their leaves would share the nearest spot that's cut out.
-  leaf_is_cut_out(plan, signature, a.layer, a.side)
-  leaf_is_cut_out(plan, signature, b.layer, b.side)
-  area_is_in_bounds(plan, signature, first, a.across, a.up)
-  area_is_in_bounds(plan, signature, second, b.across, b.up)
-  spec (a_across, a_up) = plan.nearest_on_leaf(first, a.across, a.up)
-  spec (b_across, b_up) = plan.nearest_on_leaf(second, b.across, b.up)
-  reads_in_order_and_upright(plan, signature, a.layer, a.side, a_across, a_up)
-  reads_in_order_and_upright(plan, signature, b.layer, b.side, b_across, b_up)
+  leaf_is_cut_out(plan, a)
+  leaf_is_cut_out(plan, b)
+  area_is_in_bounds(plan, a.signature, first, a_across, a_up)
+  area_is_in_bounds(plan, b.signature, second, b_across, b_up)
+  spec near_a = plan.nearest_on_leaf(first, a_across, a_up)
+  spec near_b = plan.nearest_on_leaf(second, b_across, b_up)
+  reads_in_order_and_upright(plan, a, near_a.0, near_a.1)
+  reads_in_order_and_upright(plan, b, near_b.0, near_b.1)
 }
 
 // Rule 6: every dot that's printed is on the sheet, and clear of its margins and the gripper. A
 // plate's bottom edge is the gripped one on either pass.
-pub proof fn stays_out_of_margins(
-  plan: Plan,
-  signature: Int,
-  layer: Int,
-  side: Side,
-  across: Int,
-  up: Int,
-) {
-  require plan.book.has_layer(signature, layer)
+pub proof fn stays_out_of_margins(plan: Plan, slot: Slot, across: Int, up: Int) {
+  require plan.has(slot)
 
-  spec placed = plan.place(signature, layer, side)
+  spec placed = plan.place(slot)
 
-  require plan.prints(signature, placed, across, up)
+  require plan.prints(slot.signature, placed, across, up)
 
-  spec setup = plan.setup_of(signature)
+  spec setup = plan.setup_of(slot.signature)
   spec dot = on_sheet(setup, placed, across, up)
   spec margin = setup.scheme.press.margin
   claim margin <= dot.x < dot.width - margin and margin <= dot.y < dot.height - margin
   claim dot.y >= setup.scheme.press.gripper
 
-  leaf_is_cut_out(plan, signature, layer, side)
-  area_is_in_bounds(plan, signature, placed, across, up)
+  leaf_is_cut_out(plan, slot)
+  area_is_in_bounds(plan, slot.signature, placed, across, up)
 }
 
 // Rule 8: each signature is folded and printed as one of the offered sizes, and the book has just
@@ -366,15 +333,15 @@ pub proof fn no_mix_is_better(plan: Plan, mix: [LeafCount]) {
 
 // How far a page's area reaches past one edge of the page.
 spec fn Plan.bleed_of(self, slot: Slot, edge: TrimmedEdge) -> Int {
-  if not @book.has_layer(slot.signature, slot.layer) { return 0 }
-  placed = @place(slot.signature, slot.layer, slot.side)
+  if not @has(slot) { return 0 }
+  placed = @place(slot)
   placed.box.gap_to(@area(slot.signature, placed), placed.direction_of(edge))
 }
 
 // Rule 10: an edge is listed if any page's bleed is reduced there, and no page gets less than it
 // says.
 pub proof fn every_reduced_bleed_is_listed(plan: Plan, slot: Slot, edge: TrimmedEdge) {
-  require plan.book.has_layer(slot.signature, slot.layer)
+  require plan.has(slot)
 
   spec bleed = plan.bleed_of(slot, edge)
   claim bleed == plan.job.bleed or plan.reduced_bleeds().any(reduced => reduced.edge == edge)
@@ -392,8 +359,7 @@ pub proof fn every_listed_bleed_is_reduced(plan: Plan, reduced: ReducedBleed) {
 
   claim reduced.least < plan.job.bleed
   claim any slot: Slot {
-    plan.book.has_layer(slot.signature, slot.layer)
-      and plan.bleed_of(slot, reduced.edge) == reduced.least
+    plan.has(slot) and plan.bleed_of(slot, reduced.edge) == reduced.least
   }
 
   some_area_has(plan, reduced.edge, reduced.least)
@@ -457,34 +423,33 @@ proof fn advised_sheet_fits(plan: Plan, at: Int, taken: Scheme) {
 }
 
 // Rule 11: and then every page has all of its bleed.
-pub proof fn advice_gives_whole_bleed(plan: Plan, advised: Plan, signature: Int, dot: PageDot) {
+pub proof fn advice_gives_whole_bleed(plan: Plan, advised: Plan, slot: Slot, across: Int, up: Int) {
   require advised.job.bleed == plan.job.bleed, advised.job.trims == plan.bleed_advice().trims
-  require advised.book.has_layer(signature, dot.layer)
+  require advised.has(slot)
 
-  spec placed = advised.place(signature, dot.layer, dot.side)
-  claim advised.prints(signature, placed, dot.across, dot.up)
-    == advised.is_within_bleed(placed, dot.across, dot.up)
+  spec placed = advised.place(slot)
+  claim advised.prints(slot.signature, placed, across, up)
+    == advised.is_within_bleed(placed, across, up)
 
-  area_is_page_and_bleed(advised, signature, dot.layer, dot.side, dot.across, dot.up)
+  area_is_page_and_bleed(advised, slot, across, up)
 }
 
 // The stages between a dot on the plate and the reader.
-proof fn dot_is_followed(plan: Plan, signature: Int, layer: Int, side: Side, across: Int, up: Int) {
-  require plan.book.has_layer(signature, layer)
+proof fn dot_is_followed(plan: Plan, slot: Slot, across: Int, up: Int) {
+  require plan.has(slot)
 
-  spec placed = plan.place(signature, layer, side)
+  spec placed = plan.place(slot)
 
   require plan.is_on_leaf(placed, across, up)
 
-  spec setup = plan.setup_of(signature)
+  spec setup = plan.setup_of(slot.signature)
   spec inked = on_sheet(setup, placed, across, up)
-  spec closed = plan.folded(signature, layer, side).dot(across, up)
-  spec flat =
-    folding.unfold(plan.folded(signature, layer, side), setup.scheme.folds).dot(across, up)
+  spec closed = plan.folded(slot).dot(across, up)
+  spec flat = folding.unfold(plan.folded(slot), setup.scheme.folds).dot(across, up)
   spec spine = setup.scheme.folds[setup.scheme.folds.size - 1]
   claim closed.has_dot() and plan.has_room_to_trim(closed.with_on_left(spine))
   claim flat.has_dot() and paper.after_folds(flat, setup.scheme.folds) == closed
-  claim plan.sight_in(signature, closed.with_on_left(spine))
+  claim plan.sight_in(slot.signature, closed.with_on_left(spine))
     == Sight { page: placed.page, across, up }
   claim flat
     == (if flat.is_on_front { inked } else { turned_over(setup, inked) }).cut_to(setup.form)
