@@ -1,4 +1,4 @@
-// The lemmas about reduced bleeds that promises.stet relies on.
+// The lemmas about reduced bleeds, and the advice for them, that promises.stet relies on.
 part of plan
 
 // The outermost signature with this setup.
@@ -201,4 +201,45 @@ proof fn some_area_has(plan: Plan, edge: TrimmedEdge, bleed: Int) {
     leaf_is_cut_out(plan, slot)
     area_can_be_measured(plan, slot.signature, plan.place(slot), edge)
   }
+}
+
+proof fn advised_sheet_fits(plan: Plan, at: Int, taken: Scheme) {
+  require 0 <= at < plan.job.schemes.size
+
+  spec advice = plan.bleed_advice()
+  spec offered = plan.job.schemes[at]
+
+  require advice.allows(offered, taken)
+
+  spec wider = Job { ..plan.job, trims: advice.trims }
+  claim if plan.book.uses(taken.leaf_count()) { not is_misfit(wider, taken) }
+
+  prove wider.book() == plan.book
+  if plan.book.uses(offered.leaf_count()) and is_misfit(wider, offered) {
+    prove wider.used_schemes().has(offered)
+    prove advice.misfits.map(misfit => misfit.scheme).has(offered)
+  }
+}
+
+// The advised job is the same book, so it creeps no further, and uses the same sizes. They all fit.
+proof fn advised_job_fits(plan: Plan, schemes: Schemes) {
+  spec advice = plan.bleed_advice()
+
+  require schemes.size == plan.job.schemes.size
+  require every at, offered in plan.job.schemes { advice.allows(offered, schemes[at]) }
+
+  spec advised = Job { ..plan.job, trims: advice.trims, schemes }
+  claim advised.book() == plan.book
+  claim advised.used_schemes().filter(scheme => is_misfit(advised, scheme)).size == 0
+
+  spec wider = Job { ..plan.job, trims: advice.trims }
+  prove advised.sizes() == plan.job.sizes()
+  prove advised.book() == plan.book and wider.book() == plan.book
+  prove every at, taken in schemes {
+    if plan.book.uses(taken.leaf_count()) { not is_misfit(advised, taken) }
+  } by {
+    advised_sheet_fits(plan, at, taken)
+  }
+
+  prove every scheme in advised.used_schemes() { not is_misfit(advised, scheme) }
 }

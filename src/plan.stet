@@ -1,5 +1,5 @@
 // Plans a job: checks that it fits, and places each page on a plate.
-part bleed, promises, area_proofs, bleed_proofs
+part bleed, promises, page_proofs, area_proofs, bleed_proofs
 
 import ./binding { Book, LeafCount }
 import ./fit { Fit, Misfit, Setup, is_misfit }

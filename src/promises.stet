@@ -1,4 +1,7 @@
-// The rules in NOTES.md, stated for every dot of every page of any plan.
+// The rules in NOTES.md, stated for every dot of every page of any plan. Rule 7 is on `Plan.new`.
+//
+// The terms come first, and then the promises in the order of their rules. What a promise says ends
+// with its last claim. The lines after that are its proof, whose lemmas are in the *_proofs files.
 part of plan
 
 // What the reader of the finished book sees: a dot, counted from the bottom left of its page.
@@ -106,6 +109,28 @@ spec fn Plan.sight(self, signature: Int, inked: Paper, pass: Turn, which_copy: T
   if @has_room_to_trim(folded) { @sight_in(signature, folded) } else { none }
 }
 
+// How far a page's area reaches past one edge of the page.
+spec fn Plan.bleed_of(self, slot: Slot, edge: TrimmedEdge) -> Int {
+  if not @has(slot) { return 0 }
+  placed = @place(slot)
+  placed.box.gap_to(@area(slot.signature, placed), placed.direction_of(edge))
+}
+
+// Whether `taken` is the `offered` size on the sheet that the advice names for it, or on its own if
+// none is named. A larger sheet will do too, as when a short size shares the job's.
+spec fn BleedAdvice.allows(self, offered: Scheme, taken: Scheme) -> Bool {
+  (had, sheet) = (offered.press.sheet, taken.press.sheet)
+  taken == Scheme { ..offered, press: Press { ..offered.press, sheet } }
+    and sheet.width >= had.width
+    and sheet.height >= had.height
+    and every misfit in @misfits {
+      if misfit.scheme == offered {
+        sheet.width >= had.width + misfit.shortfall.width
+          and sheet.height >= had.height + misfit.shortfall.height
+      }
+    }
+}
+
 // Rules 1, 4 and 5: in each copy, the reader finds every dot on the page that it belongs to, just
 // where it is in the artwork. So the pages are in order, upright, and lined up after creep. A dot
 // that's off the page ends up in the trim.
@@ -155,48 +180,18 @@ pub proof fn backs_its_reverse(plan: Plan, front: Slot, across: Int, up: Int) {
   areas_are_mirrored(plan, front.signature, recto, verso)
 }
 
-// Which of the first `signatures` has this leaf, if they're laid one after another.
-spec fn signature_with(book: Book, leaf: Int, signatures: Int) -> Int {
-  claim if 0 <= leaf < binding.leaves_in_first(book.runs, signatures) {
-    0 <= result < signatures
-      and 0
-        <= leaf - binding.leaves_in_first(book.runs, result)
-        < binding.size_in(book.runs, result)
-  }
-
-  last = signatures - 1
-  if last <= 0 or binding.leaves_in_first(book.runs, last) <= leaf { return last }
-  signature_with(book, leaf, last)
-}
-
-// Where to look for a page.
-spec fn Plan.slot_of(self, page: Int) -> Slot {
-  side: Side = if page % 2 == 1 { :front } else { :back }
-  before = (page - 1) / 2
-  after = binding.leaves_in(@book.runs) - 1 - before
-  leaf = if @job.binding == :gathered { before } else { 2 * min(before, after) }
-  signature = signature_with(@book, leaf, @book.signature_count())
-  into = leaf - binding.leaves_in_first(@book.runs, signature)
-  layer = match @job.binding {
-    :gathered => into
-    :nested if before < after => into / 2
-    :nested => binding.size_in(@book.runs, signature) - 1 - into / 2
-  }
-
-  Slot { signature, layer, side }
-}
-
-// Rule 3: every page of the book is on a plate, and isn't marked as blank.
+// Rule 3: every page of the book is on a plate, and isn't marked as blank. `Plan.place` has its own
+// claims that it always returns.
 pub proof fn every_page_is_placed(plan: Plan, page: Int) {
   require 1 <= page <= plan.job.pages
 
-  spec slot = plan.slot_of(page)
-  claim plan.has(slot)
-  claim plan.place(slot).page == page
+  claim any slot: Slot {
+    plan.has(slot) and if plan.place(slot) returns placed { placed.page == page }
+  }
+
   claim not plan.is_blank(page)
 
-  binding.signatures_add_up(plan.book)
-  prove plan.book.leaf_at(slot.signature, slot.layer) == (page - 1) / 2
+  page_is_in_its_slot(plan, page)
 }
 
 // Rule 3: whatever else is placed is marked as blank, and follows the last page by less than the
@@ -231,22 +226,6 @@ pub proof fn is_clipped_only_by_creep(plan: Plan, slot: Slot, across: Int, up: I
   claim Extent { width: placed.box.width, height: placed.box.height }
     == plan.job.page.rotated(placed.head)
   claim dot.cut_to(placed.clip()).has_dot() == plan.shows(placed, across, up)
-}
-
-// Rule 9: a page's area has all that shows, and all of the bleed that its leaf has room for. It has
-// nothing across the spine, or past the bleed.
-pub proof fn area_is_page_and_bleed(plan: Plan, slot: Slot, across: Int, up: Int) {
-  require plan.has(slot)
-
-  spec placed = plan.place(slot)
-  spec is_printed = plan.prints(slot.signature, placed, across, up)
-  spec is_wanted = plan.is_within_bleed(placed, across, up)
-  claim if plan.shows(placed, across, up) { is_printed }
-  claim if is_wanted and plan.is_on_leaf(placed, across, up) { is_printed }
-  claim if is_printed { is_wanted }
-
-  leaf_is_cut_out(plan, slot)
-  area_is_in_bounds(plan, slot.signature, placed, across, up)
 }
 
 // Rule 5: two pages never print on the same spot of a plate, even with their bleed.
@@ -331,11 +310,20 @@ pub proof fn no_mix_is_better(plan: Plan, mix: [LeafCount]) {
   binding.greedy_is_fewest(mix, plan.job.sizes())
 }
 
-// How far a page's area reaches past one edge of the page.
-spec fn Plan.bleed_of(self, slot: Slot, edge: TrimmedEdge) -> Int {
-  if not @has(slot) { return 0 }
-  placed = @place(slot)
-  placed.box.gap_to(@area(slot.signature, placed), placed.direction_of(edge))
+// Rule 9: a page's area has all that shows, and all of the bleed that its leaf has room for. It has
+// nothing across the spine, or past the bleed.
+pub proof fn area_is_page_and_bleed(plan: Plan, slot: Slot, across: Int, up: Int) {
+  require plan.has(slot)
+
+  spec placed = plan.place(slot)
+  spec is_printed = plan.prints(slot.signature, placed, across, up)
+  spec is_wanted = plan.is_within_bleed(placed, across, up)
+  claim if plan.shows(placed, across, up) { is_printed }
+  claim if is_wanted and plan.is_on_leaf(placed, across, up) { is_printed }
+  claim if is_printed { is_wanted }
+
+  leaf_is_cut_out(plan, slot)
+  area_is_in_bounds(plan, slot.signature, placed, across, up)
 }
 
 // Rule 10: an edge is listed if any page's bleed is reduced there, and no page gets less than it
@@ -365,21 +353,6 @@ pub proof fn every_listed_bleed_is_reduced(plan: Plan, reduced: ReducedBleed) {
   some_area_has(plan, reduced.edge, reduced.least)
 }
 
-// Whether `taken` is the `offered` size on the sheet that the advice names for it, or on its own if
-// none is named. A larger sheet will do too, as when a short size shares the job's.
-spec fn BleedAdvice.allows(self, offered: Scheme, taken: Scheme) -> Bool {
-  (had, sheet) = (offered.press.sheet, taken.press.sheet)
-  taken == Scheme { ..offered, press: Press { ..offered.press, sheet } }
-    and sheet.width >= had.width
-    and sheet.height >= had.height
-    and every misfit in @misfits {
-      if misfit.scheme == offered {
-        sheet.width >= had.width + misfit.shortfall.width
-          and sheet.height >= had.height + misfit.shortfall.height
-      }
-    }
-}
-
 // Rule 11: with the trims and sheets that are advised, the same job is planned.
 pub proof fn advice_is_never_refused(plan: Plan, schemes: Schemes) {
   spec advice = plan.bleed_advice()
@@ -390,36 +363,7 @@ pub proof fn advice_is_never_refused(plan: Plan, schemes: Schemes) {
   spec advised = Job { ..plan.job, trims: advice.trims, schemes }
   claim Plan(advised) succeeds
 
-  // It's the same book, so it creeps no further, and uses the same sizes.
-  spec wider = Job { ..plan.job, trims: advice.trims }
-  prove advised.sizes() == plan.job.sizes()
-  prove advised.book() == plan.book and wider.book() == plan.book
-  prove every at, taken in schemes {
-    if plan.book.uses(taken.leaf_count()) { not is_misfit(advised, taken) }
-  } by {
-    advised_sheet_fits(plan, at, taken)
-  }
-
-  prove every scheme in advised.used_schemes() { not is_misfit(advised, scheme) }
-  prove advised.used_schemes().filter(scheme => is_misfit(advised, scheme)).size == 0
-}
-
-proof fn advised_sheet_fits(plan: Plan, at: Int, taken: Scheme) {
-  require 0 <= at < plan.job.schemes.size
-
-  spec advice = plan.bleed_advice()
-  spec offered = plan.job.schemes[at]
-
-  require advice.allows(offered, taken)
-
-  spec wider = Job { ..plan.job, trims: advice.trims }
-  claim if plan.book.uses(taken.leaf_count()) { not is_misfit(wider, taken) }
-
-  prove wider.book() == plan.book
-  if plan.book.uses(offered.leaf_count()) and is_misfit(wider, offered) {
-    prove wider.used_schemes().has(offered)
-    prove advice.misfits.map(misfit => misfit.scheme).has(offered)
-  }
+  advised_job_fits(plan, schemes)
 }
 
 // Rule 11: and then every page has all of its bleed.
@@ -432,28 +376,4 @@ pub proof fn advice_gives_whole_bleed(plan: Plan, advised: Plan, slot: Slot, acr
     == advised.is_within_bleed(placed, across, up)
 
   area_is_page_and_bleed(advised, slot, across, up)
-}
-
-// The stages between a dot on the plate and the reader.
-proof fn dot_is_followed(plan: Plan, slot: Slot, across: Int, up: Int) {
-  require plan.has(slot)
-
-  spec placed = plan.place(slot)
-
-  require plan.is_on_leaf(placed, across, up)
-
-  spec setup = plan.setup_of(slot.signature)
-  spec inked = on_sheet(setup, placed, across, up)
-  spec closed = plan.folded(slot).dot(across, up)
-  spec flat = folding.unfold(plan.folded(slot), setup.scheme.folds).dot(across, up)
-  spec spine = setup.scheme.folds[setup.scheme.folds.size - 1]
-  claim closed.has_dot() and plan.has_room_to_trim(closed.with_on_left(spine))
-  claim flat.has_dot() and paper.after_folds(flat, setup.scheme.folds) == closed
-  claim plan.sight_in(slot.signature, closed.with_on_left(spine))
-    == Sight { page: placed.page, across, up }
-  claim flat
-    == (if flat.is_on_front { inked } else { turned_over(setup, inked) }).cut_to(setup.form)
-  claim if setup.scheme.press.method == :sheetwise { (placed.plate == :front) == flat.is_on_front }
-
-  binding.signatures_add_up(plan.book)
 }
