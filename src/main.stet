@@ -3,6 +3,7 @@
 // Exits with 1 if the job is refused, with 2 for a wrong option, and with 3 if output was lost.
 import cli
 import io
+import ./messages
 import ./options { Options }
 import ./plan { DoesNotFit, Plan, TooMuchCreep }
 import ./report
@@ -23,8 +24,8 @@ fn main() -> u8 {
   job = options.job()
   plan = Plan(job) catch e {
     return refuse(match e {
-      DoesNotFit(refusal) => refusal.misfits.map(misfit => report.misfit_refusal(job, misfit))
-      TooMuchCreep(creep) => [report.creep_refusal(job, creep)]
+      DoesNotFit(refusal) => refusal.misfits.map(misfit => messages.misfit_reason(job, misfit))
+      TooMuchCreep(creep) => [messages.creep_reason(job, creep)]
     })
   }
 
@@ -34,6 +35,6 @@ fn main() -> u8 {
     return io.report(3, "impose: the output is incomplete: {e}")
   }
 
-  for warning in report.bleed_warnings(plan) { io.print_error("impose: warning: {warning}") }
+  for warning in messages.bleed_warnings(plan) { io.print_error("impose: warning: {warning}") }
   0
 }

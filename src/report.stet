@@ -1,15 +1,12 @@
-// The plan and the refusals, in words for the people in the shop.
+// The plan, in words and tables for the people in the shop.
 import unicode
 import ./binding { Book }
-import ./fit { Misfit, Setup }
+import ./fit { Setup }
 import ./geometry { Edge, Flip, Millimeters, Rect }
-import ./job { Job, Scheme, TrimmedEdge }
-import ./plan { BleedAdvice, Placement, Plan, TooMuchCreep }
-import ./press { Plate, Press, Shortfall }
-
-fn mm(microns: Int) -> Text { Millimeters.units(microns).text().without_trailing_zeros() }
-
-fn size(width: Int, height: Int) -> Text { "{mm(width)} x {mm(height)} mm" }
+import ./job { Scheme, TrimmedEdge }
+import ./lengths { mm, size }
+import ./plan { Placement, Plan }
+import ./press { Plate, Press }
 
 table in_words(flip: Flip) -> Str {
   :sideways     => "sideways"
@@ -217,47 +214,4 @@ fn positions(plan: Plan, index: Int, placements: [Placement]) -> Text {
   }
 
   unicode.format_table(rows, List.filled(rows[0].size, unicode.Align.right))
-}
-
-// A line for each edge where some page has no room for the whole bleed, and then how to make room.
-pub fn bleed_warnings(plan: Plan) -> List<Text> {
-  edges = plan.reduced_bleeds().map(each => {
-    "the {each.edge.name} has room for only {mm(each.least)} mm of bleed on some pages"
-  })
-
-  if edges.is_empty() { return [] }
-  BleedAdvice { trims, misfits } = plan.bleed_advice()
-  options = TrimmedEdge.all
-    .filter(edge => trims.at(edge) != plan.job.trims.at(edge))
-    .map(edge => "--{edge.name}-trim {mm(trims.at(edge))}")
-  sheets = misfits.map(misfit => "with that change, {misfit_refusal(plan.job, misfit)}")
-  edges + ["{options.join(" ")} would hold all of the bleed"] + sheets
-}
-
-fn sheet_refusal(press: Press, shortfall: Shortfall) -> Text {
-  var problems = List<Text>()
-  if shortfall.width > 0 { problems.push("is {mm(shortfall.width)} mm too wide") }
-  if shortfall.is_gripper_only {
-    margins = if press.method == :work_and_tumble { "margins" } else { "margin" }
-    problems.push("intrudes on the gripped {margins} by {mm(shortfall.height)} mm")
-  } else if shortfall.height > 0 {
-    problems.push("is {mm(shortfall.height)} mm too tall")
-  }
-
-  enough = size(press.sheet.width + shortfall.width, press.sheet.height + shortfall.height)
-  "the layout {problems.join(" and ")}. It would fit a sheet of {enough}"
-}
-
-// If the job offers a choice of sizes, this says which one it's about.
-pub fn misfit_refusal(job: Job, misfit: Misfit) -> Text {
-  reason = sheet_refusal(misfit.scheme.press, misfit.shortfall)
-  if job.schemes.size == 1 { return reason }
-  "for {misfit.scheme.page_count()}-page signatures, {reason}"
-}
-
-// An inner margin has to be narrower than its page.
-pub fn creep_refusal(job: Job, refusal: TooMuchCreep) -> Text {
-  reason = "the innermost pages creep by {mm(refusal.creep)} mm, so the inner margin is {mm(refusal.shortfall)} mm too narrow"
-  if refusal.creep < job.page.width { return reason }
-  "{reason}. No inner margin can hold that, since a page is only {mm(job.page.width)} mm wide"
 }

@@ -1,4 +1,5 @@
 import ./folding { Folds }
+import ./job { Job }
 import ./testing/command_lines { fold_list, job_from }
 import ./testing/dummy
 import ./testing/jobs { Shorts, SmallJob }
