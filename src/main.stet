@@ -5,13 +5,14 @@ import cli
 import io
 import ./messages
 import ./options { Options }
-import ./plan { DoesNotFit, Plan, TooMuchCreep }
-import ./report
+import ./plan { DoesNotFit, Plan, ReducedBleed, TooMuchCreep }
+import ./report { Report }
 
 // Prints one signature at a time, so that a thick book takes no more memory than a thin one.
-fn print(plan: Plan) {
-  io.write_stdout(report.introduction(plan))
-  for index in 0..plan.book.signature_count() { io.write_stdout(report.signature(plan, index)) }
+fn print(plan: Plan, reduced: [ReducedBleed]) {
+  report = Report(plan, reduced)
+  io.write_stdout(report.introduction())
+  for index in 0..plan.book.signature_count() { io.write_stdout(report.signature(index)) }
 }
 
 fn refuse(reasons: [Text]) -> u8 {
@@ -29,12 +30,16 @@ fn main() -> u8 {
     })
   }
 
-  print(plan) catch e {
+  reduced = plan.reduced_bleeds()
+  print(plan, reduced) catch e {
     // A reader such as `head` has all that it wants.
     if e.reason is :closed { return 141 }
     return io.report(3, "impose: the output is incomplete: {e}")
   }
 
-  for warning in messages.bleed_warnings(plan) { io.print_error("impose: warning: {warning}") }
+  for warning in messages.bleed_warnings(plan, reduced) {
+    io.print_error("impose: warning: {warning}")
+  }
+
   0
 }

@@ -2,7 +2,7 @@
 import ./fit { Misfit }
 import ./job { Job, TrimmedEdge }
 import ./lengths { mm, size }
-import ./plan { BleedAdvice, Plan, TooMuchCreep }
+import ./plan { BleedAdvice, Plan, ReducedBleed, TooMuchCreep }
 import ./press { Press, Shortfall }
 
 fn shortfall_reason(press: Press, shortfall: Shortfall) -> Text {
@@ -35,12 +35,12 @@ pub fn creep_reason(job: Job, refusal: TooMuchCreep) -> Text {
 }
 
 // A line for each edge where some page has no room for the whole bleed, and then how to make room.
-pub fn bleed_warnings(plan: Plan) -> List<Text> {
-  edges = plan.reduced_bleeds().map(each => {
+pub fn bleed_warnings(plan: Plan, reduced: [ReducedBleed]) -> List<Text> {
+  if reduced.is_empty() { return [] }
+  edges = reduced.map(each => {
     "the {each.edge.name} has room for only {mm(each.least)} mm of bleed on some pages"
   })
 
-  if edges.is_empty() { return [] }
   BleedAdvice { trims, misfits } = plan.bleed_advice()
   options = TrimmedEdge.all
     .filter(edge => trims.at(edge) != plan.job.trims.at(edge))

@@ -1,7 +1,6 @@
 import ./folding { Folds }
-import ./job { Job }
 import ./testing/command_lines { fold_list, job_from }
-import ./testing/dummy
+import ./testing/dummy { Steps }
 import ./testing/jobs { Shorts, SmallJob }
 import ./testing/planned
 import ./testing/reader
@@ -21,6 +20,10 @@ test "pages on their sides stay in their rows, however far they creep" {
   expect front_diagram("left,top", each("0", "0.1", "10")) == ["5 ← 8 →", "4 ← 1 →"]
 }
 
+fn printed_steps(plan: Plan) -> Steps {
+  reader.read_plan(Report(plan, plan.reduced_bleeds()).introduction()).steps
+}
+
 test "the leaves come apart, whichever edges have no trim" {
   set_time_limit(120s)
   folds = List.filled_by(each(1..=4), _ => each(Edge.all))
@@ -28,7 +31,7 @@ test "the leaves come apart, whichever edges have no trim" {
     + "--folds {fold_list(folds)} --head-trim {each(0, 3)} "
     + "--foot-trim {each(0, 3)} --face-trim {each(0, 3)}"
   job = job_from(line)
-  dummy.expect_leaves_come_apart(job, reader.read_plan(introduction(Plan(job))).steps)
+  dummy.expect_leaves_come_apart(job, printed_steps(Plan(job)))
 }
 
 // The steps are printed without the signatures, which would be too large to try many of.
@@ -37,7 +40,7 @@ test "any list of folds is printed in full and in order" (small: SmallJob, folds
   job.schemes = [Scheme { ..job.schemes[0], folds }]
   job = jobs.with_spare(job, 0, 0)
   plan = Plan(job)
-  expect reader.read_plan(introduction(plan)).steps == planned.steps(plan)
+  expect printed_steps(plan) == planned.steps(plan)
 }
 
 test "the steps for any mix of sizes are printed in a block for each" (
@@ -45,7 +48,7 @@ test "the steps for any mix of sizes are printed in a block for each" (
   shorts: Shorts,
 ) {
   plan = Plan(jobs.with_shorts(small.job(), shorts))
-  expect reader.read_plan(introduction(plan)).steps == planned.steps(plan)
+  expect printed_steps(plan) == planned.steps(plan)
 }
 
 test "a block's title gives consecutive signatures as a range" {
