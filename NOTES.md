@@ -22,24 +22,19 @@
 
 ## Other rules
 - Books read from left to right, with the spine to the left of page 1.
-- Every fold halves the paper, so a signature has 4, 8, 16, 32 … pages, and never 12 or 24.
-- Creep starts again in each gathered signature, and runs through the whole of a nested book,
-  whatever the sizes of its signatures.
 - Any trim above 0 is taken to open a fold. An edge with no trim is slit if any size that's used has
   a fold there.
 - A blank page counts like any other. It has to fit, its creep can get a job refused, and its bleed
   can be the least that the summary and the warnings give.
 - A sheet carries one signature, even if more would fit, and the layout is never rotated to fit.
-- The layout includes the trims. It's centered from side to side, and starts at the gripped margin.
-  For work-and-tumble it's centered both ways, so that the two copies meet.
+- The layout is centered from side to side, and starts at the gripped margin. For work-and-tumble
+  it's centered both ways, so that the two copies meet.
 - A gripped edge keeps the larger of `--gripper` and `--margin` clear, and not their sum.
 - Work-and-tumble has two gripped edges. Bleed keeps clear of both on both sides of the sheet, and an
   intrusion is given as the total for the two.
-- Sheetwise work is turned sideways between its plates, and keeps its gripped edge.
 - Signatures of the same size have the same folds, method and sheet.
 - Sizes are chosen before they're fitted, so a job is refused even if a worse mix would fit.
 - With `--short`, a refusal for fit names the size, even if the book uses only the full one.
-- A book that uses one size is printed as if that size alone had been asked for.
 - If a job both doesn't fit and creeps too far, the refusal is about the fit.
 - A refusal or a warning names the sheet that would fit, even if that's past the limit on lengths.
 - `--inner-margin` has to be less than the page's width, so a page of 10 mm or less needs it set.
