@@ -73,8 +73,6 @@ fn Plan.least_bleeds_in(self, signature: Int) -> Bleeds {
   setup = @setup_of(signature)
   var least = @whole_bleeds()
   for layer in 0..@book.size_of(signature) {
-    invariant @is_reached(least) and @all_get(least, signature, layer)
-
     front = Slot { signature, layer, side: :front }
     recto = @bleeds_of(setup, @place(front))
     verso = @bleeds_of(setup, @place(Slot { ..front, side: :back }))

@@ -89,6 +89,8 @@ proof fn spines_print_alike(plan: Plan, outer: Slot, inner: Slot) {
   spec folds = setup.scheme.folds
   spec flat_a = folding.unfold(plan.folded(outer), folds)
   spec flat_b = folding.unfold(plan.folded(inner), folds)
+
+  // The two dots fold to one spot, and folding never merges dots, so they began at one.
   spines_fold_alike(plan, outer, inner)
   dot_is_followed(plan, outer, across_a, 0)
   dot_is_followed(plan, inner, across_b, 0)

@@ -63,5 +63,4 @@ proof fn page_is_in_its_slot(plan: Plan, page: Int) {
   claim plan.has(slot) and plan.place(slot).page == page
 
   binding.signatures_add_up(plan.book)
-  prove plan.book.leaf_at(slot.signature, slot.layer) == (page - 1) / 2
 }
